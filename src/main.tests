@@ -2,14 +2,38 @@
 import json
 import server/access_test { Customer }
 import server/request_search
-import server/scenarios
-import ./scenes { leader, with_server }
+import server/scenarios { TestClient }
+import ./scenes { chemist, credentials, leader, logged_in, with_server }
 
 // Sends each route one request that works, for the tests below to vary.
 fn set_up(name: Str) -> Customer {
-  lee = leader()
-  _ = lee.post("/materials", json.object().put("name", "{name}-salt").finish())
-  Customer { people: [lee] }
+  password = "{name} password"
+  change = json.object().put("old_password", password).put("new_password", password).finish()
+  _ = chemist(name).put("/me/password", change)
+
+  (lee, worker) = (leader(), logged_in(name))
+  id = lee.post("/people", credentials("{name}-gone")).text_at("id")
+  dismissed = logged_in("{name}-gone")
+  _ = lee.delete("/people/{id}")
+
+  do_lab_work(name, lee)
+  Customer {
+    people: [lee, worker],
+    refused: [
+      (worker, "POST PUT DELETE /* except /login /logout /me/*"),
+      (dismissed, "/* except /login /healthz"),
+    ],
+  }
+}
+
+fn do_lab_work(name: Str, lee: TestClient) {
+  salt = "{name}-salt"
+  _ = lee.post("/materials", json.object().put("name", salt).finish())
+}
+
+test "strangers see nothing, and chemists can't do a leader's work" with scenarios {
+  set_time_limit(5m)
+  access_test.run(with_server, set_up, [:shared("/*")])
 }
 
 test "no sequence of requests breaks a rule" (seed: request_search.Seed) with scenarios {

@@ -11,11 +11,16 @@ pub fn credentials(name: Str) -> Text {
   json.object().put("name", name).put("password", "{name} password").finish()
 }
 
-pub fn log_in(name: Str) -> TestClient {
+pub fn logged_in(name: Str) -> TestClient {
   as_user(name).with_login(anonymous().post("/login", credentials(name)))
 }
 
-pub fn leader() -> TestClient { log_in("lee") }
+pub fn leader() -> TestClient { logged_in("lee") }
+
+pub fn chemist(name: Str) -> TestClient {
+  expect leader().post("/people", credentials(name)).status() == 201
+  logged_in(name)
+}
 
 // The status and the error's code, as in "409 taken".
 pub fn refusal(reply: Reply) -> Text { "{reply.status()} {reply.text_at("error")}" }

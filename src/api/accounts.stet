@@ -1,14 +1,23 @@
-// Logging in and out.
-import server/http { Anyone, NoLimit, Request, Response, SignedIn }
-import server/members
+// The lab's people. Nobody signs up: a leader comes from the settings, and adds the chemists.
+import error
+import json { Json }
+import server/account { Password }
+import server/http { Anyone, NoLimit, Request, Response, SignedIn, Staff }
+import server/members { Member }
 import server/verbs { Verbs }
-import /src/state { database }
+import /src/state { database, leader_role }
 
 pub fn add_routes(edit router: http.Router<Text>) {
   router.write("POST /logout", log_out)
+  router.read("GET /people", list)
+  router.write("DELETE /people/:id", dismiss)
 
   // These hash a password, so they get a longer time limit.
-  router.with(members.slow, group => { group.write("POST /login", log_in) })
+  router.with(members.slow, group => {
+    group.write("POST /login", log_in)
+    group.write("POST /people", add_chemist)
+    group.write("PUT /me/password", change_password)
+  })
 }
 
 // server/members limits the rate of guesses itself.
@@ -18,4 +27,51 @@ fn log_in(_: Anyone<NoLimit>, request: Request) -> Response {
 
 fn log_out(caller: SignedIn<Text>, request: Request) -> Response {
   members.log_out(request, caller, database)
+}
+
+data PersonView is Json { id: Text, name: Text, is_leader: Bool, is_dismissed: Bool }
+data People is Json { people: List<PersonView> }
+
+fn view(member: Member) -> PersonView {
+  PersonView {
+    id: member.id,
+    name: member.name,
+    is_leader: member.role >= leader_role,
+    is_dismissed: member.disabled,
+  }
+}
+
+fn list(_: SignedIn<Text>) -> People {
+  People { people: database.members().list().items.map(view) }
+}
+
+data NewChemist is Json { name: Text, password: Text }
+
+fn add_chemist(leader: Staff<Text>, request: Request, new: NewChemist) -> Response {
+  password = members.hash_password(new.password, database)
+  database.write(request, leader, (_, tx) => {
+    http.json_of(201, view(members.add_account(edit tx, new.name, password, database).to_member()))
+  })
+}
+
+// The account is shut and not removed, since the ledger refers to it.
+fn dismiss(leader: Staff<Text>, request: Request, id: Str) -> Response {
+  database.write(request, leader, (_, tx) => {
+    _ = error.found(tx.members.get(id))
+    members.disable(edit tx, id, members.as_staff(leader), database)
+    http.empty(204)
+  })
+}
+
+data PasswordChange is Json { old_password: Password, new_password: Password }
+
+fn change_password(caller: SignedIn<Text>, request: Request, change: PasswordChange) -> Response {
+  members.new_password(
+    request,
+    caller,
+    change.old_password,
+    change.new_password,
+    database,
+    (_, member) => member.to_response(),
+  )
 }
