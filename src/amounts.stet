@@ -3,3 +3,4 @@
 pub const max_mg = 1_000_000_000_000  // a thousand tonnes
 
 pub type Mg = Int where 0 <= it <= max_mg
+pub type MgChange = Int where -max_mg <= it <= max_mg

@@ -3,7 +3,7 @@ import json
 import server/access_test { Customer }
 import server/request_search
 import server/scenarios { TestClient }
-import ./scenes { chemist, credentials, leader, logged_in, with_server }
+import ./scenes { add_stock, chemist, credentials, leader, logged_in, with_server }
 
 // Sends each route one request that works, for the tests below to vary.
 fn set_up(name: Str) -> Customer {
@@ -29,6 +29,7 @@ fn set_up(name: Str) -> Customer {
 fn do_lab_work(name: Str, lee: TestClient) {
   salt = "{name}-salt"
   _ = lee.post("/materials", json.object().put("name", salt).finish())
+  _ = add_stock(lee, salt, 10)
 }
 
 test "strangers see nothing, and chemists can't do a leader's work" with scenarios {

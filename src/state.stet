@@ -1,16 +1,29 @@
 // The stored data, and the rules that every change to it has to pass.
 import server/saved_state { Tx }
 import server/store
-import ./stock { Material }
+import ./rules
+import ./stock { Entry, Material }
 
 // A chemist's role is 0.
 pub const leader_role = 1
 
+pub data EntryIndexes { material: store.Index<Text> }
+
+pub EntryIndexes is store.Indexes<Text, Entry> {
+  fn add_keys(edit self, _id: Text, entry: Entry) { @material.add(entry.material) }
+}
+
 pub data State {
   materials: store.Table<Text, Material> = store.Table(),  // by name
+  ledger: store.Table<Text, Entry, store.InMemory, EntryIndexes> = store.Table(),
 }
 
 pub State is store.Tables
+
+// For a name that another row refers to. Materials are never removed.
+pub fn State.material(self, name: Str) -> Material {
+  @materials.get(name) else panic("a material that's referred to exists")
+}
 
 pub const database = saved_state.Database<State>.new()
 
@@ -19,9 +32,17 @@ pub State is saved_state.Stored {
 
   fn rules(before: State, after: State, edit tx: Tx) {
     // A new table won't compile until it's listed here.
-    State { materials } = after
+    State { materials: _, ledger: _ } = after
 
-    are_kept = materials.all_changes(before.materials, (_, _, now) => now is not none)
-    tx.guard_rule("a material is never removed", are_kept)
+    balances = tx.keeps_rule("stock is the sum of its ledger", rules.stock_balances(before, after))
+    proved require balances
+
+    is_fixed = tx.keeps_rule("the ledger is never rewritten", rules.ledger_is_fixed(before, after))
+    proved require is_fixed
+
+    tx.guard_rule(
+      "only a leader does a leader's work",
+      tx.role >= leader_role or rules.needs_no_leader(before, after),
+    )
   }
 }

@@ -3,16 +3,35 @@ import error
 import json { Json }
 import server/http { Request, Response, SignedIn, Staff }
 import server/verbs { Verbs }
+import /src/amounts { MgChange }
 import /src/names { Name }
 import /src/state { database }
-import /src/stock { Material }
+import /src/stock { Entry, Material }
+import /src/stockroom
+import ./paging { Page, Paging }
 
-pub fn add_routes(edit router: http.Router<Text>) { router.write("POST /materials", add) }
+pub fn add_routes(edit router: http.Router<Text>) {
+  router.read("GET /materials", list)
+  router.write("POST /materials", add)
+  router.read("GET /materials/:name", show)
+  router.read("GET /materials/:name/ledger", list_ledger)
+  router.write("POST /materials/:name/ledger", adjust)
+}
 
 data MaterialView is Json { name: Text, on_hand_mg: Int }
 
 fn view(name: Str, material: Material) -> MaterialView {
   MaterialView { name, on_hand_mg: material.on_hand }
+}
+
+fn list(_: SignedIn<Text>, request: Request, wanted: Paging) -> Page<MaterialView> {
+  database.read(request, state => {
+    paging.of(state.materials.all().page(wanted.from, wanted.limit, (name, row) => view(name, row)))
+  })
+}
+
+fn show(_: SignedIn<Text>, name: Name) -> MaterialView {
+  view(name, error.found(database.state().materials.get(name)))
 }
 
 data NewMaterial is Json { name: Name }
@@ -22,5 +41,31 @@ fn add(leader: Staff<Text>, request: Request, new: NewMaterial) -> Response {
     if state.materials.has(new.name) { fail error.conflict("that name is in use", code: "taken") }
     state.materials.insert(new.name, Material {})
     http.json_of(201, view(new.name, Material {}))
+  })
+}
+
+data EntryView is Json { change_mg: Int, cause: Text, note: Text?, author: Text, at: Moment }
+
+fn entry_view(entry: Entry) -> EntryView {
+  :adjusted(note) = entry.cause
+  EntryView { change_mg: entry.change, cause: "adjusted", note, author: entry.author, at: entry.at }
+}
+
+fn list_ledger(_: SignedIn<Text>, request: Request, name: Name, wanted: Paging) -> Page<EntryView> {
+  database.read(request, state => {
+    _ = error.found(state.materials.get(name))
+    entries = state.ledger.all_with_key(it => it.material, name)
+    paging.of(entries.page(wanted.from, wanted.limit, (_, entry) => entry_view(entry)))
+  })
+}
+
+type Note = Text where it.size <= 4_000
+data Adjustment is Json { change_mg: MgChange, note: Note = "" }
+
+// A delivery, a shipment, a spill or a correction after weighing.
+fn adjust(leader: Staff<Text>, request: Request, name: Name, adjustment: Adjustment) -> Response {
+  database.write(request, leader, (state, tx) => {
+    stockroom.book(edit state, edit tx, name, adjustment.change_mg, :adjusted(adjustment.note))
+    http.json_of(201, view(name, state.material(name)))
   })
 }

@@ -1,5 +1,5 @@
 import server/scenarios { anonymous, kill, start }
-import /src/scenes { leader, refusal, with_server }
+import /src/scenes { add_stock, leader, refusal, with_server }
 
 with scenarios
 
@@ -13,5 +13,33 @@ test "a material starts with no stock, and its name stays taken after a crash" {
     kill()
     start([])
     expect refusal(lee.post("/materials", `{"name":"salt"}`)) == "409 taken"
+  })
+}
+
+test "adjustments are written in the ledger, and can't overdraw or overflow the stock" {
+  with_server(() => {
+    lee = leader()
+    expect add_stock(lee, "salt", 5).status() == 404
+    _ = lee.post("/materials", `{"name":"salt"}`)
+    expect add_stock(lee, "salt", 500).int_at("on_hand_mg") == 500
+    expect refusal(add_stock(lee, "salt", -501)) == "409 not_in_stock"
+    expect refusal(add_stock(lee, "salt", 1_000_000_000_000)) == "409 stock_too_large"
+    expect add_stock(lee, "salt", Int.min_value()).status() == 400
+    expect lee.post("/materials/salt/ledger", `{"change_mg":0.5}`).status() == 400
+    expect lee.post("/materials/salt/ledger", `{"change_mg":-500,"note":"spilled"}`).status() == 201
+    expect lee.get("/materials").int_at("items.0.on_hand_mg") == 0
+
+    first = lee.get("/materials/salt/ledger?limit=1")
+    expect first.int_at("items.0.change_mg") == 500
+    rest = lee.get("/materials/salt/ledger?from={first.text_at("next")}")
+    expect rest.int_at("items.size") == 1 and rest.text_at("items.0.note") == "spilled"
+  })
+}
+
+test "a name with spaces and Greek letters works in a path" {
+  with_server(() => {
+    lee = leader()
+    _ = lee.post("/materials", `{"name":"β salt, 5%"}`)
+    expect lee.get("/materials/%CE%B2%20salt,%205%25").text_at("name") == "β salt, 5%"
   })
 }

@@ -1,0 +1,51 @@
+// These break each rule on purpose. The routes never do, so nothing else would notice if a rule
+// were weakened or removed.
+import server/saved_state { Tx }
+import ./state { leader_role }
+import ./stock { Material }
+import ./stockroom
+
+// Ids are made from the time, so each change needs its own.
+fn tx_for(person: Str, minute: Int) -> Tx {
+  saved_state.fake_tx(
+    person,
+    Moment.epoch() + 1m * minute,
+    if person == "lee" { leader_role } else { 0 },
+  )
+}
+
+// There's 100 mg of salt.
+fn sample_lab() -> State {
+  var lab = State {}, tx = tx_for("lee", 0)
+  lab.materials.insert("salt", Material {})
+  stockroom.book(edit lab, edit tx, "salt", 100, :adjusted(""))
+  lab
+}
+
+// Returns the first rule that this person's edit breaks.
+fn broken_by(person: Str, make_edit: fn(edit State, edit Tx)) -> Text? {
+  before = sample_lab()
+  var after = copy before, tx = tx_for(person, 9)
+  make_edit(edit after, edit tx)
+  saved_state.run_rules(before, after, edit tx)
+  tx.broken_rule.map(rule => "{rule.text()}")
+}
+
+test "stock can't change without a line in the ledger" {
+  expect broken_by("lee", (lab, _) => {
+    _ = lab.materials.update("salt", salt => salt.on_hand += 1)
+  }) == "stock is the sum of its ledger"
+}
+
+test "the ledger can't be rewritten" {
+  expect broken_by("lee", (lab, _) => {
+    for id in lab.ledger.all().keys() { _ = lab.ledger.update(id, entry => entry.author = "bo") }
+  }) == "the ledger is never rewritten"
+}
+
+test "only a leader adjusts stock" {
+  person = each("lee", "ann")
+  broken =
+    broken_by(person, (lab, tx) => stockroom.book(edit lab, edit tx, "salt", 1, :adjusted("")))
+  expect (broken is none) == (person == "lee")
+}
