@@ -4,3 +4,8 @@ pub const max_mg = 1_000_000_000_000  // a thousand tonnes
 
 pub type Mg = Int where 0 <= it <= max_mg
 pub type MgChange = Int where -max_mg <= it <= max_mg
+
+pub type Percent = Decimal(2)
+
+// The part of a step's input, by mass, that becomes product.
+pub type Yield = Percent where 0 < it <= 100

@@ -11,11 +11,13 @@ import server/members
 import server/saved_state
 import ./api/accounts
 import ./api/materials
+import ./api/routes
 import ./state { database, leader_role }
 
 fn add_routes(edit router: http.Router<Text>) {
   accounts.add_routes(edit router)
   materials.add_routes(edit router)
+  routes.add_routes(edit router)
   router.health("/healthz", () => true)
 }
 

@@ -3,7 +3,9 @@ import json
 import server/access_test { Customer }
 import server/request_search
 import server/scenarios { TestClient }
-import ./scenes { add_stock, chemist, credentials, leader, logged_in, with_server }
+import ./scenes {
+  add_stock, chemist, credentials, enter_steps, step_json, leader, logged_in, with_server,
+}
 
 // Sends each route one request that works, for the tests below to vary.
 fn set_up(name: Str) -> Customer {
@@ -27,9 +29,12 @@ fn set_up(name: Str) -> Customer {
 }
 
 fn do_lab_work(name: Str, lee: TestClient) {
-  salt = "{name}-salt"
+  (salt, dye) = ("{name}-salt", "{name}-dye")
   _ = lee.post("/materials", json.object().put("name", salt).finish())
   _ = add_stock(lee, salt, 10)
+  _ = enter_steps(lee, [step_json(dye, [(salt, 1)], 50), step_json("{name}-ink", [(dye, 1)], 50)])
+  _ = lee.get("/routes/{dye}")
+  _ = lee.delete("/steps/{name}-ink")
 }
 
 test "strangers see nothing, and chemists can't do a leader's work" with scenarios {

@@ -20,4 +20,5 @@ pub fn ledger_is_fixed(before: State, after: State) -> Bool {
 pub fn needs_no_leader(before: State, after: State) -> Bool {
   after.materials.all_changes(before.materials, (_, was, _) => was is not none)
     and after.ledger.size() == before.ledger.size()
+    and after.steps.all_changes(before.steps, (_, _, _) => false)
 }

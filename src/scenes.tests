@@ -28,3 +28,19 @@ pub fn refusal(reply: Reply) -> Text { "{reply.status()} {reply.text_at("error")
 pub fn add_stock(client: TestClient, material: Str, mg: Int) -> Reply {
   client.post("/materials/{material}/ledger", json.object().put("change_mg", mg).finish())
 }
+
+// A step as POST /routes takes it.
+pub fn step_json(makes: Str, inputs: [(Str, Int)], percent: Int) -> Text {
+  parts = inputs.map(((name, n)) => "{json.quote(name)}:{n}").join(",")
+  "\{\"makes\":{json.quote(makes)},\"inputs\":\{{parts}},\"expected_yield_percent\":{percent}}"
+}
+
+pub fn enter_steps(client: TestClient, steps: [Text]) -> Reply {
+  client.post("/routes", "\{\"steps\":[{steps.join(",")}]}")
+}
+
+// Ore gives 50% of its mass as base. Three parts of base and one of salt give 80% as dye.
+pub fn enter_dye_route(lee: TestClient) {
+  steps = [step_json("dye", [("base", 3), ("salt", 1)], 80), step_json("base", [("ore", 1)], 50)]
+  expect enter_steps(lee, steps).status() == 201
+}

@@ -2,6 +2,7 @@
 import server/saved_state { Tx }
 import server/store
 import ./rules
+import ./steps { Step }
 import ./stock { Entry, Material }
 
 // A chemist's role is 0.
@@ -16,6 +17,7 @@ pub EntryIndexes is store.Indexes<Text, Entry> {
 pub data State {
   materials: store.Table<Text, Material> = store.Table(),  // by name
   ledger: store.Table<Text, Entry, store.InMemory, EntryIndexes> = store.Table(),
+  steps: store.Table<Text, Step> = store.Table(),  // by the material that it makes
 }
 
 pub State is store.Tables
@@ -32,7 +34,7 @@ pub State is saved_state.Stored {
 
   fn rules(before: State, after: State, edit tx: Tx) {
     // A new table won't compile until it's listed here.
-    State { materials: _, ledger: _ } = after
+    State { materials: _, ledger: _, steps: _ } = after
 
     balances = tx.keeps_rule("stock is the sum of its ledger", rules.stock_balances(before, after))
     proved require balances
