@@ -3,6 +3,7 @@
 pub const max_mg = 1_000_000_000_000  // a thousand tonnes
 
 pub type Mg = Int where 0 <= it <= max_mg
+pub type PositiveMg = Int where 1 <= it <= max_mg
 pub type MgChange = Int where -max_mg <= it <= max_mg
 
 pub type Percent = Decimal(2)

@@ -12,12 +12,14 @@ import server/saved_state
 import ./api/accounts
 import ./api/materials
 import ./api/routes
+import ./api/runs
 import ./state { database, leader_role }
 
 fn add_routes(edit router: http.Router<Text>) {
   accounts.add_routes(edit router)
   materials.add_routes(edit router)
   routes.add_routes(edit router)
+  runs.add_routes(edit router)
   router.health("/healthz", () => true)
 }
 

@@ -4,7 +4,8 @@ import server/access_test { Customer }
 import server/request_search
 import server/scenarios { TestClient }
 import ./scenes {
-  add_stock, chemist, credentials, enter_steps, step_json, leader, logged_in, with_server,
+  add_stock, claim_run, chemist, credentials, enter_steps, step_json, leader, logged_in,
+  with_server,
 }
 
 // Sends each route one request that works, for the tests below to vary.
@@ -18,23 +19,24 @@ fn set_up(name: Str) -> Customer {
   dismissed = logged_in("{name}-gone")
   _ = lee.delete("/people/{id}")
 
-  do_lab_work(name, lee)
+  do_lab_work(name, lee, worker)
   Customer {
     people: [lee, worker],
     refused: [
-      (worker, "POST PUT DELETE /* except /login /logout /me/*"),
+      (worker, "POST PUT DELETE /* except /login /logout /me/* /runs/*"),
       (dismissed, "/* except /login /healthz"),
     ],
   }
 }
 
-fn do_lab_work(name: Str, lee: TestClient) {
+fn do_lab_work(name: Str, lee: TestClient, worker: TestClient) {
   (salt, dye) = ("{name}-salt", "{name}-dye")
   _ = lee.post("/materials", json.object().put("name", salt).finish())
   _ = add_stock(lee, salt, 10)
   _ = enter_steps(lee, [step_json(dye, [(salt, 1)], 50), step_json("{name}-ink", [(dye, 1)], 50)])
   _ = lee.get("/routes/{dye}")
   _ = lee.delete("/steps/{name}-ink")
+  _ = claim_run(worker, dye, 2)
 }
 
 test "strangers see nothing, and chemists can't do a leader's work" with scenarios {

@@ -17,6 +17,19 @@ pub fn ledger_is_fixed(before: State, after: State) -> Bool {
   after.ledger.all_old_rows(before.ledger, _ => false)
 }
 
+// A Material can't have more reserved than on hand, so this keeps two runs from holding the same
+// milligram.
+pub fn portions_are_backed(before: State, after: State) -> Bool {
+  after.portions.totals_match(
+    before.portions,
+    key: portion => portion.material,
+    amount: portion => if portion.fate is :reserved { portion.mg } else { 0 },
+    totals: after.materials,
+    totals_before: before.materials,
+    total: material => material.reserved,
+  )
+}
+
 pub fn needs_no_leader(before: State, after: State) -> Bool {
   after.materials.all_changes(before.materials, (_, was, _) => was is not none)
     and after.ledger.size() == before.ledger.size()

@@ -2,7 +2,7 @@
 // were weakened or removed.
 import server/saved_state { Tx }
 import ./state { leader_role }
-import ./stock { Material }
+import ./stock { Material, Portion }
 import ./stockroom
 
 // Ids are made from the time, so each change needs its own.
@@ -48,4 +48,10 @@ test "only a leader adjusts stock" {
   broken =
     broken_by(person, (lab, tx) => stockroom.book(edit lab, edit tx, "salt", 1, :adjusted("")))
   expect (broken is none) == (person == "lee")
+}
+
+test "a run can't hold stock that isn't set aside" {
+  portion = Portion { material: "salt", step_id: "s", mg: 1 }
+  expect broken_by("ann", (lab, _) => lab.portions.insert(("r", "salt"), portion))
+    == "every portion is backed by stock"
 }

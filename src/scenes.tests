@@ -44,3 +44,22 @@ pub fn enter_dye_route(lee: TestClient) {
   steps = [step_json("dye", [("base", 3), ("salt", 1)], 80), step_json("base", [("ore", 1)], 50)]
   expect enter_steps(lee, steps).status() == 201
 }
+
+// Enters the dye route, delivers 10 g of ore and 1 g of salt, and returns the leader.
+pub fn stocked_lab() -> TestClient {
+  lee = leader()
+  enter_dye_route(lee)
+  expect add_stock(lee, "ore", 10_000).status() == 201
+  expect add_stock(lee, "salt", 1_000).status() == 201
+  lee
+}
+
+pub fn claim_run(client: TestClient, makes: Str, scale: Int) -> Reply {
+  client.post("/runs", json.object().put("makes", makes).put("scale_mg", scale).finish())
+}
+
+// What's on hand, and how much of that is reserved.
+pub fn holding(client: TestClient, material: Str) -> (Int, Int) {
+  reply = client.get("/materials/{material}")
+  (reply.int_at("on_hand_mg"), reply.int_at("reserved_mg"))
+}

@@ -2,8 +2,9 @@
 import server/saved_state { Tx }
 import server/store
 import ./rules
+import ./runs { Run }
 import ./steps { Step }
-import ./stock { Entry, Material }
+import ./stock { Entry, Material, Portion }
 
 // A chemist's role is 0.
 pub const leader_role = 1
@@ -14,10 +15,21 @@ pub EntryIndexes is store.Indexes<Text, Entry> {
   fn add_keys(edit self, _id: Text, entry: Entry) { @material.add(entry.material) }
 }
 
+// `open` has the runs that haven't ended, by what they make.
+pub data RunIndexes { open: store.Index<Text> }
+
+pub RunIndexes is store.Indexes<Text, Run> {
+  fn add_keys(edit self, _id: Text, run: Run) {
+    if run.status is :open { @open.add(run.makes) }
+  }
+}
+
 pub data State {
   materials: store.Table<Text, Material> = store.Table(),  // by name
   ledger: store.Table<Text, Entry, store.InMemory, EntryIndexes> = store.Table(),
   steps: store.Table<Text, Step> = store.Table(),  // by the material that it makes
+  runs: store.Table<Text, Run, store.InMemory, RunIndexes> = store.Table(),
+  portions: store.Table<(Text, Text), Portion> = store.Table(),  // by run and material
 }
 
 pub State is store.Tables
@@ -34,13 +46,17 @@ pub State is saved_state.Stored {
 
   fn rules(before: State, after: State, edit tx: Tx) {
     // A new table won't compile until it's listed here.
-    State { materials: _, ledger: _, steps: _ } = after
+    State { materials: _, ledger: _, steps: _, runs: _, portions: _ } = after
 
     balances = tx.keeps_rule("stock is the sum of its ledger", rules.stock_balances(before, after))
     proved require balances
 
     is_fixed = tx.keeps_rule("the ledger is never rewritten", rules.ledger_is_fixed(before, after))
     proved require is_fixed
+
+    are_backed =
+      tx.keeps_rule("every portion is backed by stock", rules.portions_are_backed(before, after))
+    proved require are_backed
 
     tx.guard_rule(
       "only a leader does a leader's work",

@@ -3,18 +3,33 @@ import error
 import server/saved_state { Tx }
 import ./amounts { max_mg, Mg, MgChange }
 import ./state { State }
-import ./stock { Cause, Entry }
+import ./stock { Cause, Entry, Material, Portion }
 
 // Adds to what's on hand, or takes from it, and writes that in the ledger.
 pub fn book(edit state: State, edit tx: Tx, name: Str, change: MgChange, take cause: Cause) {
   var material = error.found(state.materials.get(name))
-  if -change > material.on_hand {
-    fail error.conflict("only {material.on_hand} mg is in stock", code: "not_in_stock")
-  }
-
+  check_free(material, -change)
   material.on_hand = Mg.of(material.on_hand + change)
     else fail error.conflict("a stock can't be over {max_mg} mg", code: "stock_too_large")
   state.materials.put(name, material)
   entry = Entry { material: name, change, cause, author: tx.user_id, at: tx.now }
   state.ledger.insert(tx.new_id(), entry)
+}
+
+// Sets a portion aside for a run.
+pub fn reserve(edit state: State, run_id: Str, portion: Portion) {
+  var material = state.material(portion.material)
+  check_free(material, portion.mg)
+  material.reserved += portion.mg
+  state.materials.put(portion.material, material)
+  state.portions.insert((run_id, portion.material), portion)
+}
+
+fn check_free(material: Material, needed: Int) {
+  if needed > material.free() {
+    fail error.conflict(
+      "this takes {needed} mg, and only {material.free()} mg is in stock and unreserved",
+      code: "not_in_stock",
+    )
+  }
 }

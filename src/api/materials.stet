@@ -18,10 +18,15 @@ pub fn add_routes(edit router: http.Router<Text>) {
   router.write("POST /materials/:name/ledger", adjust)
 }
 
-data MaterialView is Json { name: Text, on_hand_mg: Int }
+data MaterialView is Json { name: Text, on_hand_mg: Int, reserved_mg: Int, free_mg: Int }
 
 fn view(name: Str, material: Material) -> MaterialView {
-  MaterialView { name, on_hand_mg: material.on_hand }
+  MaterialView {
+    name,
+    on_hand_mg: material.on_hand,
+    reserved_mg: material.reserved,
+    free_mg: material.free(),
+  }
 }
 
 fn list(_: SignedIn<Text>, request: Request, wanted: Paging) -> Page<MaterialView> {
