@@ -1,9 +1,9 @@
 // A run's life: it's claimed, and then reported or released.
 import error
 import server/saved_state { Tx }
-import ./amounts { PositiveMg }
+import ./amounts { Mg, PositiveMg }
 import ./runs { Run }
-import ./state { State }
+import ./state { leader_role, State }
 import ./steps
 import ./stock { Portion }
 import ./stockroom
@@ -27,4 +27,39 @@ pub fn start_run(edit state: State, edit tx: Tx, makes: Str, scale: PositiveMg) 
 
   state.runs.insert(id, Run { makes, scale, chemist: tx.user_id, claimed_at: tx.now })
   id
+}
+
+// Uses up the run's inputs, and stocks what it gave. A run that failed gave 0.
+pub fn report(edit state: State, edit tx: Tx, id: Str, obtained: Mg) {
+  run = run_to_end(state, tx, id)
+  if obtained > run.scale {
+    fail error.bad_request("this run can't give more than {run.scale} mg", code: "over_scale")
+  }
+
+  state.runs.put(id, Run { ..run, status: :reported(obtained) })
+  stockroom.settle(edit state, edit tx, id, were_used: true)
+  if obtained > 0 {
+    stockroom.book(edit state, edit tx, run.makes, obtained, :made(id))
+  }
+}
+
+// Gives up a run whose inputs haven't been touched.
+pub fn release(edit state: State, edit tx: Tx, id: Str) {
+  run = run_to_end(state, tx, id)
+  state.runs.put(id, Run { ..run, status: :released })
+  stockroom.settle(edit state, edit tx, id, were_used: false)
+}
+
+// A leader may end anyone's run, or a chemist who left would hold its inputs forever.
+fn run_to_end(state: State, tx: Tx, id: Str) -> Run {
+  run = error.found(state.runs.get(id))
+  if run.chemist != tx.user_id and tx.role < leader_role {
+    fail error.forbidden("this is someone else's run", code: "not_yours")
+  }
+
+  if run.status is not :open {
+    fail error.conflict("this run has ended", code: "already_ended")
+  }
+
+  run
 }

@@ -36,6 +36,10 @@ fn add_if_new(edit state: State, name: Str) {
 
 pub fn remove(edit state: State, product: Str) {
   _ = error.found(state.steps.get(product))
+  if state.runs.count_by(it => it.open, product) > 0 {
+    fail error.conflict("this step has open runs", code: "in_use")
+  }
+
   state.steps.remove(product)
 }
 

@@ -1,6 +1,8 @@
 // What `State.rules` asks of every change, whichever route made it. These call none of the code
 // that makes the changes, so that one slip can't be in both.
-import ./state { State }
+import server/saved_state { Tx }
+import ./runs { Run }
+import ./state { leader_role, State }
 
 pub fn stock_balances(before: State, after: State) -> Bool {
   after.ledger.totals_match(
@@ -30,8 +32,18 @@ pub fn portions_are_backed(before: State, after: State) -> Bool {
   )
 }
 
+pub fn runs_end_once(before: State, after: State, tx: Tx) -> Bool {
+  after.runs.all_changes(before.runs, (_, old_run, new_run) => {
+    now = new_run else return false
+    was = old_run else return now.status is :open and now.chemist == tx.user_id
+    was.status is :open
+      and was == Run { ..now, status: :open }
+      and (was.chemist == tx.user_id or tx.role >= leader_role)
+  })
+}
+
 pub fn needs_no_leader(before: State, after: State) -> Bool {
   after.materials.all_changes(before.materials, (_, was, _) => was is not none)
-    and after.ledger.size() == before.ledger.size()
+    and after.ledger.all_changes(before.ledger, (_, _, now) => now?.cause is not some(:adjusted(_)))
     and after.steps.all_changes(before.steps, (_, _, _) => false)
 }

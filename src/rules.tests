@@ -1,6 +1,10 @@
 // These break each rule on purpose. The routes never do, so nothing else would notice if a rule
 // were weakened or removed.
+import json
 import server/saved_state { Tx }
+import ./bench
+import ./route_book
+import ./steps { Inputs }
 import ./state { leader_role }
 import ./stock { Material, Portion }
 import ./stockroom
@@ -14,11 +18,13 @@ fn tx_for(person: Str, minute: Int) -> Tx {
   )
 }
 
-// There's 100 mg of salt.
+// There's 100 mg of salt, and Ann has claimed 5 mg of it to make dye.
 fn sample_lab() -> State {
   var lab = State {}, tx = tx_for("lee", 0)
-  lab.materials.insert("salt", Material {})
+  route_book.enter(edit lab, edit tx, "dye", json.decode<Inputs>(`{"salt":1}`), 50)
   stockroom.book(edit lab, edit tx, "salt", 100, :adjusted(""))
+  tx = tx_for("ann", 1)
+  _ = bench.start_run(edit lab, edit tx, "dye", 5)
   lab
 }
 
@@ -54,4 +60,13 @@ test "a run can't hold stock that isn't set aside" {
   portion = Portion { material: "salt", step_id: "s", mg: 1 }
   expect broken_by("ann", (lab, _) => lab.portions.insert(("r", "salt"), portion))
     == "every portion is backed by stock"
+}
+
+test "only its chemist or a leader ends a run" {
+  person = each("ann", "lee", "bo")
+  broken = broken_by(person, (lab, _) => {
+    for id in lab.runs.all().keys() { _ = lab.runs.update(id, run => run.status = :released) }
+  })
+
+  expect (broken is none) == (person != "bo")
 }

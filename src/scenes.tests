@@ -63,3 +63,17 @@ pub fn holding(client: TestClient, material: Str) -> (Int, Int) {
   reply = client.get("/materials/{material}")
   (reply.int_at("on_hand_mg"), reply.int_at("reserved_mg"))
 }
+
+// `run` is the reply to its claim.
+pub fn report_run(client: TestClient, run: Reply, mg: Int) -> Reply {
+  client.post("/runs/{run.text_at("id")}/report", json.object().put("obtained_mg", mg).finish())
+}
+
+pub fn release_run(client: TestClient, run: Reply) -> Reply {
+  client.post("/runs/{run.text_at("id")}/release", "")
+}
+
+// Claims a step, and reports it.
+pub fn run_step(client: TestClient, makes: Str, scale: Int, obtained: Int) {
+  expect report_run(client, claim_run(client, makes, scale), obtained).status() == 200
+}

@@ -58,6 +58,12 @@ pub State is saved_state.Stored {
       tx.keeps_rule("every portion is backed by stock", rules.portions_are_backed(before, after))
     proved require are_backed
 
+    end_once = tx.keeps_rule(
+      "a run ends once, by its chemist or a leader",
+      rules.runs_end_once(before, after, tx),
+    )
+    proved require end_once
+
     tx.guard_rule(
       "only a leader does a leader's work",
       tx.role >= leader_role or rules.needs_no_leader(before, after),

@@ -14,4 +14,4 @@ pub type Fate = reserved | used | returned
 // A line of the ledger. `author` is a person's id.
 pub data Entry { material: Text, change: MgChange, cause: Cause, author: Text, at: Moment }
 
-pub type Cause = adjusted(note: Text)
+pub type Cause = adjusted(note: Text) | used(run_id: Text) | made(run_id: Text)

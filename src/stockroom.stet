@@ -25,6 +25,22 @@ pub fn reserve(edit state: State, run_id: Str, portion: Portion) {
   state.portions.insert((run_id, portion.material), portion)
 }
 
+// Ends a run's hold on its portions, which have either been used up or go back on the shelf.
+pub fn settle(edit state: State, edit tx: Tx, run_id: Str, were_used: Bool) {
+  for key in state.portions.all().under(run_id).keys() {
+    portion = state.portions.get(key) else panic("the key was just listed")
+    if portion.fate is not :reserved { panic("a run is settled only once") }
+
+    var material = state.material(portion.material)
+    material.reserved -= portion.mg
+    state.materials.put(portion.material, material)
+    state.portions.put(key, Portion { ..portion, fate: if were_used { :used } else { :returned } })
+    if were_used {
+      book(edit state, edit tx, portion.material, -portion.mg, :used(run_id))
+    }
+  }
+}
+
 fn check_free(material: Material, needed: Int) {
   if needed > material.free() {
     fail error.conflict(

@@ -49,11 +49,22 @@ fn add(leader: Staff<Text>, request: Request, new: NewMaterial) -> Response {
   })
 }
 
-data EntryView is Json { change_mg: Int, cause: Text, note: Text?, author: Text, at: Moment }
+data EntryView is Json {
+  change_mg: Int,
+  cause: Text,
+  note: Text? = none,
+  run: Text? = none,
+  author: Text,
+  at: Moment,
+}
 
 fn entry_view(entry: Entry) -> EntryView {
-  :adjusted(note) = entry.cause
-  EntryView { change_mg: entry.change, cause: "adjusted", note, author: entry.author, at: entry.at }
+  Entry { change: change_mg, author, at, .. } = entry
+  match entry.cause {
+    :adjusted(note) => EntryView { change_mg, cause: "adjusted", note, author, at }
+    :used(run) => EntryView { change_mg, cause: "used", run, author, at }
+    :made(run) => EntryView { change_mg, cause: "made", run, author, at }
+  }
 }
 
 fn list_ledger(_: SignedIn<Text>, request: Request, name: Name, wanted: Paging) -> Page<EntryView> {

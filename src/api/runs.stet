@@ -15,6 +15,8 @@ pub fn add_routes(edit router: http.Router<Text>) {
   router.read("GET /runs", list)
   router.read("GET /runs/open", list_open)
   router.read("GET /runs/:id", show)
+  router.write("POST /runs/:id/report", report)
+  router.write("POST /runs/:id/release", release)
 }
 
 data RunView is Json {
@@ -56,6 +58,22 @@ fn claim_step(caller: SignedIn<Text>, request: Request, new: NewRun) -> Response
   database.write(request, caller, (state, tx) => {
     id = bench.start_run(edit state, edit tx, new.makes, new.scale_mg)
     http.json_of(201, find(state, id))
+  })
+}
+
+data Report is Json { obtained_mg: Mg }
+
+fn report(caller: SignedIn<Text>, request: Request, id: Str, sent: Report) -> Response {
+  database.write(request, caller, (state, tx) => {
+    bench.report(edit state, edit tx, id, sent.obtained_mg)
+    http.json_of(200, find(state, id))
+  })
+}
+
+fn release(caller: SignedIn<Text>, request: Request, id: Str) -> Response {
+  database.write(request, caller, (state, tx) => {
+    bench.release(edit state, edit tx, id)
+    http.json_of(200, find(state, id))
   })
 }
 

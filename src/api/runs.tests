@@ -1,6 +1,9 @@
 import tasks
 import server/scenarios
-import /src/scenes { add_stock, chemist, claim_run, holding, refusal, stocked_lab, with_server }
+import /src/scenes {
+  add_stock, release_run, report_run, chemist, claim_run, holding, refusal, stocked_lab,
+  with_server,
+}
 
 with scenarios
 
@@ -43,5 +46,67 @@ test "when three chemists claim at once and there's stock for two, two get it" {
     replies = simulate(only: [], () => tasks.map_index(3, i => claim_run(people[i], "base", 5_000)))
     expect replies.map(reply => reply.status()).sorted() == [201, 201, 409]
     expect holding(lee, "ore") == (10_000, 10_000)
+  })
+}
+
+test "a report uses up the inputs and stocks the product, once" {
+  with_server(() => {
+    (lee, ann) = (stocked_lab(), chemist("ann"))
+    run = claim_run(ann, "base", 1_000)
+    expect refusal(report_run(ann, run, 1_001)) == "400 over_scale"
+    expect report_run(ann, run, 437).text_at("status") == "reported"
+    expect refusal(report_run(ann, run, 437)) == "409 already_ended"
+    expect refusal(release_run(ann, run)) == "409 already_ended"
+    expect holding(lee, "ore") == (9_000, 0) and holding(lee, "base") == (437, 0)
+
+    ledger = lee.get("/materials/ore/ledger")
+    expect ledger.int_at("items.1.change_mg") == -1_000
+    expect ledger.text_at("items.1.run") == run.text_at("id")
+  })
+}
+
+test "a leader can release a chemist's run, and another chemist can't" {
+  with_server(() => {
+    (lee, ann, bo) = (stocked_lab(), chemist("ann"), chemist("bo"))
+    run = claim_run(ann, "base", 1_000)
+    expect refusal(release_run(bo, run)) == "403 not_yours"
+    expect refusal(report_run(bo, run, 1)) == "403 not_yours"
+    expect refusal(lee.delete("/steps/base")) == "409 in_use"
+
+    expect release_run(lee, run).text_at("status") == "released"
+    expect holding(lee, "ore") == (10_000, 0) and lee.get("/runs/open").int_at("items.size") == 0
+    expect lee.delete("/steps/base").status() == 204
+  })
+}
+
+test "when a report races with a release, the stock follows the one that wins" {
+  with_server(() => {
+    (lee, ann) = (stocked_lab(), chemist("ann"))
+    run = claim_run(ann, "base", 1_000)
+    statuses = simulate(only: [], () => tasks.map_index(2, i => {
+      if i == 0 { report_run(ann, run, 400).status() } else { release_run(lee, run).status() }
+    }))
+
+    expect statuses.sorted() == [200, 409]
+    (ore, base) = if statuses[0] == 200 { (9_000, 400) } else { (10_000, 0) }
+    expect holding(lee, "ore") == (ore, 0) and holding(lee, "base") == (base, 0)
+  })
+}
+
+test "whatever fails, an acknowledged report is kept, and a retry uses nothing twice" {
+  with_server(() => {
+    (lee, ann) = (stocked_lab(), chemist("ann"))
+    claimer = ann.with_header("idempotency-key", "claim")
+    reporter = ann.with_header("idempotency-key", "report")
+    was_acknowledged = simulate(() => {
+      run = claim_run(claimer, "base", 1_000)
+      run.end is :status(201) and report_run(reporter, run, 400).end is :status(200)
+    })
+
+    on_hand = (holding(lee, "ore").0, holding(lee, "base").0)
+    expect on_hand == (9_000, 400) or (on_hand == (10_000, 0) and not was_acknowledged)
+
+    expect report_run(reporter, claim_run(claimer, "base", 1_000), 400).status() == 200
+    expect holding(lee, "ore") == (9_000, 0) and holding(lee, "base") == (400, 0)
   })
 }
