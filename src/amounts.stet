@@ -8,5 +8,7 @@ pub type MgChange = Int where -max_mg <= it <= max_mg
 
 pub type Percent = Decimal(2)
 
+pub const whole = 10_000  // 100%, in a Percent's units
+
 // The part of a step's input, by mass, that becomes product.
 pub type Yield = Percent where 0 < it <= 100

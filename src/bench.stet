@@ -4,7 +4,7 @@ import server/saved_state { Tx }
 import ./amounts { Mg, PositiveMg }
 import ./runs { Run }
 import ./state { leader_role, State }
-import ./steps
+import ./steps { Step }
 import ./stock { Portion }
 import ./stockroom
 
@@ -41,6 +41,9 @@ pub fn report(edit state: State, edit tx: Tx, id: Str, obtained: Mg) {
   if obtained > 0 {
     stockroom.book(edit state, edit tx, run.makes, obtained, :made(id))
   }
+
+  step = state.steps.get(run.makes) else panic("a step isn't removed while it has open runs")
+  state.steps.put(run.makes, Step { ..step, history: step.history.with_run(run.scale, obtained) })
 }
 
 // Gives up a run whose inputs haven't been touched.

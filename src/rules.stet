@@ -3,6 +3,7 @@
 import server/saved_state { Tx }
 import ./runs { Run }
 import ./state { leader_role, State }
+import ./steps { Step }
 
 pub fn stock_balances(before: State, after: State) -> Bool {
   after.ledger.totals_match(
@@ -45,5 +46,9 @@ pub fn runs_end_once(before: State, after: State, tx: Tx) -> Bool {
 pub fn needs_no_leader(before: State, after: State) -> Bool {
   after.materials.all_changes(before.materials, (_, was, _) => was is not none)
     and after.ledger.all_changes(before.ledger, (_, _, now) => now?.cause is not some(:adjusted(_)))
-    and after.steps.all_changes(before.steps, (_, _, _) => false)
+    and after.steps.all_changes(before.steps, (_, old_step, new_step) => {
+      old_step is some(was)
+        and new_step is some(now)
+        and was == Step { ..now, history: was.history }
+    })
 }

@@ -1,5 +1,5 @@
 // A step turns its inputs into one product.
-import ./amounts { Mg, Yield }
+import ./amounts { Mg, Percent, PositiveMg, whole, Yield }
 import ./names { Name }
 
 pub const max_inputs = 20
@@ -9,7 +9,35 @@ pub type Parts = Int where 1 <= it <= 1_000_000
 pub type Inputs = Map<Name, Parts> where 1 <= it.size <= max_inputs
 
 // `id` tells a step from an earlier one that made the same product.
-pub data Step { id: Text, inputs: Inputs, expected_yield: Yield }
+pub data Step { id: Text, inputs: Inputs, expected_yield: Yield, history: History = History {} }
+
+// The totals of a step's reported runs, including those that failed.
+pub data History { runs: Int = 0, scale: Int = 0, obtained: Int = 0 }
+  where 0 <= runs <= scale and 0 <= obtained <= scale
+
+pub fn History.with_run(self, scale: PositiveMg, obtained: Mg) -> History {
+  require obtained <= scale
+
+  History { runs: @runs + 1, scale: @scale + scale, obtained: @obtained + obtained }
+}
+
+pub fn Step.has_succeeded(self) -> Bool { @history.obtained > 0 }
+
+// The yield to plan by. Runs are weighed by their scale, and the leader's figure counts as one more
+// run of average size. It's rounded up, so that it never reaches 0 and a plan always exists.
+pub fn Step.estimated_yield(self) -> Yield {
+  claim if @history.runs == 0 { result == @expected_yield }
+
+  // Poor results never raise the estimate, and good ones never lower it.
+  spec surplus = @history.obtained * whole - @history.scale * @expected_yield.units
+  claim if surplus <= 0 { result <= @expected_yield }
+  claim if surplus >= 0 { result >= @expected_yield }
+
+  History { runs, scale, obtained } = @history
+  if runs == 0 { return @expected_yield }
+  observed = whole.mul_div(obtained, scale, :floor) else panic("a yield is at most 100%")
+  Percent.units((@expected_yield.units + runs * observed).ceil_div(runs + 1))
+}
 
 pub fn Step.total_parts(self) -> Int { @inputs.values().sum() }
 

@@ -16,14 +16,29 @@ pub fn add_routes(edit router: http.Router<Text>) {
   router.write("DELETE /steps/:product", remove)
 }
 
-data StepView is Json { makes: Text, inputs: Inputs, expected_yield_percent: Yield }
+data StepView is Json {
+  makes: Text,
+  inputs: Inputs,
+  expected_yield_percent: Yield,
+  estimated_yield_percent: Yield,
+  runs_reported: Int,
+  has_succeeded: Bool,
+}
+
 data RouteView is Json { steps: List<StepView> }
 
 // The steps that make these materials. One that has to be bought has none.
 fn view(state: State, materials: [Text]) -> RouteView {
   steps = materials.filter_map(makes => {
     step = try state.steps.get(makes)
-    StepView { makes, inputs: step.inputs, expected_yield_percent: step.expected_yield }
+    StepView {
+      makes,
+      inputs: step.inputs,
+      expected_yield_percent: step.expected_yield,
+      estimated_yield_percent: step.estimated_yield(),
+      runs_reported: step.history.runs,
+      has_succeeded: step.has_succeeded(),
+    }
   })
 
   RouteView { steps }

@@ -1,5 +1,7 @@
 import server/scenarios
-import /src/scenes { enter_dye_route, enter_steps, leader, refusal, step_json, with_server }
+import /src/scenes {
+  enter_dye_route, enter_steps, leader, refusal, run_step, stocked_lab, step_json, with_server,
+}
 
 with scenarios
 
@@ -59,5 +61,21 @@ test "a step's yield can be revised, but other inputs take a new step" {
     expect refusal(enter_steps(lee, [shortcut])) == "409 already_made"
     expect lee.delete("/steps/dye").status() == 204
     expect enter_steps(lee, [shortcut]).status() == 201
+  })
+}
+
+test "reports update the estimate, which outlasts a revised yield but not a new step" {
+  with_server(() => {
+    lee = stocked_lab()
+    run_step(lee, "base", 1_000, 300)
+    expect lee.get("/routes/base").json_at("steps.0.estimated_yield_percent") == "40.00"
+
+    revised = [step_json("base", [("ore", 1)], 20)]
+    expect enter_steps(lee, revised).json_at("steps.0.estimated_yield_percent") == "25.00"
+
+    _ = lee.delete("/steps/base")
+    fresh = enter_steps(lee, revised)
+    expect fresh.json_at("steps.0.estimated_yield_percent") == "20.00"
+    expect fresh.json_at("steps.0.has_succeeded") == "false"
   })
 }
