@@ -12,3 +12,5 @@ pub const whole = 10_000  // 100%, in a Percent's units
 
 // The part of a step's input, by mass, that becomes product.
 pub type Yield = Percent where 0 < it <= 100
+
+pub type Share = Percent where 0 <= it <= 100

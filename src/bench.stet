@@ -20,13 +20,27 @@ pub fn start_run(edit state: State, edit tx: Tx, makes: Str, scale: PositiveMg) 
   id = tx.new_id()
   for material, parts in step.inputs {
     mg = steps.input_at(scale, parts, step.total_parts())
-    stockroom.reserve(edit state, id, Portion { material, step_id: step.id, mg }) catch e {
+    take_input(edit state, id, step, material, mg) catch e {
       fail error.with_field(e, "inputs.{material}")
     }
   }
 
   state.runs.insert(id, Run { makes, scale, chemist: tx.user_id, claimed_at: tx.now })
   id
+}
+
+fn take_input(edit state: State, run_id: Str, step: Step, material: Str, mg: Mg) {
+  limit = state.usable_by(step, material)
+
+  // More than is free is refused as not in stock, since a larger share wouldn't help.
+  if limit < mg <= state.material(material).free() {
+    fail error.conflict(
+      "this takes {mg} mg, and until the step succeeds it may have only {limit} mg more",
+      code: "over_trial_share",
+    )
+  }
+
+  stockroom.reserve(edit state, run_id, Portion { material, step_id: step.id, mg })
 }
 
 // Uses up the run's inputs, and stocks what it gave. A run that failed gave 0.

@@ -4,8 +4,8 @@ import server/access_test { Customer }
 import server/request_search
 import server/scenarios { TestClient }
 import ./scenes {
-  add_stock, release_run, report_run, claim_run, chemist, credentials, enter_steps, step_json,
-  leader, logged_in, with_server,
+  add_stock, set_share, release_run, report_run, claim_run, chemist, credentials, enter_steps,
+  step_json, leader, logged_in, with_server,
 }
 
 // Sends each route one request that works, for the tests below to vary.
@@ -33,6 +33,8 @@ fn do_lab_work(name: Str, lee: TestClient, worker: TestClient) {
   (salt, dye) = ("{name}-salt", "{name}-dye")
   _ = lee.post("/materials", json.object().put("name", salt).finish())
   _ = add_stock(lee, salt, 10)
+  _ = lee.delete("/materials/{salt}/trial-share")
+  set_share(lee, salt, 80)
   _ = enter_steps(lee, [step_json(dye, [(salt, 1)], 50), step_json("{name}-ink", [(dye, 1)], 50)])
   _ = lee.get("/routes/{dye}")
   _ = lee.delete("/steps/{name}-ink")

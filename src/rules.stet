@@ -4,6 +4,7 @@ import server/saved_state { Tx }
 import ./runs { Run }
 import ./state { leader_role, State }
 import ./steps { Step }
+import ./stock { Material }
 
 pub fn stock_balances(before: State, after: State) -> Bool {
   after.ledger.totals_match(
@@ -33,6 +34,34 @@ pub fn portions_are_backed(before: State, after: State) -> Bool {
   )
 }
 
+pub fn draws_add_up(before: State, after: State) -> Bool {
+  after.portions.totals_match(
+    before.portions,
+    key: portion => (portion.step_id, portion.material),
+    amount: portion => if portion.fate is :returned { 0 } else { portion.mg },
+    totals: after.drawn,
+    totals_before: before.drawn,
+    total: mg => mg,
+  )
+}
+
+// After a claim by a step that has never succeeded, what the step has drawn of each scarce input is
+// within its share of that plus what's still free.
+pub fn trials_keep_to_share(before: State, after: State) -> Bool {
+  after.portions.all_changes(before.portions, ((run_id, name), was, _) => {
+    if was is not none { return true }
+    run = after.runs.get(run_id) else return false
+    step = after.steps.get(run.makes) else return false
+    material = after.materials.get(name) else return false
+    step.history.obtained > 0 or is_within_share(material, after.drawn.get((step.id, name)) else 0)
+  })
+}
+
+pub fn is_within_share(material: Material, drawn: Int) -> Bool {
+  share = material.trial_share else return true
+  i128(drawn) * 10_000 <= (i128(drawn) + material.on_hand - material.reserved) * share.units
+}
+
 pub fn runs_end_once(before: State, after: State, tx: Tx) -> Bool {
   after.runs.all_changes(before.runs, (_, old_run, new_run) => {
     now = new_run else return false
@@ -44,7 +73,9 @@ pub fn runs_end_once(before: State, after: State, tx: Tx) -> Bool {
 }
 
 pub fn needs_no_leader(before: State, after: State) -> Bool {
-  after.materials.all_changes(before.materials, (_, was, _) => was is not none)
+  after.materials.all_changes(before.materials, (_, old_material, new_material) => {
+    old_material is some(was) and new_material is some(now) and was.trial_share == now.trial_share
+  })
     and after.ledger.all_changes(before.ledger, (_, _, now) => now?.cause is not some(:adjusted(_)))
     and after.steps.all_changes(before.steps, (_, old_step, new_step) => {
       old_step is some(was)

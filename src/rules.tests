@@ -2,6 +2,7 @@
 // were weakened or removed.
 import json
 import server/saved_state { Tx }
+import ./amounts { Share }
 import ./bench
 import ./route_book
 import ./steps { Inputs }
@@ -69,4 +70,32 @@ test "only its chemist or a leader ends a run" {
   })
 
   expect (broken is none) == (person != "bo")
+}
+
+test "a trial can't end up with more than its share" {
+  share: Share = each(9.99, 10)
+  broken = broken_by("lee", (lab, tx) => {
+    _ = bench.start_run(edit lab, edit tx, "dye", 5)
+    _ = lab.materials.update("salt", salt => salt.trial_share = share)
+  })
+
+  expect broken == if share < 10 { "trials keep to their share" } else { none }
+}
+
+test "what a step has drawn can't be forgotten" {
+  expect broken_by("lee", (lab, _) => { _ = lab.drawn.remove_range(:all) })
+    == "a step's draws add up"
+}
+
+test "only a leader sets a trial share or an expected yield" {
+  (person, is_share) = (each("lee", "ann"), each(true, false))
+  broken = broken_by(person, (lab, _) => {
+    if is_share {
+      _ = lab.materials.update("salt", salt => salt.trial_share = 50)
+    } else {
+      _ = lab.steps.update("dye", step => step.expected_yield = 99)
+    }
+  })
+
+  expect (broken is none) == (person == "lee")
 }

@@ -77,3 +77,8 @@ pub fn release_run(client: TestClient, run: Reply) -> Reply {
 pub fn run_step(client: TestClient, makes: Str, scale: Int, obtained: Int) {
   expect report_run(client, claim_run(client, makes, scale), obtained).status() == 200
 }
+
+pub fn set_share(client: TestClient, material: Str, percent: Int) {
+  share = json.object().put("percent", percent).finish()
+  expect client.put("/materials/{material}/trial-share", share).status() == 200
+}

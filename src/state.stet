@@ -1,6 +1,7 @@
 // The stored data, and the rules that every change to it has to pass.
 import server/saved_state { Tx }
 import server/store
+import ./amounts { Mg }
 import ./rules
 import ./runs { Run }
 import ./steps { Step }
@@ -30,6 +31,9 @@ pub data State {
   steps: store.Table<Text, Step> = store.Table(),  // by the material that it makes
   runs: store.Table<Text, Run, store.InMemory, RunIndexes> = store.Table(),
   portions: store.Table<(Text, Text), Portion> = store.Table(),  // by run and material
+
+  // All that a step has reserved or used of an input, by the step's id and the material.
+  drawn: store.Table<(Text, Text), Int> = store.Table(),
 }
 
 pub State is store.Tables
@@ -39,6 +43,20 @@ pub fn State.material(self, name: Str) -> Material {
   @materials.get(name) else panic("a material that's referred to exists")
 }
 
+pub fn State.drawn_by(self, step_id: Str, material: Str) -> Int {
+  @drawn.get((step_id, material)) else 0
+}
+
+// The most of an input that a step may claim now.
+pub fn State.usable_by(self, step: Step, input: Str) -> Mg {
+  material = @material(input)
+  if step.has_succeeded() {
+    material.free()
+  } else {
+    material.left_for_trials(@drawn_by(step.id, input))
+  }
+}
+
 pub const database = saved_state.Database<State>.new()
 
 pub State is saved_state.Stored {
@@ -46,7 +64,7 @@ pub State is saved_state.Stored {
 
   fn rules(before: State, after: State, edit tx: Tx) {
     // A new table won't compile until it's listed here.
-    State { materials: _, ledger: _, steps: _, runs: _, portions: _ } = after
+    State { materials: _, ledger: _, steps: _, runs: _, portions: _, drawn: _ } = after
 
     balances = tx.keeps_rule("stock is the sum of its ledger", rules.stock_balances(before, after))
     proved require balances
@@ -57,6 +75,13 @@ pub State is saved_state.Stored {
     are_backed =
       tx.keeps_rule("every portion is backed by stock", rules.portions_are_backed(before, after))
     proved require are_backed
+
+    add_up = tx.keeps_rule("a step's draws add up", rules.draws_add_up(before, after))
+    proved require add_up
+
+    are_small =
+      tx.keeps_rule("trials keep to their share", rules.trials_keep_to_share(before, after))
+    proved require are_small
 
     end_once = tx.keeps_rule(
       "a run ends once, by its chemist or a leader",

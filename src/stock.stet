@@ -1,10 +1,36 @@
 // What the lab holds of each material, and the ledger that accounts for it.
-import ./amounts { Mg, MgChange }
+import ./amounts { Mg, MgChange, Share, whole }
 
-// `reserved` is the part of `on_hand` that open runs have claimed.
-pub data Material { on_hand: Mg = 0, reserved: Mg = 0 } where reserved <= on_hand
+// `reserved` is the part of `on_hand` that open runs have claimed. A material is scarce if it has a
+// `trial_share`.
+pub data Material { on_hand: Mg = 0, reserved: Mg = 0, trial_share: Share? = none }
+  where reserved <= on_hand
 
 pub fn Material.free(self) -> Mg { @on_hand - @reserved }
+
+// The most that a step which has never succeeded may still claim, if it has `drawn` this much
+// already. The share is taken of the stock that would be free if the step had never been tried, so
+// neither splitting a claim nor failing again and again gets it any more.
+pub fn Material.left_for_trials(self, drawn: Int) -> Mg {
+  require drawn >= 0
+  claim result <= @free()
+  claim if @trial_share is none { result == @free() }
+  claim if @trial_share is some(share) {
+    every mg in 1..=@free() {
+      (mg <= result) == ((drawn + mg) * whole <= (drawn + @free()) * share.units)
+    }
+  }
+
+  // Trials can't take the last of a scarce material.
+  claim if @trial_share is some(share) and share < 100 and @free() > 0 { result < @free() }
+
+  share = @trial_share else return @free()
+  allowed =
+    (drawn + @free()).mul_div(share.units, whole, :floor) else panic("a share is at most 100%")
+
+  // The step is over its share if the stock or the share has fallen since it drew.
+  max(allowed - drawn, 0)
+}
 
 // What one run claimed of one input.
 pub data Portion { material: Text, step_id: Text, mg: Mg, fate: Fate = :reserved }

@@ -23,6 +23,7 @@ pub fn reserve(edit state: State, run_id: Str, portion: Portion) {
   material.reserved += portion.mg
   state.materials.put(portion.material, material)
   state.portions.insert((run_id, portion.material), portion)
+  add_to_drawn(edit state, portion, portion.mg)
 }
 
 // Ends a run's hold on its portions, which have either been used up or go back on the shelf.
@@ -37,8 +38,15 @@ pub fn settle(edit state: State, edit tx: Tx, run_id: Str, were_used: Bool) {
     state.portions.put(key, Portion { ..portion, fate: if were_used { :used } else { :returned } })
     if were_used {
       book(edit state, edit tx, portion.material, -portion.mg, :used(run_id))
+    } else {
+      add_to_drawn(edit state, portion, -portion.mg)
     }
   }
+}
+
+fn add_to_drawn(edit state: State, portion: Portion, change: MgChange) {
+  total = state.drawn_by(portion.step_id, portion.material) + change
+  state.drawn.put((portion.step_id, portion.material), total)
 }
 
 fn check_free(material: Material, needed: Int) {

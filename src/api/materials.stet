@@ -3,7 +3,7 @@ import error
 import json { Json }
 import server/http { Request, Response, SignedIn, Staff }
 import server/verbs { Verbs }
-import /src/amounts { MgChange }
+import /src/amounts { MgChange, Share }
 import /src/names { Name }
 import /src/state { database }
 import /src/stock { Entry, Material }
@@ -16,9 +16,17 @@ pub fn add_routes(edit router: http.Router<Text>) {
   router.read("GET /materials/:name", show)
   router.read("GET /materials/:name/ledger", list_ledger)
   router.write("POST /materials/:name/ledger", adjust)
+  router.write("PUT /materials/:name/trial-share", mark_scarce)
+  router.write("DELETE /materials/:name/trial-share", mark_plentiful)
 }
 
-data MaterialView is Json { name: Text, on_hand_mg: Int, reserved_mg: Int, free_mg: Int }
+data MaterialView is Json {
+  name: Text,
+  on_hand_mg: Int,
+  reserved_mg: Int,
+  free_mg: Int,
+  trial_share_percent: Share?,
+}
 
 fn view(name: Str, material: Material) -> MaterialView {
   MaterialView {
@@ -26,6 +34,7 @@ fn view(name: Str, material: Material) -> MaterialView {
     on_hand_mg: material.on_hand,
     reserved_mg: material.reserved,
     free_mg: material.free(),
+    trial_share_percent: material.trial_share,
   }
 }
 
@@ -46,6 +55,24 @@ fn add(leader: Staff<Text>, request: Request, new: NewMaterial) -> Response {
     if state.materials.has(new.name) { fail error.conflict("that name is in use", code: "taken") }
     state.materials.insert(new.name, Material {})
     http.json_of(201, view(new.name, Material {}))
+  })
+}
+
+data TrialShare is Json { percent: Share }
+
+fn mark_scarce(leader: Staff<Text>, request: Request, name: Name, share: TrialShare) -> Response {
+  set_trial_share(leader, request, name, share.percent)
+}
+
+fn mark_plentiful(leader: Staff<Text>, request: Request, name: Name) -> Response {
+  set_trial_share(leader, request, name, none)
+}
+
+fn set_trial_share(leader: Staff<Text>, request: Request, name: Name, share: Share?) -> Response {
+  database.write(request, leader, (state, _) => {
+    material = Material { ..error.found(state.materials.get(name)), trial_share: share }
+    state.materials.put(name, material)
+    http.json_of(200, view(name, material))
   })
 }
 

@@ -1,8 +1,8 @@
 import tasks
 import server/scenarios
 import /src/scenes {
-  add_stock, release_run, report_run, chemist, claim_run, holding, refusal, stocked_lab,
-  with_server,
+  add_stock, set_share, run_step, release_run, report_run, chemist, claim_run, holding, refusal,
+  stocked_lab, with_server,
 }
 
 with scenarios
@@ -108,5 +108,47 @@ test "whatever fails, an acknowledged report is kept, and a retry uses nothing t
 
     expect report_run(reporter, claim_run(claimer, "base", 1_000), 400).status() == 200
     expect holding(lee, "ore") == (9_000, 0) and holding(lee, "base") == (400, 0)
+  })
+}
+
+test "an untried step gets only the trial share, until it succeeds" {
+  with_server(() => {
+    (lee, ann) = (stocked_lab(), chemist("ann"))
+    set_share(lee, "ore", 10)
+    expect refusal(claim_run(ann, "base", 1_001)) == "409 over_trial_share"
+    expect refusal(claim_run(lee, "base", 1_001)) == "409 over_trial_share"
+
+    // A released claim doesn't count against the share.
+    _ = release_run(ann, claim_run(ann, "base", 1_000))
+    run_step(ann, "base", 1_000, 450)
+    expect claim_run(ann, "base", 9_000).status() == 201
+  })
+}
+
+test "failed trials use up the share, until the leader raises it or lifts it" {
+  with_server(() => {
+    (lee, ann) = (stocked_lab(), chemist("ann"))
+    set_share(lee, "ore", 10)
+    run_step(ann, "base", 600, 0)
+    expect refusal(claim_run(ann, "base", 401)) == "409 over_trial_share"
+    run_step(ann, "base", 400, 0)
+    expect refusal(claim_run(ann, "base", 1)) == "409 over_trial_share"
+
+    set_share(lee, "ore", 15)
+    expect refusal(claim_run(ann, "base", 501)) == "409 over_trial_share"
+    expect claim_run(ann, "base", 500).status() == 201
+
+    _ = lee.delete("/materials/ore/trial-share")
+    expect claim_run(ann, "base", 8_500).status() == 201
+  })
+}
+
+test "chemists who claim at once have one trial share between them" {
+  with_server(() => {
+    lee = stocked_lab()
+    set_share(lee, "ore", 10)
+    people = ["ann", "bo", "cy"].map(name => chemist(name))
+    replies = simulate(only: [], () => tasks.map_index(3, i => claim_run(people[i], "base", 500)))
+    expect replies.map(reply => reply.status()).sorted() == [201, 201, 409]
   })
 }
