@@ -1,5 +1,5 @@
 // A step turns its inputs into one product.
-import ./amounts { Mg, Percent, PositiveMg, whole, Yield }
+import ./amounts { max_mg, Mg, Percent, PositiveMg, whole, Yield }
 import ./names { Name }
 
 pub const max_inputs = 20
@@ -53,3 +53,22 @@ pub fn input_at(scale: Mg, parts: Parts, total_parts: Int) -> Mg {
 
 expect input_at(1_000, 3, 4) == 750
 expect input_at(1_001, 1, 4) == 251
+
+// What a run at this scale should give.
+pub fn product_at(scale: Mg, estimate: Yield) -> Mg {
+  claim result * whole <= scale * estimate.units < (result + 1) * whole
+
+  scale * estimate.units / whole
+}
+
+// The smallest scale that should give this much product, or none if no run could be that large.
+pub fn scale_for(product: Int, estimate: Yield) -> PositiveMg? {
+  require product > 0
+  claim (result is none) == (product_at(max_mg, estimate) < product)
+  claim if result is some(scale) {
+    product_at(scale - 1, estimate) < product and product_at(scale, estimate) == product
+  }
+
+  if product > max_mg { return none }
+  PositiveMg.of((product * whole).ceil_div(estimate.units))
+}

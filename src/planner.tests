@@ -1,0 +1,71 @@
+fn made(supply: Int, estimate: Yield, inputs: [(Size, Parts)]) -> Node {
+  feeds = inputs.map(((node, parts)) => Feed { node, parts })
+  Node { supply, recipe: Recipe { estimate, feeds, total_parts: feeds.sum(feed => feed.parts) } }
+}
+
+test "stock of an intermediate shrinks the jobs before it" {
+  nodes = [Node { supply: 100 }, made(250, 50, [(0, 1)]), made(0, 80, [(1, 1)])]
+  expect plan(nodes, [0, 0, 800]) == [
+    Order { node: 2, shortfall: 800, scale: 1_000 },
+    Order { node: 1, shortfall: 750, scale: 1_500 },
+    Order { node: 0, shortfall: 1_400, scale: none },
+  ]
+}
+
+test "a hopeless route asks for the largest run, and doesn't overflow" {
+  nodes =
+    List.filled_by(50, i => if i == 0 { Node { supply: 0 } } else { made(0, 0.01, [(i - 1, 1)]) })
+  orders = plan(nodes, List.filled(50, max_mg))
+  expect orders.count(order => order.scale == max_mg) == 49
+}
+
+type Small = Int where 0 <= it <= 300
+type SmallParts = Int where 0 <= it <= 5
+
+// `parts` has the proportion of each earlier material that goes into this one.
+data Sketch { supply: Small, wanted: Small, estimate: Yield, parts: [SmallParts; 5] }
+  where estimate >= 5
+
+type Sketches = List<Sketch> where it.size <= 6
+
+fn nodes_of(sketches: [Sketch]) -> List<Node> {
+  List.filled_by(sketches.size, at => {
+    Sketch { supply, estimate, parts, .. } = sketches[at]
+    var inputs = List<(Size, Parts)>()
+    for i in 0..at {
+      if parts[i] > 0 { inputs.push((i, parts[i])) }
+    }
+
+    if inputs.is_empty() { Node { supply } } else { made(supply, estimate, inputs) }
+  })
+}
+
+// The lab's side of a plan: it buys, and runs each job at exactly its estimated yield. Returns the
+// stock afterward, or none if a job lacked an input.
+fn carry_out(nodes: [Node], orders: [Order]) -> List<Int>? {
+  var stock = nodes.map(node => node.supply)
+  for order in reverse orders {
+    recipe = nodes[order.node].recipe else {
+      stock[order.node] += order.shortfall
+      continue
+    }
+
+    scale = try order.scale
+    for feed in recipe.feeds {
+      stock[feed.node] -= (scale * feed.parts + recipe.total_parts - 1) / recipe.total_parts
+      if stock[feed.node] < 0 { return none }
+    }
+
+    stock[order.node] += scale * recipe.estimate.units / 10_000
+  }
+
+  stock
+}
+
+test "a plan reaches each wanted amount, with nothing over of what it orders" (sketches: Sketches) {
+  (nodes, wanted) = (nodes_of(sketches), sketches.map(sketch => Int(sketch.wanted)))
+  orders = plan(nodes, wanted)
+  stock = carry_out(nodes, orders) else panic("a job lacked an input")
+  for at, amount in wanted { expect stock[at] >= amount }
+  for order in orders { expect stock[order.node] == wanted[order.node] }
+}
