@@ -10,6 +10,7 @@ import server/http
 import server/members
 import server/saved_state
 import ./api/accounts
+import ./api/goals
 import ./api/materials
 import ./api/routes
 import ./api/runs
@@ -20,6 +21,7 @@ fn add_routes(edit router: http.Router<Text>) {
   materials.add_routes(edit router)
   routes.add_routes(edit router)
   runs.add_routes(edit router)
+  goals.add_routes(edit router)
   router.health("/healthz", () => true)
 }
 

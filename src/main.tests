@@ -4,8 +4,8 @@ import server/access_test { Customer }
 import server/request_search
 import server/scenarios { TestClient }
 import ./scenes {
-  add_stock, set_share, release_run, report_run, claim_run, chemist, credentials, enter_steps,
-  step_json, leader, logged_in, with_server,
+  add_stock, set_goal, set_share, release_run, report_run, claim_run, chemist, credentials,
+  enter_steps, step_json, leader, logged_in, with_server,
 }
 
 // Sends each route one request that works, for the tests below to vary.
@@ -38,6 +38,9 @@ fn do_lab_work(name: Str, lee: TestClient, worker: TestClient) {
   _ = enter_steps(lee, [step_json(dye, [(salt, 1)], 50), step_json("{name}-ink", [(dye, 1)], 50)])
   _ = lee.get("/routes/{dye}")
   _ = lee.delete("/steps/{name}-ink")
+  set_goal(lee, salt, 1)
+  _ = lee.delete("/goals/{salt}")
+  set_goal(lee, dye, 4)
   _ = release_run(worker, claim_run(worker, dye, 2))
   _ = report_run(worker, claim_run(worker, dye, 2), 0)
   _ = claim_run(worker, dye, 2)

@@ -77,6 +77,7 @@ pub fn needs_no_leader(before: State, after: State) -> Bool {
     old_material is some(was) and new_material is some(now) and was.trial_share == now.trial_share
   })
     and after.ledger.all_changes(before.ledger, (_, _, now) => now?.cause is not some(:adjusted(_)))
+    and after.goals.all_changes(before.goals, (_, _, _) => false)
     and after.steps.all_changes(before.steps, (_, old_step, new_step) => {
       old_step is some(was)
         and new_step is some(now)

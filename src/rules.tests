@@ -6,7 +6,7 @@ import ./amounts { Share }
 import ./bench
 import ./route_book
 import ./steps { Inputs }
-import ./state { leader_role }
+import ./state { Goal, leader_role }
 import ./stock { Material, Portion }
 import ./stockroom
 
@@ -97,5 +97,11 @@ test "only a leader sets a trial share or an expected yield" {
     }
   })
 
+  expect (broken is none) == (person == "lee")
+}
+
+test "only a leader sets a goal" {
+  person = each("lee", "ann")
+  broken = broken_by(person, (lab, _) => lab.goals.put("dye", Goal { id: "g", wanted: 1 }))
   expect (broken is none) == (person == "lee")
 }

@@ -82,3 +82,7 @@ pub fn set_share(client: TestClient, material: Str, percent: Int) {
   share = json.object().put("percent", percent).finish()
   expect client.put("/materials/{material}/trial-share", share).status() == 200
 }
+
+pub fn set_goal(client: TestClient, product: Str, mg: Int) {
+  expect client.put("/goals/{product}", json.object().put("wanted_mg", mg).finish()).status() == 204
+}

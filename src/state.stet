@@ -1,7 +1,7 @@
 // The stored data, and the rules that every change to it has to pass.
 import server/saved_state { Tx }
 import server/store
-import ./amounts { Mg }
+import ./amounts { Mg, PositiveMg }
 import ./rules
 import ./runs { Run }
 import ./steps { Step }
@@ -25,10 +25,15 @@ pub RunIndexes is store.Indexes<Text, Run> {
   }
 }
 
+// How much of a product the leader wants to have in stock. Ids rise, so they put goals in order of
+// age.
+pub data Goal { id: Text, wanted: PositiveMg }
+
 pub data State {
   materials: store.Table<Text, Material> = store.Table(),  // by name
   ledger: store.Table<Text, Entry, store.InMemory, EntryIndexes> = store.Table(),
   steps: store.Table<Text, Step> = store.Table(),  // by the material that it makes
+  goals: store.Table<Text, Goal> = store.Table(),  // by product
   runs: store.Table<Text, Run, store.InMemory, RunIndexes> = store.Table(),
   portions: store.Table<(Text, Text), Portion> = store.Table(),  // by run and material
 
@@ -64,7 +69,7 @@ pub State is saved_state.Stored {
 
   fn rules(before: State, after: State, edit tx: Tx) {
     // A new table won't compile until it's listed here.
-    State { materials: _, ledger: _, steps: _, runs: _, portions: _, drawn: _ } = after
+    State { materials: _, ledger: _, steps: _, goals: _, runs: _, portions: _, drawn: _ } = after
 
     balances = tx.keeps_rule("stock is the sum of its ledger", rules.stock_balances(before, after))
     proved require balances

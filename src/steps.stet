@@ -54,6 +54,15 @@ pub fn input_at(scale: Mg, parts: Parts, total_parts: Int) -> Mg {
 expect input_at(1_000, 3, 4) == 750
 expect input_at(1_001, 1, 4) == 251
 
+// The largest scale, up to `scale`, that takes no more of an input than is `usable`.
+pub fn scale_within(scale: Mg, usable: Mg, parts: Parts, total_parts: Int) -> Mg {
+  require parts <= total_parts
+  claim result <= scale and input_at(result, parts, total_parts) <= usable
+  claim if result < scale { input_at(result + 1, parts, total_parts) > usable }
+
+  if input_at(scale, parts, total_parts) <= usable { scale } else { usable * total_parts / parts }
+}
+
 // What a run at this scale should give.
 pub fn product_at(scale: Mg, estimate: Yield) -> Mg {
   claim result * whole <= scale * estimate.units < (result + 1) * whole

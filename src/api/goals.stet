@@ -1,0 +1,44 @@
+// The leader's goals, and the board that they lead to.
+import error
+import json { Json }
+import server/http { Request, Response, SignedIn, Staff }
+import server/verbs { Verbs }
+import /src/amounts { PositiveMg }
+import /src/board { Board }
+import /src/names { Name }
+import /src/state { database, Goal }
+
+const max_goals = 100
+
+pub fn add_routes(edit router: http.Router<Text>) {
+  router.write("PUT /goals/:product", set)
+  router.write("DELETE /goals/:product", remove)
+  router.read("GET /board", show_board)
+}
+
+data Wanted is Json { wanted_mg: PositiveMg }
+
+fn set(leader: Staff<Text>, request: Request, product: Name, sent: Wanted) -> Response {
+  database.write(request, leader, (state, tx) => {
+    _ = error.found(state.materials.get(product))
+    id = state.goals.get(product)?.id else tx.new_id()
+    state.goals.put(product, Goal { id, wanted: sent.wanted_mg })
+    if state.goals.size() > max_goals {
+      fail error.conflict("a lab has at most {max_goals} goals", code: "too_many_goals")
+    }
+
+    http.empty(204)
+  })
+}
+
+fn remove(leader: Staff<Text>, request: Request, product: Name) -> Response {
+  database.write(request, leader, (state, _) => {
+    _ = error.found(state.goals.get(product))
+    state.goals.remove(product)
+    http.empty(204)
+  })
+}
+
+fn show_board(_: SignedIn<Text>, request: Request) -> Board {
+  database.read(request, state => board.draw_up(state))
+}

@@ -1,0 +1,86 @@
+import server/scenarios { TestClient }
+import /src/scenes {
+  add_stock, chemist, claim_run, enter_steps, release_run, report_run, run_step, set_goal,
+  set_share, step_json, stocked_lab, with_server,
+}
+
+with scenarios
+
+fn board_for(client: TestClient) -> Board { json.decode<Board>(client.get("/board").body) }
+
+// Each job's product, status, claimable scale and whole scale.
+fn jobs_for(client: TestClient) -> List<Text> {
+  board_for(client).jobs
+    .map(job => "{job.makes} {job.status.name} {job.claimable_mg}/{job.scale_mg}")
+}
+
+test "a goal puts up jobs, a claim takes its part down, and a release puts that back" {
+  with_server(() => {
+    (lee, ann) = (stocked_lab(), chemist("ann"))
+    set_goal(lee, "dye", 800)
+    expect jobs_for(ann) == ["base ready 1500/1500", "dye waiting 0/1000"]
+
+    run = claim_run(ann, "base", 1_000)
+    expect jobs_for(ann) == ["base ready 500/500", "dye waiting 0/1000"]
+    _ = release_run(ann, run)
+    expect jobs_for(ann) == ["base ready 1500/1500", "dye waiting 0/1000"]
+
+    expect lee.delete("/goals/dye").status() == 204
+    expect jobs_for(ann).is_empty()
+  })
+}
+
+test "a step that comes up short orders more of the earlier ones" {
+  with_server(() => {
+    (lee, ann) = (stocked_lab(), chemist("ann"))
+    set_goal(lee, "dye", 800)
+    run_step(ann, "base", 1_500, 750)
+    run = claim_run(ann, "dye", 1_000)
+    expect jobs_for(ann).is_empty() and board_for(ann).goals[0].in_progress_mg == 800
+
+    // The estimate falls to 50%, so the missing 600 mg takes 900 mg of base.
+    _ = report_run(ann, run, 200)
+    expect jobs_for(ann) == ["base ready 1800/1800", "dye waiting 0/1200"]
+    expect board_for(ann).goals[0].in_stock_mg == 200
+  })
+}
+
+test "a step that does well shrinks the earlier ones" {
+  with_server(() => {
+    (lee, ann) = (stocked_lab(), chemist("ann"))
+    set_goal(lee, "dye", 1_120)
+    run_step(ann, "base", 600, 300)
+    run = claim_run(ann, "dye", 400)
+    expect jobs_for(ann) == ["base ready 1500/1500", "dye waiting 0/1000"]
+
+    _ = report_run(ann, run, 400)  // The estimate rises to 90%.
+    expect jobs_for(ann) == ["base ready 1200/1200", "dye waiting 0/800"]
+  })
+}
+
+test "goals that share an intermediate add up, and what no step makes is to be bought" {
+  with_server(() => {
+    lee = stocked_lab()
+    _ = enter_steps(lee, [step_json("ink", [("base", 1)], 100)])
+    _ = add_stock(lee, "base", 150)
+    set_goal(lee, "dye", 800)
+    set_goal(lee, "ink", 5_000)
+    expect jobs_for(lee).sorted()
+      == ["base ready 10000/11200", "dye ready 200/1000", "ink ready 150/5000"]
+    expect lee.get("/board").json_at("to_buy") == `[{"material":"ore","mg":1200}]`
+  })
+}
+
+test "the board offers only a trial, and holds a step whose trials have all failed" {
+  with_server(() => {
+    lee = stocked_lab()
+    set_goal(lee, "base", 1_000)
+    set_share(lee, "ore", 5)
+    expect jobs_for(lee) == ["base ready 500/2000"]
+
+    run = claim_run(lee, "base", 500)
+    expect jobs_for(lee) == ["base waiting 0/1500"]
+    _ = report_run(lee, run, 0)
+    expect jobs_for(lee) == ["base held 0/4000"]
+  })
+}

@@ -1,0 +1,116 @@
+// The job board. It's worked out afresh from the stock, the open runs and the estimates each time
+// that it's read, so jobs grow, shrink and vanish with no stored plan to fall behind.
+import json { Json }
+import ./amounts { Mg, PositiveMg, whole, Yield }
+import ./planner { Feed, Node, Recipe }
+import ./route_book
+import ./state { State }
+import ./steps { Step }
+
+// Goals are in the order that they were set, and each job comes after those that feed it.
+pub data Board is Json { goals: List<Progress>, jobs: List<Job>, to_buy: List<Purchase> }
+
+// `in_progress_mg` is what the open runs of the last step should give.
+pub data Progress { product: Text, wanted_mg: Mg, in_stock_mg: Mg, in_progress_mg: Int }
+
+// The work on one step that nobody has claimed yet.
+pub data Job {
+  makes: Text,
+  shortfall_mg: Int,
+  estimated_yield_percent: Yield,
+  scale_mg: Mg,
+  inputs_mg: Map<Text, Mg>,
+  claimable_mg: Mg,  // how much of the scale can be claimed now
+  status: Readiness,
+}
+
+// A job waits for its inputs, and is held if its trial share has run out.
+pub type Readiness = ready | waiting | held
+
+pub data Purchase { material: Text, mg: Int }
+
+pub fn draw_up(state: State) -> Board {
+  goals = state.goals.all().to_list().sorted_by(((_, goal)) => goal.id)
+  names = route_book.materials_for(state, goals.map(((product, _)) => product))
+    else panic("no saved route is circular")
+  var positions = Map<Text, Size>()
+  for at, name in names { positions[name] = at }
+
+  nodes = names.map(name => node_for(state, name, positions))
+  wanted = names.map(name => Int(state.goals.get(name)?.wanted else 0))
+  var jobs = List<Job>(), to_buy = List<Purchase>()
+  for order in reverse planner.plan(nodes, wanted) {
+    name = names[order.node]
+    if order.scale is some(scale) {
+      jobs.push(job_for(state, name, order.shortfall, scale))
+    } else {
+      to_buy.push(Purchase { material: name, mg: order.shortfall })
+    }
+  }
+
+  progress = goals.map(((product, goal)) => Progress {
+    product,
+    wanted_mg: goal.wanted,
+    in_stock_mg: state.material(product).free(),
+    in_progress_mg: in_progress(state, product),
+  })
+
+  Board { goals: progress, jobs, to_buy }
+}
+
+fn node_for(state: State, name: Str, positions: Map<Text, Size>) -> Node {
+  supply = state.material(name).free() + in_progress(state, name)
+  step = state.steps.get(name) else return Node { supply }
+  recipe = Recipe {
+    estimate: step.estimated_yield(),
+    feeds: step.inputs.map((input, parts) => Feed { node: positions[input], parts }),
+    total_parts: step.total_parts(),
+  }
+
+  Node { supply, recipe }
+}
+
+// What the open runs that make this material should give.
+fn in_progress(state: State, name: Str) -> Int {
+  step = state.steps.get(name) else return 0
+  estimate = step.estimated_yield()
+  state.runs
+    .all_with_key(it => it.open, name)
+    .values()
+    .sum(run => steps.product_at(run.scale, estimate))
+}
+
+fn job_for(state: State, makes: Str, shortfall: Int, scale: PositiveMg) -> Job {
+  step = state.steps.get(makes) else panic("only a step has a job")
+  total_parts = step.total_parts()
+  var inputs_mg = Map<Text, Mg>(), claimable: Mg = scale
+  for input, parts in step.inputs {
+    inputs_mg[input] = steps.input_at(scale, parts, total_parts)
+    claimable = steps.scale_within(claimable, state.usable_by(step, input), parts, total_parts)
+  }
+
+  Job {
+    makes,
+    shortfall_mg: shortfall,
+    estimated_yield_percent: step.estimated_yield(),
+    scale_mg: scale,
+    inputs_mg,
+    claimable_mg: claimable,
+    status: if claimable > 0 {
+      :ready
+    } else if is_held(state, makes, step) {
+      :held
+    } else {
+      :waiting
+    },
+  }
+}
+
+// Whether the step may have none of an input that's in stock, and has no trial under way that could
+// change that.
+fn is_held(state: State, makes: Str, step: Step) -> Bool {
+  state.runs.count_by(it => it.open, makes) == 0
+    and step.inputs.any(
+      (input, _) => state.usable_by(step, input) == 0 and state.material(input).free() > 0
+    )
+}
