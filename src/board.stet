@@ -2,7 +2,7 @@
 // that it's read, so jobs grow, shrink and vanish with no stored plan to fall behind.
 import json { Json }
 import ./amounts { Mg, PositiveMg, whole, Yield }
-import ./planner { Feed, Node, Recipe }
+import ./planner { Feed, Node, Recipe, Target }
 import ./route_book
 import ./state { State }
 import ./steps { Step }
@@ -10,8 +10,13 @@ import ./steps { Step }
 // Goals are in the order that they were set, and each job comes after those that feed it.
 pub data Board is Json { goals: List<Progress>, jobs: List<Job>, to_buy: List<Purchase> }
 
-// `in_progress_mg` is what the open runs of the last step should give.
-pub data Progress { product: Text, wanted_mg: Mg, in_stock_mg: Mg, in_progress_mg: Int }
+pub data Progress {
+  product: Text,
+  wanted_mg: Mg,
+  in_stock_mg: Mg,
+  in_progress_mg: Int,  // what the open runs of the last step should give
+  on_course_mg: Int,    // how much of the goal should be reached with nothing bought
+}
 
 // The work on one step that nobody has claimed yet.
 pub data Job {
@@ -21,6 +26,7 @@ pub data Job {
   scale_mg: Mg,
   inputs_mg: Map<Text, Mg>,
   claimable_mg: Mg,  // how much of the scale can be claimed now
+  covered_mg: Mg,    // how much of the scale goes toward what's on course
   status: Readiness,
 }
 
@@ -38,11 +44,14 @@ pub fn draw_up(state: State) -> Board {
 
   nodes = names.map(name => node_for(state, name, positions))
   wanted = names.map(name => Int(state.goals.get(name)?.wanted else 0))
+  targets = goals.map(((product, goal)) => Target { node: positions[product], wanted: goal.wanted })
+  (on_course, covered) = forecast(state, names, nodes, targets)
+
   var jobs = List<Job>(), to_buy = List<Purchase>()
   for order in reverse planner.plan(nodes, wanted) {
     name = names[order.node]
     if order.scale is some(scale) {
-      jobs.push(job_for(state, name, order.shortfall, scale))
+      jobs.push(job_for(state, name, order.shortfall, scale, covered[order.node]))
     } else {
       to_buy.push(Purchase { material: name, mg: order.shortfall })
     }
@@ -53,9 +62,33 @@ pub fn draw_up(state: State) -> Board {
     wanted_mg: goal.wanted,
     in_stock_mg: state.material(product).free(),
     in_progress_mg: in_progress(state, product),
+    on_course_mg: on_course[positions[product]],
   })
 
   Board { goals: progress, jobs, to_buy }
+}
+
+// For each node, the amount that's on course, and the scale of its job that those amounts take.
+fn forecast(
+  state: State,
+  names: [Text],
+  take nodes: List<Node>,
+  targets: [Target],
+) -> (List<Int>, List<Mg>) {
+  // A held step makes nothing until the leader acts.
+  for at, name in names {
+    if state.steps.get(name) is some(step) and is_held(state, name, step) {
+      nodes[at].recipe = none
+    }
+  }
+
+  amounts = planner.on_course(nodes, targets)
+  var scales = List<Mg>.filled(nodes.size, 0)
+  for order in planner.plan(nodes, amounts) {
+    scales[order.node] = order.scale else panic("what's on course takes no purchase")
+  }
+
+  (amounts, scales)
 }
 
 fn node_for(state: State, name: Str, positions: Map<Text, Size>) -> Node {
@@ -80,7 +113,7 @@ fn in_progress(state: State, name: Str) -> Int {
     .sum(run => steps.product_at(run.scale, estimate))
 }
 
-fn job_for(state: State, makes: Str, shortfall: Int, scale: PositiveMg) -> Job {
+fn job_for(state: State, makes: Str, shortfall: Int, scale: PositiveMg, covered: Mg) -> Job {
   step = state.steps.get(makes) else panic("only a step has a job")
   total_parts = step.total_parts()
   var inputs_mg = Map<Text, Mg>(), claimable: Mg = scale
@@ -96,6 +129,7 @@ fn job_for(state: State, makes: Str, shortfall: Int, scale: PositiveMg) -> Job {
     scale_mg: scale,
     inputs_mg,
     claimable_mg: claimable,
+    covered_mg: covered,
     status: if claimable > 0 {
       :ready
     } else if is_held(state, makes, step) {

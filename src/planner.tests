@@ -69,3 +69,43 @@ test "a plan reaches each wanted amount, with nothing over of what it orders" (s
   for at, amount in wanted { expect stock[at] >= amount }
   for order in orders { expect stock[order.node] == wanted[order.node] }
 }
+
+test "a short material is divided between two branches that meet again" {
+  nodes = [
+    Node { supply: 50 },
+    made(50, 100, [(0, 1)]),
+    made(0, 100, [(0, 1)]),
+    made(0, 100, [(1, 1), (2, 1)]),
+  ]
+  expect on_course(nodes, [Target { node: 3, wanted: 200 }]) == [0, 0, 0, 100]
+}
+
+test "no more is on course than the largest run would give" {
+  nodes = [Node { supply: 2 * max_mg }, made(0, 50, [(0, 1)])]
+  expect on_course(nodes, [Target { node: 1, wanted: max_mg }]) == [0, max_mg / 2]
+}
+
+fn is_made_without_buying(nodes: [Node], amounts: [Int]) -> Bool {
+  jobs = plan(nodes, amounts).filter(order => order.scale is not none)
+  stock = carry_out(nodes, jobs) else return false
+  every at in 0..nodes.size { stock[at] >= amounts[at] }
+}
+
+test "what's on course can be made, and a milligram more can't" (
+  sketches: Sketches,
+  is_reversed: Bool,
+) {
+  nodes = nodes_of(sketches)
+  var targets = List.filled_by(nodes.size, node => Target { node, wanted: sketches[node].wanted })
+  if is_reversed { targets.reverse() }
+  amounts = on_course(nodes, targets)
+  expect is_made_without_buying(nodes, amounts)
+
+  var so_far = List.filled(nodes.size, 0)
+  for Target { node, wanted } in targets {
+    expect amounts[node] <= wanted
+    so_far[node] = amounts[node] + 1
+    expect amounts[node] == wanted or not is_made_without_buying(nodes, so_far)
+    so_far[node] = amounts[node]
+  }
+}

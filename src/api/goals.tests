@@ -14,6 +14,10 @@ fn jobs_for(client: TestClient) -> List<Text> {
     .map(job => "{job.makes} {job.status.name} {job.claimable_mg}/{job.scale_mg}")
 }
 
+fn on_course_for(client: TestClient) -> List<Int> {
+  board_for(client).goals.map(goal => goal.on_course_mg)
+}
+
 test "a goal puts up jobs, a claim takes its part down, and a release puts that back" {
   with_server(() => {
     (lee, ann) = (stocked_lab(), chemist("ann"))
@@ -80,7 +84,38 @@ test "the board offers only a trial, and holds a step whose trials have all fail
 
     run = claim_run(lee, "base", 500)
     expect jobs_for(lee) == ["base waiting 0/1500"]
+    expect on_course_for(lee) == [1_000]
+
     _ = report_run(lee, run, 0)
     expect jobs_for(lee) == ["base held 0/4000"]
+    expect on_course_for(lee) == [0]
+  })
+}
+
+test "what's on course falls with a poor run, and recovers once the shopping list is delivered" {
+  with_server(() => {
+    lee = stocked_lab()
+    set_goal(lee, "dye", 3_000)
+    expect on_course_for(lee) == [3_000]
+
+    // 750 mg of salt is left, which at 60% gives 1,800 mg more.
+    run_step(lee, "base", 1_500, 750)
+    run_step(lee, "dye", 1_000, 400)
+    expect on_course_for(lee) == [2_200]
+    expect board_for(lee).jobs.map(job => (job.covered_mg, job.scale_mg))
+      == [(4_500, 6_502), (3_000, 4_334)]
+
+    for purchase in board_for(lee).to_buy { _ = add_stock(lee, purchase.material, purchase.mg) }
+    expect on_course_for(lee) == [3_000] and board_for(lee).to_buy.is_empty()
+  })
+}
+
+test "the older goal is served first, even once it's revised" {
+  with_server(() => {
+    lee = stocked_lab()
+    set_goal(lee, "dye", 1)
+    set_goal(lee, "base", 5_000)
+    set_goal(lee, "dye", 3_200)
+    expect on_course_for(lee) == [3_200, 2_000]
   })
 }
