@@ -2,6 +2,8 @@
 import error
 import server/saved_state { Tx }
 import ./amounts { Mg, PositiveMg }
+import ./books
+import ./rules
 import ./runs { Run }
 import ./state { leader_role, State }
 import ./steps { Step }
@@ -12,6 +14,9 @@ const max_open_runs = 10_000
 
 // Reserves the inputs of the step that makes this material, and returns the new run's id.
 pub fn start_run(edit state: State, edit tx: Tx, makes: Str, scale: PositiveMg) -> Text {
+  claim if succeeds { books.are_kept(old state, state) }
+  claim if succeeds { rules.trials_keep_to_share(old state, state) }
+
   step = state.steps.get(makes) else fail error.not_found("no step makes that")
   if state.runs.all_by(it => it.open).count() >= max_open_runs {
     fail error.conflict("a lab has at most {max_open_runs} open runs", code: "too_many_runs")
@@ -19,6 +24,9 @@ pub fn start_run(edit state: State, edit tx: Tx, makes: Str, scale: PositiveMg) 
 
   id = tx.new_id()
   for material, parts in step.inputs {
+    invariant books.are_kept(old state, state)
+    invariant books.gain_fair_portions(old state, state, id, step)
+
     mg = steps.input_at(scale, parts, step.total_parts())
     take_input(edit state, id, step, material, mg) catch e {
       fail error.with_field(e, "inputs.{material}")
@@ -29,7 +37,9 @@ pub fn start_run(edit state: State, edit tx: Tx, makes: Str, scale: PositiveMg) 
   id
 }
 
-fn take_input(edit state: State, run_id: Str, step: Step, material: Str, mg: Mg) {
+fn take_input(edit state: State, run_id: Str, step: Step, material: Str, mg: PositiveMg) {
+  claim if succeeds { books.has_fair_share(state, step, material) }
+
   limit = state.usable_by(step, material)
 
   // More than is free is refused as not in stock, since a larger share wouldn't help.
@@ -45,6 +55,8 @@ fn take_input(edit state: State, run_id: Str, step: Step, material: Str, mg: Mg)
 
 // Uses up the run's inputs, and stocks what it gave. A run that failed gave 0.
 pub fn report(edit state: State, edit tx: Tx, id: Str, obtained: Mg) {
+  claim if succeeds { books.are_kept(old state, state) }
+
   run = run_to_end(state, tx, id)
   if obtained > run.scale {
     fail error.bad_request("this run can't give more than {run.scale} mg", code: "over_scale")
@@ -62,6 +74,8 @@ pub fn report(edit state: State, edit tx: Tx, id: Str, obtained: Mg) {
 
 // Gives up a run whose inputs haven't been touched.
 pub fn release(edit state: State, edit tx: Tx, id: Str) {
+  claim if succeeds { books.are_kept(old state, state) }
+
   run = run_to_end(state, tx, id)
   state.runs.put(id, Run { ..run, status: :released })
   stockroom.settle(edit state, edit tx, id, were_used: false)

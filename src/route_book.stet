@@ -4,6 +4,7 @@ import error
 import graph
 import server/saved_state { Tx }
 import ./amounts { Yield }
+import ./books
 import ./state { State }
 import ./steps { Inputs, Step }
 import ./stock { Material }
@@ -12,6 +13,8 @@ pub const max_steps = 1_000
 
 // Adds a step, and any material that's new. Entering a step again only changes its expected yield.
 pub fn enter(edit state: State, edit tx: Tx, product: Str, inputs: Inputs, expected_yield: Yield) {
+  claim if succeeds { books.are_kept(old state, state) }
+
   if state.steps.get(product) is some(step) {
     if step.inputs != inputs {
       fail error.conflict("a step with other inputs makes this already", code: "already_made")
@@ -27,7 +30,11 @@ pub fn enter(edit state: State, edit tx: Tx, product: Str, inputs: Inputs, expec
 
   state.steps.insert(product, Step { id: tx.new_id(), inputs, expected_yield })
   add_if_new(edit state, product)
-  for name, _ in inputs { add_if_new(edit state, name) }
+  for name, _ in inputs {
+    invariant books.are_kept(old state, state)
+
+    add_if_new(edit state, name)
+  }
 }
 
 fn add_if_new(edit state: State, name: Str) {

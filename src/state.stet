@@ -2,6 +2,7 @@
 import server/saved_state { Tx }
 import server/store
 import ./amounts { Mg, PositiveMg }
+import ./books
 import ./rules
 import ./runs { Run }
 import ./steps { Step }
@@ -70,6 +71,14 @@ pub State is saved_state.Stored {
   fn rules(before: State, after: State, edit tx: Tx) {
     // A new table won't compile until it's listed here.
     State { materials: _, ledger: _, steps: _, goals: _, runs: _, portions: _, drawn: _ } = after
+
+    proof {
+      if books.are_kept(before, after) {
+        books.balance_stock(before, after)
+        books.back_portions(before, after)
+        books.add_up_draws(before, after)
+      }
+    }
 
     balances = tx.keeps_rule("stock is the sum of its ledger", rules.stock_balances(before, after))
     proved require balances

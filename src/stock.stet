@@ -16,9 +16,8 @@ pub fn Material.left_for_trials(self, drawn: Int) -> Mg {
   claim result <= @free()
   claim if @trial_share is none { result == @free() }
   claim if @trial_share is some(share) {
-    every mg in 1..=@free() {
-      (mg <= result) == ((drawn + mg) * whole <= (drawn + @free()) * share.units)
-    }
+    (result == 0 or (drawn + result) * whole <= (drawn + @free()) * share.units)
+      and (drawn + result + 1) * whole > (drawn + @free()) * share.units
   }
 
   // Trials can't take the last of a scarce material.

@@ -2,11 +2,14 @@
 import error
 import server/saved_state { Tx }
 import ./amounts { max_mg, Mg, MgChange }
+import ./books
 import ./state { State }
 import ./stock { Cause, Entry, Material, Portion }
 
 // Adds to what's on hand, or takes from it, and writes that in the ledger.
 pub fn book(edit state: State, edit tx: Tx, name: Str, change: MgChange, take cause: Cause) {
+  claim if succeeds { books.are_kept(old state, state) }
+
   var material = error.found(state.materials.get(name))
   check_free(material, -change)
   material.on_hand = Mg.of(material.on_hand + change)
@@ -18,6 +21,9 @@ pub fn book(edit state: State, edit tx: Tx, name: Str, change: MgChange, take ca
 
 // Sets a portion aside for a run.
 pub fn reserve(edit state: State, run_id: Str, portion: Portion) {
+  require portion.fate is :reserved
+  claim if succeeds { books.are_kept(old state, state) }
+
   var material = state.material(portion.material)
   check_free(material, portion.mg)
   material.reserved += portion.mg
@@ -28,7 +34,13 @@ pub fn reserve(edit state: State, run_id: Str, portion: Portion) {
 
 // Ends a run's hold on its portions, which have either been used up or go back on the shelf.
 pub fn settle(edit state: State, edit tx: Tx, run_id: Str, were_used: Bool) {
+  claim if succeeds { books.are_kept(old state, state) }
+  claim if succeeds { books.gain_no_portion(old state, state) }
+
   for key in state.portions.all().under(run_id).keys() {
+    invariant books.are_kept(old state, state)
+    invariant books.gain_no_portion(old state, state)
+
     portion = state.portions.get(key) else panic("the key was just listed")
     if portion.fate is not :reserved { panic("a run is settled only once") }
 

@@ -4,6 +4,7 @@ import json { Json }
 import server/http { Request, Response, SignedIn, Staff }
 import server/verbs { Verbs }
 import /src/amounts { Yield }
+import /src/books
 import /src/names { Name }
 import /src/route_book { max_steps }
 import /src/state { database, State }
@@ -55,7 +56,10 @@ fn enter(leader: Staff<Text>, request: Request, route: NewRoute) -> Response {
   }
 
   database.write(request, leader, (state, tx) => {
+    spec before = state
     for at, step in route.steps {
+      invariant books.are_kept(before, state)
+
       route_book.enter(
         edit state,
         edit tx,
