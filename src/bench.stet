@@ -3,6 +3,7 @@ import error
 import server/saved_state { Tx }
 import ./amounts { Mg, PositiveMg }
 import ./books
+import ./names { Name }
 import ./rules
 import ./runs { Run }
 import ./state { leader_role, State }
@@ -16,6 +17,9 @@ const max_open_runs = 10_000
 pub fn start_run(edit state: State, edit tx: Tx, makes: Str, scale: PositiveMg) -> Text {
   claim if succeeds { books.are_kept(old state, state) }
   claim if succeeds { rules.trials_keep_to_share(old state, state) }
+  claim if succeeds and state.steps.row(makes) is some(claimed) {
+    every input, _ in claimed.inputs { holds_enough(state, result, claimed, scale, input) }
+  }
 
   step = state.steps.get(makes) else fail error.not_found("no step makes that")
   if state.runs.all_by(it => it.open).count() >= max_open_runs {
@@ -26,6 +30,9 @@ pub fn start_run(edit state: State, edit tx: Tx, makes: Str, scale: PositiveMg) 
   for material, parts in step.inputs {
     invariant books.are_kept(old state, state)
     invariant books.gain_fair_portions(old state, state, id, step)
+    invariant every input, _ in step.inputs {
+      _rest.has(input) or holds_enough(state, id, step, scale, input)
+    }
 
     mg = steps.input_at(scale, parts, step.total_parts())
     take_input(edit state, id, step, material, mg) catch e {
@@ -35,6 +42,15 @@ pub fn start_run(edit state: State, edit tx: Tx, makes: Str, scale: PositiveMg) 
 
   state.runs.insert(id, Run { makes, scale, chemist: tx.user_id, claimed_at: tx.now })
   id
+}
+
+// The run has reserved at least this input's proportion of its scale, on the step's account.
+pub spec fn holds_enough(state: State, run_id: Text, step: Step, scale: Int, input: Name) -> Bool {
+  state.portions.row((run_id, input)) is some(portion)
+    and portion.material == input
+    and portion.step_id == step.id
+    and portion.fate is :reserved
+    and portion.mg * step.total_parts() >= scale * (step.inputs.get(input) else 0)
 }
 
 fn take_input(edit state: State, run_id: Str, step: Step, material: Str, mg: PositiveMg) {
