@@ -1,4 +1,4 @@
-// Checks the built server with real sockets and files.
+// Checks the built server with real sockets and files, on the largest lab that it allows.
 import exec
 import json { Json }
 import settings
@@ -6,6 +6,11 @@ import web
 
 data Login is Json { name: Text, password: Text }
 data Session is Json { token: Text }
+data Step { makes: Text, inputs: Map<Text, Int>, expected_yield_percent: F64 }
+data Route is Json { steps: List<Step> }
+data Run is Json { id: Text }
+data Job { makes: Text }
+data Board is Json { jobs: List<Job> }
 
 const leader_name: Literal = "lee"
 const leader_password: Literal = "a long password"
@@ -28,14 +33,55 @@ fn start() -> exec.Child {
   server
 }
 
+// One chain of 1,000 steps, each with 19 bought inputs of its own beside the last step's product.
+fn longest_route() -> Route {
+  steps = List.filled_by(1_000, at => {
+    var inputs = Map<Text, Int>()
+    inputs["m{at}"] = 1_000_000
+    for i in 0..19 { inputs["r{at}-{i}"] = 1 }
+    Step { makes: "m{at + 1}", inputs, expected_yield_percent: 99 }
+  })
+
+  Route { steps }
+}
+
+fn read_board(api: web.Client) -> List<u8> {
+  began = Clock.monotonic()
+  board = api.get("/board").body
+  Console.print("the board took {Clock.monotonic() - began}")
+  board
+}
+
 fn main() {
   url = settings.url("URL") else panic("URL isn't set")
-  var api = web.Client { site: web.site(url) }
-  server = start()
+  var api = web.Client { site: web.site(url) }, server = start()
   login = Login { name: leader_name, password: leader_password }
   token = api.post_json<Session>("/login", json.encode(login)).token
   api.auth = web.bearer_from_secret(copy token, url)
-  _ = api.post_json<json.Tree>("/materials", `{"name":"salt"}`)
 
+  route = longest_route()
+  _ = api.post("/routes", :json(json.encode(route)))
+  for name, _ in route.steps[0].inputs {
+    _ = api.post("/materials/{name}/ledger", :json(`{"change_mg":1000000000000}`))
+  }
+
+  for at in 901..=1_000 {
+    _ = api.request("/goals/m{at}", web.Request {
+      method: "PUT",
+      body: :json(`{"wanted_mg":1000000000000}`),
+    })
+  }
+
+  // The first step comes up short, so it has a job again, like all the rest.
+  run = api.post_json<Run>("/runs", `{"makes":"m1","scale_mg":1000000000000}`)
+  _ = api.post("/runs/{run.id}/report", :json(`{"obtained_mg":900000000000}`))
+  board = read_board(api)
+  if json.decode<Board>(board).jobs.size != 1_000 { panic("the board lacks a job") }
+
+  // It's all really on the disk.
+  _ = exec.stop(server, :kill, 0s)
+  server = start()
+  if api.get_json<Route>("/routes/m1000").steps.size != 1_000 { panic("a step is lost") }
+  if read_board(api) != board { panic("the board has changed") }
   if exec.stop(server, :term, 10s) is not :exited(0) { panic("the server didn't stop cleanly") }
 }

@@ -13,7 +13,9 @@ const max_goals = 100
 pub fn add_routes(edit router: http.Router<Text>) {
   router.write("PUT /goals/:product", set)
   router.write("DELETE /goals/:product", remove)
-  router.read("GET /board", show_board)
+
+  // The largest lab's board takes about a second.
+  router.with(http.Options { cpu: 10s }, group => group.read("GET /board", show_board))
 }
 
 data Wanted is Json { wanted_mg: PositiveMg }
