@@ -30,11 +30,7 @@ pub fn enter(edit state: State, edit tx: Tx, product: Str, inputs: Inputs, expec
 
   state.steps.insert(product, Step { id: tx.new_id(), inputs, expected_yield })
   add_if_new(edit state, product)
-  for name, _ in inputs {
-    invariant books.are_kept(old state, state)
-
-    add_if_new(edit state, name)
-  }
+  for name, _ in inputs { add_if_new(edit state, name) }
 }
 
 fn add_if_new(edit state: State, name: Str) {

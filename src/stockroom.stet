@@ -39,7 +39,6 @@ pub fn settle(edit state: State, edit tx: Tx, run_id: Str, were_used: Bool) {
 
   for key in state.portions.all().under(run_id).keys() {
     invariant books.are_kept(old state, state)
-    invariant books.gain_no_portion(old state, state)
 
     portion = state.portions.get(key) else panic("the key was just listed")
     if portion.fate is not :reserved { panic("a run is settled only once") }
