@@ -85,7 +85,7 @@ pub fn report(edit state: State, edit tx: Tx, id: Str, obtained: Mg) {
   }
 
   step = state.steps.get(run.makes) else panic("a step isn't removed while it has open runs")
-  state.steps.put(run.makes, Step { ..step, history: step.history.with_run(run.scale, obtained) })
+  state.steps.put(run.makes, step.with_run(run.scale, obtained))
 }
 
 // Gives up a run whose inputs haven't been touched.

@@ -1,7 +1,7 @@
 // The job board. It's worked out afresh from the stock, the open runs and the estimates each time
 // that it's read, so jobs grow, shrink and vanish with no stored plan to fall behind.
 import json { Json }
-import ./amounts { Mg, PositiveMg, whole, Yield }
+import ./amounts { Mg, PositiveMg, Yield }
 import ./planner { Feed, Node, Recipe, Target }
 import ./route_book
 import ./state { State }

@@ -98,6 +98,6 @@ pub spec fn has_fair_share(state: State, step: Step, name: Text) -> Bool {
   material = state.materials.row(name) else return false
   share = material.trial_share else return true
   drawn = state.drawn.row((step.id, name)) else 0
-  step.history.obtained > 0
+  step.history.successes > 0
     or drawn * whole <= (drawn + material.on_hand - material.reserved) * share.units
 }

@@ -53,7 +53,7 @@ pub fn trials_keep_to_share(before: State, after: State) -> Bool {
     run = after.runs.get(run_id) else return false
     step = after.steps.get(run.makes) else return false
     material = after.materials.get(name) else return false
-    step.history.obtained > 0 or is_within_share(material, after.drawn.get((step.id, name)) else 0)
+    step.history.successes > 0 or is_within_share(material, after.drawn.get((step.id, name)) else 0)
   })
 }
 

@@ -11,32 +11,40 @@ pub type Inputs = Map<Name, Parts> where 1 <= it.size <= max_inputs
 // `id` tells a step from an earlier one that made the same product.
 pub data Step { id: Text, inputs: Inputs, expected_yield: Yield, history: History = History {} }
 
-// The totals of a step's reported runs, including those that failed.
-pub data History { runs: Int = 0, scale: Int = 0, obtained: Int = 0 }
-  where 0 <= runs <= scale and 0 <= obtained <= scale
+// The totals of a step's reported runs, including those that failed. `yields` is the sum of their
+// yields, in a Percent's units.
+pub data History { runs: Size = 0, successes: Size = 0, yields: Size = 0 }
+  where successes <= runs and yields <= runs * whole
 
-pub fn History.with_run(self, scale: PositiveMg, obtained: Mg) -> History {
+pub fn Step.with_run(self, scale: PositiveMg, obtained: Mg) -> Step {
   require obtained <= scale
+  claim result.has_succeeded() == (@has_succeeded() or obtained > 0)
 
-  History { runs: @runs + 1, scale: @scale + scale, obtained: @obtained + obtained }
+  // A run that comes up short never raises the estimate, which would shrink the jobs before it, and
+  // one that does well never lowers it.
+  claim if obtained * whole <= scale * @estimated_yield().units {
+    result.estimated_yield() <= @estimated_yield()
+  } else {
+    result.estimated_yield() >= @estimated_yield()
+  }
+
+  history = History {
+    runs: @history.runs + 1,
+    successes: @history.successes + if obtained > 0 { 1 } else { 0 },
+    yields: @history.yields + obtained * whole / scale,
+  }
+
+  Step { ..self, history }
 }
 
-pub fn Step.has_succeeded(self) -> Bool { @history.obtained > 0 }
+pub fn Step.has_succeeded(self) -> Bool { @history.successes > 0 }
 
-// The yield to plan by. Runs are weighed by their scale, and the leader's figure counts as one more
-// run of average size. It's rounded up, so that it never reaches 0 and a plan always exists.
+// The yield to plan by: the mean of the runs' yields, with the leader's figure as one more run.
+// It's rounded up, so that it never reaches 0 and a plan always exists.
 pub fn Step.estimated_yield(self) -> Yield {
   claim if @history.runs == 0 { result == @expected_yield }
 
-  // Poor results never raise the estimate, and good ones never lower it.
-  spec surplus = @history.obtained * whole - @history.scale * @expected_yield.units
-  claim if surplus <= 0 { result <= @expected_yield }
-  claim if surplus >= 0 { result >= @expected_yield }
-
-  History { runs, scale, obtained } = @history
-  if runs == 0 { return @expected_yield }
-  observed = whole.mul_div(obtained, scale, :floor) else panic("a yield is at most 100%")
-  Percent.units((@expected_yield.units + runs * observed).ceil_div(runs + 1))
+  Percent.units((@expected_yield.units + @history.yields).ceil_div(@history.runs + 1))
 }
 
 pub fn Step.total_parts(self) -> Int { @inputs.values().sum() }

@@ -3,7 +3,7 @@ import json
 // Each run is its scale and what it gave.
 fn estimate_after(expected_yield: Yield, runs: [(PositiveMg, Mg)]) -> Yield {
   var step = Step { id: "", inputs: json.decode<Inputs>(`{"ore":1}`), expected_yield }
-  for (scale, obtained) in runs { step.history = step.history.with_run(scale, obtained) }
+  for (scale, obtained) in runs { step = step.with_run(scale, obtained) }
   step.estimated_yield()
 }
 
@@ -14,10 +14,14 @@ test "the estimate moves from the leader's figure toward the results" {
   expect estimate_after(80, [(100, 100)]) == 90
 }
 
-test "a small failed trial hardly counts beside a large run" {
-  expect estimate_after(50, [(10, 0), (9_990, 4_995)]) == 49.97
+test "each run counts the same, whatever its scale" {
+  expect estimate_after(50, [(10, 0), (9_990, 4_995)]) == 33.34
 }
 
 test "failures never take the estimate to nothing" {
   expect estimate_after(0.01, [(5, 0), (5, 0), (5, 0)]) == 0.01
+}
+
+test "a small failure after a large success lowers the estimate" {
+  expect estimate_after(20, [(10_000, 8_000), (1, 0)]) < estimate_after(20, [(10_000, 8_000)])
 }
