@@ -24,3 +24,22 @@
 5. The board asks for enough to reach each wanted amount at the estimated yields, and no more.
 6. What's shown as on course can be made, at the estimated yields, from what the lab already has.
 7. Only a leader sets routes, goals and trial shares, or adjusts stock by hand.
+
+## Other rules that a user would notice
+
+- One server is one lab, and everyone in it sees everything. A leader can claim steps too, under the
+  same limits.
+- Names are matched exactly, including case.
+- A material isn't scarce until a leader gives it a trial share. A share of 0 forbids trials, and
+  lowering one doesn't take back a claim. Each untried step has its own share.
+- A step can be claimed at any scale that the stock allows, even one that the board doesn't ask for.
+- Inputs round up to the milligram, and expected product rounds down.
+- A report uses up all of the run's inputs, and is final. A leader corrects the stock by an
+  adjustment, and resets a step's estimate, success and trials by removing it and entering it again.
+- A claim never expires, even when its chemist is dismissed. A leader can report or release it.
+- Reserved stock can't be adjusted away, and a step can't be removed while it has open runs.
+- A goal for an intermediate is wanted on top of what later steps need of it.
+- Where goals compete for stock, the oldest counts as on course first. Revising a goal keeps its place.
+- What's on course supposes that trials will succeed, but counts nothing from a step that's held.
+- Jobs that share an input each show what they could claim of it, and the first claim gets it.
+- A job that would be over 1,000 tonnes is shown at that scale, with its full shortfall.
