@@ -41,5 +41,7 @@
 - A goal for an intermediate is wanted on top of what later steps need of it.
 - Where goals compete for stock, the oldest counts as on course first. Revising a goal keeps its place.
 - What's on course supposes that trials will succeed, but counts nothing from a step that's held.
+- A step whose share of an input is 0, or is lost, is held even while none of that input is in stock.
+  A share that's only too small to come to 1 mg holds it once some of the input is there.
 - Jobs that share an input each show what they could claim of it, and the first claim gets it.
 - A job that would be over 1,000 tonnes is shown at that scale, with its full shortfall.

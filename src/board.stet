@@ -140,11 +140,12 @@ fn job_for(state: State, makes: Str, shortfall: Int, scale: PositiveMg, covered:
   }
 }
 
-// Whether the step may have none of an input that's in stock, and has no trial under way that could
+// Whether the step's trial share of an input has run out, and it has no trial under way that could
 // change that.
 fn is_held(state: State, makes: Str, step: Step) -> Bool {
-  state.runs.count_by(it => it.open, makes) == 0
+  not step.has_succeeded()
+    and state.runs.count_by(it => it.open, makes) == 0
     and step.inputs.any(
-      (input, _) => state.usable_by(step, input) == 0 and state.material(input).free() > 0
+      (input, _) => state.material(input).is_closed_to_trials(state.drawn_by(step.id, input))
     )
 }

@@ -92,6 +92,31 @@ test "the board offers only a trial, and holds a step whose trials have all fail
   })
 }
 
+test "a step whose trials are forbidden is held, even while that input is yet to be made" {
+  with_server(() => {
+    lee = stocked_lab()
+    set_goal(lee, "dye", 800)
+    set_share(lee, "base", 0)
+    expect on_course_for(lee) == [0]
+    expect jobs_for(lee) == ["base ready 1500/1500", "dye held 0/1000"]
+  })
+}
+
+test "a step that has lost its share stays held when the rest of that input goes" {
+  with_server(() => {
+    lee = stocked_lab()
+    set_goal(lee, "dye", 100)
+    set_share(lee, "base", 10)
+    _ = add_stock(lee, "base", 3_000)
+    run_step(lee, "dye", 400, 0)
+    expect on_course_for(lee) == [0]
+
+    _ = add_stock(lee, "base", -2_700)
+    expect on_course_for(lee) == [0]
+    expect jobs_for(lee) == ["base ready 376/376", "dye held 0/250"]
+  })
+}
+
 test "what's on course falls with a poor run, and recovers once the shopping list is delivered" {
   with_server(() => {
     lee = stocked_lab()
