@@ -1,6 +1,8 @@
 // Runs random days in the lab on the server and on a plain model, which is written from the spec's
 // words and calls none of the server's code.
+import json
 import server/scenarios { Reply, TestClient, kill, start }
+import ./board { Board, Job }
 import ./scenes {
   add_stock, chemist, claim_run, enter_steps, holding, leader, release_run, report_run, set_goal,
   set_share, step_json, with_server,
@@ -10,6 +12,7 @@ import ./scenes {
 type Stuff = ore | salt | base | dye | acid | ink
 
 type Amount = Int where 1 <= it <= 40
+type Wanted = Int where 1 <= it <= 120
 type Tenths = Int where 0 <= it <= 10
 type Parts = Int where 0 <= it <= 3
 type Percent = Int where 30 <= it <= 100
@@ -23,6 +26,11 @@ type Action =
   | deliver(Stuff, Amount)
   | take_out(Stuff, Amount)
   | ration(Stuff, Tenths)
+  | want(Stuff, Wanted)
+  | drop_goal(Stuff)
+  | enter(Stuff, Sketch)
+  | revise(u8, Percent)
+  | remove(u8)
   | begin(u8, Amount)
   | take_first_job
   | succeed(u8, Amount)
@@ -40,7 +48,14 @@ fn Recipe.takes(self, scale: Int, stuff: Stuff) -> Int {
   (scale * (@parts.get(stuff) else 0) + total - 1) / total
 }
 
-data Attempt { makes: Stuff, recipe: Recipe, scale: Int, reply: Reply, obtained: Int? = none }
+data Attempt {
+  makes: Stuff,
+  recipe: Recipe,
+  scale: Int,
+  reply: Reply,
+  obtained: Int? = none,
+  is_step_removed: Bool = false,
+}
 
 // Nothing is totaled ahead. A released attempt is just forgotten.
 data Lab {
@@ -48,6 +63,7 @@ data Lab {
   moves: List<(Stuff, Int)> = [],
   shares: Map<Stuff, Int> = Map(),
   attempts: List<Attempt> = [],
+  goals: Map<Stuff, Int> = Map(),  // oldest first
 }
 
 fn taken_by(attempts: [Attempt], stuff: Stuff) -> Int {
@@ -67,7 +83,11 @@ fn Lab.reserved(self, stuff: Stuff) -> Int {
 fn Lab.free(self, stuff: Stuff) -> Int { @on_hand(stuff) - @reserved(stuff) }
 
 fn Lab.attempts_at(self, makes: Stuff) -> List<Attempt> {
-  @attempts.filter(attempt => attempt.makes == makes)
+  @attempts.filter(attempt => attempt.makes == makes and not attempt.is_step_removed)
+}
+
+fn Lab.is_under_way(self, makes: Stuff) -> Bool {
+  @attempts_at(makes).any(attempt => attempt.obtained is none)
 }
 
 // The share of an input that a step may have.
@@ -90,9 +110,25 @@ fn Lab.enter(edit self, lee: TestClient, makes: Stuff, sketch: Sketch) {
   if inputs.is_empty() { return }
 
   parts = Map.of(inputs, input => (input, Int(sketch.parts[Int(input)])))
-  step = step_json(makes.name, parts.map((input, n) => (input.name, n)), sketch.percent)
-  expect enter_steps(lee, [step]).status() == 201
-  @recipes[makes] = Recipe { parts, percent: sketch.percent }
+  @send(lee, makes, Recipe { parts, percent: sketch.percent })
+}
+
+fn Lab.send(edit self, lee: TestClient, makes: Stuff, recipe: Recipe) {
+  is_allowed = not @recipes.has(makes) or @recipes[makes].parts == recipe.parts
+  step = step_json(makes.name, recipe.parts.map((input, n) => (input.name, n)), recipe.percent)
+  expect enter_steps(lee, [step]).status() == if is_allowed { 201 } else { 409 }
+  if is_allowed { @recipes[makes] = recipe }
+}
+
+fn Lab.remove(edit self, lee: TestClient, makes: Stuff) {
+  is_allowed = not @is_under_way(makes)
+  expect lee.delete("/steps/{makes.name}").status() == if is_allowed { 204 } else { 409 }
+  if not is_allowed { return }
+
+  _ = @recipes.swap_remove(makes)
+  for edit attempt in @attempts {
+    if attempt.makes == makes { attempt.is_step_removed = true }
+  }
 }
 
 fn Lab.move(edit self, lee: TestClient, stuff: Stuff, mg: Int) {
@@ -109,18 +145,10 @@ fn Lab.begin(edit self, ann: TestClient, makes: Stuff, scale: Int) {
   }
 }
 
-// The board has to offer exactly as much of each job as the rules allow.
 fn Lab.take_first_job(edit self, ann: TestClient) {
-  board = ann.get("/board")
-  for at in 0..board.int_at("jobs.size") {
-    makes = Stuff.from_name(board.text_at("jobs.{at}.makes")) else panic("no such step")
-    offered = board.int_at("jobs.{at}.claimable_mg")
-    expect offered == board.int_at("jobs.{at}.scale_mg") or not @allows(makes, offered + 1)
-    if offered > 0 {
-      expect @allows(makes, offered)
-      return @begin(ann, makes, offered)
-    }
-  }
+  board = board_for(ann)
+  job = board.jobs.first_where(job => job.claimable_mg > 0) else return
+  @begin(ann, stuff_named(job.makes), job.claimable_mg)
 }
 
 // Reports an open attempt, or releases it if there's no amount.
@@ -147,6 +175,19 @@ fn Lab.act(edit self, lee: TestClient, ann: TestClient, action: Action) {
       set_share(lee, stuff.name, tenths * 10)
       @shares[stuff] = tenths
     }
+    :want(stuff, mg) => {
+      set_goal(lee, stuff.name, mg)
+      @goals[stuff] = mg
+    }
+    :drop_goal(stuff) => {
+      expect lee.delete("/goals/{stuff.name}").status() == if @goals.has(stuff) { 204 } else { 404 }
+      @goals.retain((product, _) => product != stuff)
+    }
+    :enter(makes, sketch) => @enter(lee, makes, sketch)
+    :revise(pick, percent) => if picked(@recipes.keys(), pick) is some(makes) {
+      @send(lee, makes, Recipe { ..@recipes[makes], percent })
+    }
+    :remove(pick) => if picked(@recipes.keys(), pick) is some(makes) { @remove(lee, makes) }
     :begin(pick, scale) => if picked(@recipes.keys(), pick) is some(makes) {
       @begin(ann, makes, scale)
     }
@@ -171,6 +212,117 @@ fn Lab.check_stock(self, ann: TestClient) {
   }
 }
 
+fn board_for(client: TestClient) -> Board { json.decode<Board>(client.get("/board").body) }
+
+fn stuff_named(name: Str) -> Stuff { Stuff.from_name(name) else panic("no such material") }
+
+// In hundredths of a percent.
+fn Lab.estimate(self, makes: Stuff) -> Int {
+  results =
+    @attempts_at(makes).filter_map(attempt => (try attempt.obtained) * 10_000 / attempt.scale)
+  (@recipes[makes].percent * 100 + results.sum()).ceil_div(results.size + 1)
+}
+
+fn Lab.gives(self, makes: Stuff, scale: Int) -> Int { scale * @estimate(makes) / 10_000 }
+
+fn Lab.in_progress(self, stuff: Stuff) -> Int {
+  open = @attempts_at(stuff).filter(attempt => attempt.obtained is none)
+  open.sum(attempt => @gives(stuff, attempt.scale))
+}
+
+// An empty shelf isn't the share's doing, unless the share is nothing or has been overdrawn.
+fn Lab.is_held(self, makes: Stuff) -> Bool {
+  not @is_under_way(makes) and @recipes[makes].parts.any((input, _) => {
+    (tenths, free) = (@tenths_for(makes, input), @free(input))
+    earlier = taken_by(@attempts_at(makes), input)
+    tenths == 0 or (earlier + min(free, 1)) * 10 > (earlier + free) * tenths
+  })
+}
+
+// Finishes the open attempts, and then does each job whole and in order, all at the estimated
+// yields. That has to reach these amounts, with nothing over of what's bought or made for them.
+fn Lab.carry_out(self, purchases: Map<Stuff, Int>, jobs: [(Stuff, Int)], amounts: Map<Stuff, Int>) {
+  var stock = Map.of(Stuff.all, stuff => (stuff, @free(stuff) + @in_progress(stuff)))
+  for stuff, mg in purchases {
+    expect mg > 0 and not @recipes.has(stuff)
+    stock[stuff] += mg
+  }
+
+  for (makes, scale) in jobs {
+    for input, _ in @recipes[makes].parts {
+      stock[input] -= @recipes[makes].takes(scale, input)
+      expect stock[input] >= 0
+    }
+
+    expect @gives(makes, scale - 1) < @gives(makes, scale)
+    stock[makes] += @gives(makes, scale)
+  }
+
+  for stuff, mg in stock {
+    is_ordered = purchases.has(stuff) or jobs.any(job => job.0 == stuff)
+    over = mg - (amounts.get(stuff) else 0)
+    expect if is_ordered { over == 0 } else { over >= 0 }
+  }
+}
+
+// Whether steps that aren't held could reach these amounts, with nothing bought.
+fn Lab.can_make(self, amounts: Map<Stuff, Int>) -> Bool {
+  var needed = Map.of(Stuff.all, stuff => (stuff, amounts.get(stuff) else 0))
+  for stuff in reverse Stuff.all {
+    missing = needed[stuff] - @free(stuff) - @in_progress(stuff)
+    if missing <= 0 { continue }
+    if not @recipes.has(stuff) or @is_held(stuff) { return false }
+    scale = (missing * 10_000).ceil_div(@estimate(stuff))
+    for input in Stuff.all { needed[input] += @recipes[stuff].takes(scale, input) }
+  }
+
+  true
+}
+
+fn Lab.check_job(self, job: Job) {
+  makes = stuff_named(job.makes)
+  recipe = @recipes[makes]
+  expect job.estimated_yield_percent.units == @estimate(makes)
+  expect job.shortfall_mg == @gives(makes, job.scale_mg)
+  expect job.inputs_mg.size == recipe.parts.size
+  for input, _ in recipe.parts {
+    expect job.inputs_mg[input.name] == recipe.takes(job.scale_mg, input)
+  }
+
+  // The board has to offer exactly as much of each job as the rules allow.
+  offered = job.claimable_mg
+  expect offered <= job.scale_mg and (offered == 0 or @allows(makes, offered))
+  expect offered == job.scale_mg or not @allows(makes, offered + 1)
+
+  expect (job.status is :ready) == (offered > 0) and (job.status is :held) == @is_held(makes)
+  expect job.covered_mg <= if @is_held(makes) { 0 } else { job.scale_mg }
+}
+
+fn Lab.check_board(self, board: Board) {
+  expect Set.of(board.jobs.map(job => job.makes)).size == board.jobs.size
+  for job in board.jobs { @check_job(job) }
+
+  purchases = Map.of(board.to_buy, purchase => (stuff_named(purchase.material), purchase.mg))
+  expect purchases.size == board.to_buy.size
+  @carry_out(purchases, board.jobs.map(job => (stuff_named(job.makes), Int(job.scale_mg))), @goals)
+
+  // Each goal in its turn gets all that the older ones leave, and not a milligram more.
+  expect board.goals.map(goal => stuff_named(goal.product)) == @goals.keys()
+  var on_course = Map<Stuff, Int>()
+  for goal in board.goals {
+    product = stuff_named(goal.product)
+    expect (Int(goal.wanted_mg), Int(goal.in_stock_mg), goal.in_progress_mg)
+      == (@goals[product], @free(product), @in_progress(product))
+    expect 0 <= goal.on_course_mg <= goal.wanted_mg
+    on_course[product] = goal.on_course_mg + 1
+    expect goal.on_course_mg == goal.wanted_mg or not @can_make(on_course)
+    on_course[product] = goal.on_course_mg
+  }
+
+  covered = board.jobs.filter(job => job.covered_mg > 0)
+  @carry_out(Map(), covered.map(job => (stuff_named(job.makes), Int(job.covered_mg))), on_course)
+}
+
 fn run_day(route: [(Stuff, Sketch)], actions: [Action]) {
   with_server(() => {
     (lee, ann) = (leader(), chemist("ann"))
@@ -178,8 +330,11 @@ fn run_day(route: [(Stuff, Sketch)], actions: [Action]) {
 
     var lab = Lab {}
     for (makes, sketch) in route { lab.enter(lee, makes, sketch) }
-    set_goal(lee, "dye", 30)
-    for action in actions { lab.act(lee, ann, action) }
+    for action in actions {
+      lab.act(lee, ann, action)
+      lab.check_board(board_for(ann))
+    }
+
     lab.check_stock(ann)
   })
 }
@@ -190,6 +345,7 @@ const dye_route: List<(Stuff, Sketch)> = [
 ]
 
 const opening: List<Action> = [
+  :want(:dye, 30),
   :deliver(:ore, 40),
   :deliver(:salt, 12),
   :deliver(:base, 20),
@@ -202,13 +358,18 @@ test "the server agrees with a plain model of the lab" (actions: Actions) with s
   run_day(dye_route, opening + actions)
 }
 
+// A day's first actions, which are drawn apart so that few days are idle.
+data Morning { stock: [Amount; 6], share: (Stuff, Tenths), goals: [(Stuff, Wanted); 3] }
+
 test "the server agrees with the model on any route" (
   sketches: [Sketch; 6],
-  stock: [Amount; 6],
+  morning: Morning,
   actions: Actions,
 ) with scenarios {
   set_time_limit(5m)
   route = Stuff.all.map(stuff => (stuff, sketches[Int(stuff)]))
-  deliveries = Stuff.all.map(stuff => Action.deliver(stuff, stock[Int(stuff)]))
-  run_day(route, deliveries + actions)
+  var first = Stuff.all.map(stuff => Action.deliver(stuff, morning.stock[Int(stuff)]))
+  first.push(:ration(morning.share.0, morning.share.1))
+  for (product, mg) in morning.goals { first.push(:want(product, mg)) }
+  run_day(route, first + actions)
 }
