@@ -28,6 +28,17 @@ pub fn Step.with_run(self, scale: PositiveMg, obtained: Mg) -> Step {
     result.estimated_yield() >= @estimated_yield()
   }
 
+  // The run counts once, and its yield is rounded down to a Percent's unit.
+  spec added = result.history.yields - @history.yields
+  claim result.history.runs == @history.runs + 1
+  claim added * scale <= obtained * whole < (added + 1) * scale
+  claim identical(result, Step { ..self, history: result.history })
+
+  // The estimate moves by its fair part of the run's surprise, give or take the rounding.
+  spec moved = result.estimated_yield().units - @estimated_yield().units
+  spec surprise = added - @estimated_yield().units
+  claim (moved - 1) * (@history.runs + 2) < surprise < (moved + 1) * (@history.runs + 2)
+
   history = History {
     runs: @history.runs + 1,
     successes: @history.successes + if obtained > 0 { 1 } else { 0 },
@@ -43,6 +54,9 @@ pub fn Step.has_succeeded(self) -> Bool { @history.successes > 0 }
 // It's rounded up, so that it never reaches 0 and a plan always exists.
 pub fn Step.estimated_yield(self) -> Yield {
   claim if @history.runs == 0 { result == @expected_yield }
+  claim (result.units - 1) * (@history.runs + 1)
+    < @expected_yield.units + @history.yields
+    <= result.units * (@history.runs + 1)
 
   Percent.units((@expected_yield.units + @history.yields).ceil_div(@history.runs + 1))
 }
