@@ -3,7 +3,6 @@ import error
 import server/saved_state { Tx }
 import ./amounts { Mg, PositiveMg }
 import ./books
-import ./names { Name }
 import ./rules
 import ./runs { Run }
 import ./state { leader_role, State }
@@ -17,8 +16,9 @@ const max_open_runs = 10_000
 pub fn start_run(edit state: State, edit tx: Tx, makes: Str, scale: PositiveMg) -> Text {
   claim if succeeds { books.are_kept(old state, state) }
   claim if succeeds { rules.trials_keep_to_share(old state, state) }
+  claim if succeeds { books.runs_match_portions(old state, state) }
   claim if succeeds and state.steps.row(makes) is some(claimed) {
-    every input, _ in claimed.inputs { holds_enough(state, result, claimed, scale, input) }
+    every input, _ in claimed.inputs { books.holds_due(state, result, claimed, scale, input) }
   }
 
   step = state.steps.get(makes) else fail error.not_found("no step makes that")
@@ -30,8 +30,9 @@ pub fn start_run(edit state: State, edit tx: Tx, makes: Str, scale: PositiveMg) 
   for material, parts in step.inputs {
     invariant books.are_kept(old state, state)
     invariant books.gain_fair_portions(old state, state, id, step)
+    invariant books.gain_due_portions(old state, state, id, step, scale)
     invariant every input, _ in step.inputs {
-      _rest.has(input) or holds_enough(state, id, step, scale, input)
+      _rest.has(input) or books.holds_due(state, id, step, scale, input)
     }
 
     mg = steps.input_at(scale, parts, step.total_parts())
@@ -42,15 +43,6 @@ pub fn start_run(edit state: State, edit tx: Tx, makes: Str, scale: PositiveMg) 
 
   state.runs.insert(id, Run { makes, scale, chemist: tx.user_id, claimed_at: tx.now })
   id
-}
-
-// The run has reserved at least this input's proportion of its scale, on the step's account.
-pub spec fn holds_enough(state: State, run_id: Text, step: Step, scale: Int, input: Name) -> Bool {
-  state.portions.row((run_id, input)) is some(portion)
-    and portion.material == input
-    and portion.step_id == step.id
-    and portion.fate is :reserved
-    and portion.mg * step.total_parts() >= scale * (step.inputs.get(input) else 0)
 }
 
 fn take_input(edit state: State, run_id: Str, step: Step, material: Str, mg: PositiveMg) {
@@ -72,6 +64,7 @@ fn take_input(edit state: State, run_id: Str, step: Step, material: Str, mg: Pos
 // Uses up the run's inputs, and stocks what it gave. A run that failed gave 0.
 pub fn report(edit state: State, edit tx: Tx, id: Str, obtained: Mg) {
   claim if succeeds { books.are_kept(old state, state) }
+  claim if succeeds { books.runs_match_portions(old state, state) }
 
   run = run_to_end(state, tx, id)
   if obtained > run.scale {
@@ -91,6 +84,7 @@ pub fn report(edit state: State, edit tx: Tx, id: Str, obtained: Mg) {
 // Gives up a run whose inputs haven't been touched.
 pub fn release(edit state: State, edit tx: Tx, id: Str) {
   claim if succeeds { books.are_kept(old state, state) }
+  claim if succeeds { books.runs_match_portions(old state, state) }
 
   run = run_to_end(state, tx, id)
   state.runs.put(id, Run { ..run, status: :released })

@@ -4,6 +4,7 @@ import ./amounts { whole }
 import ./rules
 import ./state { State }
 import ./steps { Step }
+import ./stock { Fate, Portion }
 
 pub spec fn are_kept(before: State, after: State) -> Bool {
   ledger_only_grows(before, after)
@@ -79,9 +80,91 @@ pub spec fn draws_follow_portions(before: State, after: State) -> Bool {
     }
 }
 
-pub spec fn gain_no_portion(before: State, after: State) -> Bool {
+pub spec fn runs_match_portions(before: State, after: State) -> Bool {
+  after.portions.has_same_origin(before.portions)
+    and after.runs.has_same_origin(before.runs)
+    and every key: (Text, Text) {
+      after.portions.row(key) == before.portions.row(key) or follows_run(before, after, key)
+    }
+    and every id: Text {
+      after.runs.row(id) == before.runs.row(id) or holds_inputs(before, after, id)
+    }
+}
+
+pub spec fn follows_run(before: State, after: State, key: (Text, Text)) -> Bool {
+  now = after.portions.row(key) else return false
+  run = after.runs.row(key.0) else return false
+  if now.fate != rules.fate_for(run.status) { return false }
+  if before.portions.row(key) is some(was) { return was == Portion { ..now, fate: :reserved } }
+
+  step = after.steps.row(run.makes) else return false
+  before.runs.row(key.0) is none and holds_due(after, key.0, step, run.scale, key.1)
+}
+
+pub spec fn holds_inputs(before: State, after: State, id: Text) -> Bool {
+  run = after.runs.row(id) else return false
+  if before.runs.row(id) is not none { return share_fate(after, id, rules.fate_for(run.status)) }
+
+  step = after.steps.row(run.makes) else return false
+  every input, _ in step.inputs { after.portions.row((id, input)) is not none }
+}
+
+pub spec fn share_fate(state: State, run_id: Str, fate: Fate) -> Bool {
+  every key: (Text, Text) {
+    if key.0 == run_id and state.portions.row(key) is some(portion) { portion.fate == fate }
+  }
+}
+
+// All of this run's portions are settled, and no others change.
+pub spec fn settle_run(before: State, after: State, run_id: Str, were_used: Bool) -> Bool {
   after.portions.has_same_origin(before.portions) and every key: (Text, Text) {
-    before.portions.row(key) is not none or after.portions.row(key) is none
+    if key.0 == run_id and before.portions.row(key) is not none {
+      settle_portion(before, after, key, were_used)
+    } else {
+      after.portions.row(key) == before.portions.row(key)
+    }
+  }
+}
+
+pub spec fn settle_portion(before: State, after: State, key: (Text, Text), was_used: Bool) -> Bool {
+  before.portions.row(key) is some(was)
+    and was.fate is :reserved
+    and after.portions.row(key) == Portion { ..was, fate: if was_used { :used } else { :returned } }
+}
+
+// The only change to the portions is that this run gains some of those that are due to it.
+pub spec fn gain_due_portions(
+  before: State,
+  after: State,
+  run_id: Str,
+  step: Step,
+  scale: Int,
+) -> Bool {
+  every key: (Text, Text) {
+    after.portions.row(key) == before.portions.row(key)
+      or (before.portions.row(key) is none
+        and key.0 == run_id
+        and holds_due(after, run_id, step, scale, key.1))
+  }
+}
+
+// The run has reserved this input's proportion of its scale, rounded up, on the step's account.
+pub spec fn holds_due(state: State, run_id: Str, step: Step, scale: Int, input: Str) -> Bool {
+  state.portions.row((run_id, input)) is some(portion)
+    and step.inputs.get(input) is some(parts)
+    and portion.material == input
+    and portion.step_id == step.id
+    and portion.fate is :reserved
+    and (portion.mg - 1) * step.total_parts() < scale * parts <= portion.mg * step.total_parts()
+}
+
+// No step is removed, or becomes another.
+pub spec fn keep_steps(before: State, after: State) -> Bool {
+  after.steps.has_same_origin(before.steps) and every makes: Text {
+    if before.steps.row(makes) is some(was) {
+      after.steps.row(makes) is some(now)
+        and identical(now, Step { ..was, expected_yield: now.expected_yield })
+    }
   }
 }
 

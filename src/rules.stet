@@ -1,10 +1,12 @@
 // What `State.rules` asks of every change, whichever route made it. These call none of the code
 // that makes the changes, so that one slip can't be in both.
 import server/saved_state { Tx }
-import ./runs { Run }
+import ./amounts { PositiveMg }
+import ./books
+import ./runs { Run, Status }
 import ./state { leader_role, State }
 import ./steps { Step }
-import ./stock { Material }
+import ./stock { Fate, Material, Portion }
 
 pub fn stock_balances(before: State, after: State) -> Bool {
   after.ledger.totals_match(
@@ -33,6 +35,71 @@ pub fn portions_are_backed(before: State, after: State) -> Bool {
     total: material => material.reserved,
   )
 }
+
+pub table fate_for(status: Status) -> Fate {
+  :open        => :reserved
+  :reported(_) => :used
+  :released    => :returned
+}
+
+pub fn portions_follow_runs(before: State, after: State) -> Bool {
+  claim if books.runs_match_portions(before, after) { result }
+
+  after.portions.all_changes(before.portions, (key, _, _) => follows_run(before, after, key))
+}
+
+// A portion is made along with its run, as that run's due of one input and on its step's account.
+// From then on only its fate changes, when its run ends.
+fn follows_run(before: State, after: State, key: (Text, Text)) -> Bool {
+  claim if books.follows_run(before, after, key) { result }
+
+  (run_id, input) = key
+  now = after.portions.get(key) else return false
+  run = after.runs.get(run_id) else return false
+  if now.fate != fate_for(run.status) { return false }
+  if before.portions.get(key) is some(was) { return was == Portion { ..now, fate: :reserved } }
+
+  step = after.steps.get(run.makes) else return false
+  not before.runs.has(run_id) and is_due(now, step, run.scale, input)
+}
+
+// Whether this is the input's proportion of the scale, rounded up.
+pub fn is_due(portion: Portion, step: Step, scale: PositiveMg, input: Str) -> Bool {
+  parts = step.inputs.get(input) else return false
+  total_parts = step.total_parts()
+  portion.material == input
+    and portion.step_id == step.id
+    and (i128(portion.mg) - 1) * total_parts < i128(scale) * parts <= i128(portion.mg) * total_parts
+}
+
+pub fn runs_hold_their_inputs(before: State, after: State) -> Bool {
+  claim if books.runs_match_portions(before, after) { result }
+
+  after.runs.all_changes(before.runs, (id, _, _) => holds_inputs(before, after, id))
+}
+
+// A new run has a portion of every input, and one that ends leaves none behind.
+fn holds_inputs(before: State, after: State, id: Str) -> Bool {
+  claim if books.holds_inputs(before, after, id) { result }
+
+  run = after.runs.get(id) else return false
+  if before.runs.has(id) {
+    return after.portions.all().under(id).values().all(it => it.fate == fate_for(run.status))
+  }
+
+  step = after.steps.get(run.makes) else return false
+  step.inputs.all((input, _) => after.portions.has((id, input)))
+}
+
+pub fn steps_outlast_runs(before: State, after: State) -> Bool {
+  after.steps.all_changes(before.steps, (makes, old_step, new_step) => {
+    was = old_step else return true
+    (new_step is some(now) and is_same_step(was, now))
+      or after.runs.count_by(it => it.open, makes) == 0
+  })
+}
+
+pub fn is_same_step(was: Step, now: Step) -> Bool { was.id == now.id and was.inputs == now.inputs }
 
 pub fn draws_add_up(before: State, after: State) -> Bool {
   after.portions.totals_match(

@@ -2,10 +2,10 @@
 // were weakened or removed.
 import json
 import server/saved_state { Tx }
-import ./amounts { Share }
+import ./amounts { Mg, PositiveMg, Share }
 import ./bench
 import ./route_book
-import ./steps { Inputs }
+import ./steps { Inputs, Step }
 import ./state { Goal, leader_role }
 import ./stock { Material, Portion }
 import ./stockroom
@@ -27,6 +27,25 @@ fn sample_lab() -> State {
   tx = tx_for("ann", 1)
   _ = bench.start_run(edit lab, edit tx, "dye", 5)
   lab
+}
+
+fn first_run(lab: State) -> Text { lab.runs.all().keys()[0] }
+
+fn dye_step(lab: State) -> Step { lab.steps.get("dye") else panic("the sample has this step") }
+
+fn new_run(scale: PositiveMg) -> Run {
+  Run { makes: "dye", scale, chemist: "ann", claimed_at: Moment.epoch() }
+}
+
+fn set_status(edit lab: State, status: Status) {
+  _ = lab.runs.update(first_run(lab), run => run.status = status)
+}
+
+// Ann's run takes 5 mg more, and the totals follow.
+fn grow_portion(edit lab: State) {
+  _ = lab.portions.update((first_run(lab), "salt"), portion => portion.mg += 5)
+  _ = lab.materials.update("salt", salt => salt.reserved += 5)
+  lab.drawn.put((dye_step(lab).id, "salt"), 10)
 }
 
 // Returns the first rule that this person's edit breaks.
@@ -65,11 +84,63 @@ test "a run can't hold stock that isn't set aside" {
 
 test "only its chemist or a leader ends a run" {
   person = each("ann", "lee", "bo")
-  broken = broken_by(person, (lab, _) => {
-    for id in lab.runs.all().keys() { _ = lab.runs.update(id, run => run.status = :released) }
+  broken = broken_by(person, (lab, tx) => {
+    set_status(edit lab, :released)
+    stockroom.settle(edit lab, edit tx, first_run(lab), were_used: false)
   })
 
-  expect (broken is none) == (person != "bo")
+  expect broken == if person == "bo" { "a run ends once, by its chemist or a leader" } else { none }
+}
+
+test "a run can't end and still hold stock" {
+  status: Status = each(:released, :reported(0))
+  expect broken_by("ann", (lab, _) => set_status(edit lab, status))
+    == "a run holds its inputs until it ends"
+}
+
+test "a run can't open without holding stock" {
+  expect broken_by("ann", (lab, _) => lab.runs.insert("r", new_run(1)))
+    == "a run holds its inputs until it ends"
+}
+
+test "an open run can't give up its stock" {
+  were_used = each(true, false)
+  expect broken_by(
+    "ann",
+    (lab, tx) => stockroom.settle(edit lab, edit tx, first_run(lab), were_used),
+  ) == "a portion follows its run"
+}
+
+test "a released run's stock isn't used up" {
+  expect broken_by("ann", (lab, tx) => {
+    set_status(edit lab, :released)
+    stockroom.settle(edit lab, edit tx, first_run(lab), were_used: true)
+  }) == "a portion follows its run"
+}
+
+test "a run holds just its due, on its own step's account" {
+  mg: Mg = each(6, 7, 8)
+  is_own_step = each(true, false)
+  broken = broken_by("ann", (lab, _) => {
+    step_id = if is_own_step { dye_step(lab).id } else { "another" }
+    lab.runs.insert("r", new_run(7))
+    stockroom.reserve(edit lab, "r", Portion { material: "salt", step_id, mg })
+  })
+
+  expect broken == if mg == 7 and is_own_step { none } else { "a portion follows its run" }
+}
+
+test "a portion can't grow after its claim" {
+  expect broken_by("ann", (lab, _) => grow_portion(edit lab)) == "a portion follows its run"
+}
+
+test "a step with an open run can't be removed or replaced" {
+  way = each("remove", "new id", "new inputs")
+  expect broken_by("lee", (lab, _) => match way {
+    "remove" => lab.steps.remove("dye")
+    "new id" => lab.steps.put("dye", Step { ..dye_step(lab), id: "another" })
+    else => lab.steps.put("dye", Step { ..dye_step(lab), inputs: json.decode<Inputs>(`{"ore":1}`) })
+  }) == "a step outlasts its open runs"
 }
 
 test "a trial can't end up with more than its share" {

@@ -103,6 +103,19 @@ pub State is saved_state.Stored {
     )
     proved require end_once
 
+    follow = tx.keeps_rule("a portion follows its run", rules.portions_follow_runs(before, after))
+    proved require follow
+
+    hold = tx.keeps_rule(
+      "a run holds its inputs until it ends",
+      rules.runs_hold_their_inputs(before, after),
+    )
+    proved require hold
+
+    outlast =
+      tx.keeps_rule("a step outlasts its open runs", rules.steps_outlast_runs(before, after))
+    proved require outlast
+
     tx.guard_rule(
       "only a leader does a leader's work",
       tx.role >= leader_role or rules.needs_no_leader(before, after),

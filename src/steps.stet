@@ -61,7 +61,12 @@ pub fn Step.estimated_yield(self) -> Yield {
   Percent.units((@expected_yield.units + @history.yields).ceil_div(@history.runs + 1))
 }
 
-pub fn Step.total_parts(self) -> Int { @inputs.values().sum() }
+pub fn Step.total_parts(self) -> Int {
+  claim never panics
+  claim 1 <= result <= max_inputs * 1_000_000
+
+  @inputs.values().sum()
+}
 
 // How much of an input it takes to run a step at `scale`, which is the mass of all its inputs
 // together. It's rounded up, so that no run is small enough to get an input for nothing.

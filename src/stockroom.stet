@@ -35,10 +35,18 @@ pub fn reserve(edit state: State, run_id: Str, portion: Portion) {
 // Ends a run's hold on its portions, which have either been used up or go back on the shelf.
 pub fn settle(edit state: State, edit tx: Tx, run_id: Str, were_used: Bool) {
   claim if succeeds { books.are_kept(old state, state) }
-  claim if succeeds { books.gain_no_portion(old state, state) }
+  claim if succeeds { books.settle_run(old state, state, run_id, were_used) }
 
-  for key in state.portions.all().under(run_id).keys() {
+  keys = state.portions.all().under(run_id).keys()
+  for done, key in keys {
     invariant books.are_kept(old state, state)
+    invariant every other: (Text, Text) {
+      if keys[..done].has(other) {
+        books.settle_portion(old state, state, other, were_used)
+      } else {
+        state.portions.row(other) == (old state).portions.row(other)
+      }
+    }
 
     portion = state.portions.get(key) else panic("the key was just listed")
     if portion.fate is not :reserved { panic("a run is settled only once") }

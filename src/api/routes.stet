@@ -59,6 +59,7 @@ fn enter(leader: Staff<Text>, request: Request, route: NewRoute) -> Response {
     spec before = state
     for at, step in route.steps {
       invariant books.are_kept(before, state)
+      invariant books.keep_steps(before, state)
 
       route_book.enter(
         edit state,
