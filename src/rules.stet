@@ -112,16 +112,25 @@ pub fn draws_add_up(before: State, after: State) -> Bool {
   )
 }
 
-// After a claim by a step that has never succeeded, what the step has drawn of each scarce input is
-// within its share of that plus what's still free.
+// Whenever a step that has never succeeded draws more of a scarce input, by a new portion or an
+// edited one, all that it has drawn is within its share of that plus what's still free.
 pub fn trials_keep_to_share(before: State, after: State) -> Bool {
-  after.portions.all_changes(before.portions, ((run_id, name), was, _) => {
-    if was is not none { return true }
+  after.portions.all_changes(before.portions, ((run_id, name), old_portion, new_portion) => {
+    now = new_portion else return true
+    if old_portion is some(was) and draws_no_more(was, now) { return true }
+
     run = after.runs.get(run_id) else return false
     step = after.steps.get(run.makes) else return false
     material = after.materials.get(name) else return false
-    step.history.successes > 0 or is_within_share(material, after.drawn.get((step.id, name)) else 0)
+    drawn = after.drawn.get((step.id, name)) else 0
+    now.step_id == step.id
+      and now.material == name
+      and (step.history.successes > 0 or is_within_share(material, drawn))
   })
+}
+
+pub fn draws_no_more(was: Portion, now: Portion) -> Bool {
+  was == Portion { ..now, fate: was.fate } and (was.fate is not :returned or now.fate is :returned)
 }
 
 pub fn is_within_share(material: Material, drawn: Int) -> Bool {

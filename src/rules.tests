@@ -127,7 +127,14 @@ test "a run holds just its due, on its own step's account" {
     stockroom.reserve(edit lab, "r", Portion { material: "salt", step_id, mg })
   })
 
-  expect broken == if mg == 7 and is_own_step { none } else { "a portion follows its run" }
+  expect broken
+    == if not is_own_step {
+      "trials keep to their share"
+    } else if mg != 7 {
+      "a portion follows its run"
+    } else {
+      none
+    }
 }
 
 test "a portion can't grow after its claim" {
@@ -151,6 +158,13 @@ test "a trial can't end up with more than its share" {
   })
 
   expect broken == if share < 10 { "trials keep to their share" } else { none }
+}
+
+test "a trial can't pass its share by enlarging a portion" {
+  expect broken_by("lee", (lab, _) => {
+    grow_portion(edit lab)
+    _ = lab.materials.update("salt", salt => salt.trial_share = 9.99)
+  }) == "trials keep to their share"
 }
 
 test "what a step has drawn can't be forgotten" {
