@@ -17,6 +17,7 @@ pub fn start_run(edit state: State, edit tx: Tx, makes: Str, scale: PositiveMg) 
   claim if succeeds { books.are_kept(old state, state) }
   claim if succeeds { rules.trials_keep_to_share(old state, state) }
   claim if succeeds { books.runs_match_portions(old state, state) }
+  claim if succeeds { books.histories_match_runs(old state, state) }
   claim if succeeds and state.steps.row(makes) is some(claimed) {
     every input, _ in claimed.inputs { books.holds_due(state, result, claimed, scale, input) }
   }
@@ -65,6 +66,7 @@ fn take_input(edit state: State, run_id: Str, step: Step, material: Str, mg: Pos
 pub fn report(edit state: State, edit tx: Tx, id: Str, obtained: Mg) {
   claim if succeeds { books.are_kept(old state, state) }
   claim if succeeds { books.runs_match_portions(old state, state) }
+  claim if succeeds { books.histories_match_runs(old state, state) }
 
   run = run_to_end(state, tx, id)
   if obtained > run.scale {
@@ -85,6 +87,7 @@ pub fn report(edit state: State, edit tx: Tx, id: Str, obtained: Mg) {
 pub fn release(edit state: State, edit tx: Tx, id: Str) {
   claim if succeeds { books.are_kept(old state, state) }
   claim if succeeds { books.runs_match_portions(old state, state) }
+  claim if succeeds { books.histories_match_runs(old state, state) }
 
   run = run_to_end(state, tx, id)
   state.runs.put(id, Run { ..run, status: :released })

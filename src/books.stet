@@ -3,7 +3,7 @@
 import ./amounts { whole }
 import ./rules
 import ./state { State }
-import ./steps { Step }
+import ./steps { History, Step }
 import ./stock { Fate, Portion }
 
 pub spec fn are_kept(before: State, after: State) -> Bool {
@@ -115,6 +115,26 @@ pub spec fn share_fate(state: State, run_id: Str, fate: Fate) -> Bool {
   }
 }
 
+pub spec fn histories_match_runs(before: State, after: State) -> Bool {
+  after.steps.has_same_origin(before.steps)
+    and after.runs.has_same_origin(before.runs)
+    and every id: Text {
+      before.runs.row(id) is none or after.runs.row(id) is not none
+    }
+    and every makes: Text { history_adds_up(before, after, makes) }
+}
+
+pub spec fn history_adds_up(before: State, after: State, makes: Str) -> Bool {
+  now = after.steps.row(makes) else return true
+  earlier = rules.earlier_history(before.steps.row(makes), now)
+  after.runs.sum_change(before.runs, run => rules.history_of(run, makes).runs)
+      == now.history.runs - earlier.runs
+    and after.runs.sum_change(before.runs, run => rules.history_of(run, makes).successes)
+      == now.history.successes - earlier.successes
+    and after.runs.sum_change(before.runs, run => rules.history_of(run, makes).yields)
+      == now.history.yields - earlier.yields
+}
+
 // All of this run's portions are settled, and no others change.
 pub spec fn settle_run(before: State, after: State, run_id: Str, were_used: Bool) -> Bool {
   after.portions.has_same_origin(before.portions) and every key: (Text, Text) {
@@ -158,12 +178,14 @@ pub spec fn holds_due(state: State, run_id: Str, step: Step, scale: Int, input: 
     and (portion.mg - 1) * step.total_parts() < scale * parts <= portion.mg * step.total_parts()
 }
 
-// No step is removed, or becomes another.
+// A step can be added with no history, or have its expected yield revised, and that's all.
 pub spec fn keep_steps(before: State, after: State) -> Bool {
   after.steps.has_same_origin(before.steps) and every makes: Text {
     if before.steps.row(makes) is some(was) {
       after.steps.row(makes) is some(now)
         and identical(now, Step { ..was, expected_yield: now.expected_yield })
+    } else {
+      (after.steps.row(makes)?.history else History {}) == History {}
     }
   }
 }

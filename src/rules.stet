@@ -5,7 +5,7 @@ import ./amounts { PositiveMg }
 import ./books
 import ./runs { Run, Status }
 import ./state { leader_role, State }
-import ./steps { Step }
+import ./steps { History, Step }
 import ./stock { Fate, Material, Portion }
 
 pub fn stock_balances(before: State, after: State) -> Bool {
@@ -97,6 +97,52 @@ pub fn steps_outlast_runs(before: State, after: State) -> Bool {
     (new_step is some(now) and is_same_step(was, now))
       or after.runs.count_by(it => it.open, makes) == 0
   })
+}
+
+// The trial rule and the estimates both trust a step's history.
+pub fn histories_follow_reports(before: State, after: State) -> Bool {
+  claim if books.histories_match_runs(before, after) { result }
+
+  after.steps.all_changes(before.steps, (makes, _, _) => history_adds_up(before, after, makes))
+    and after.runs.all_changes(before.runs, (_, _, new_run) => {
+      new_run is some(run) and history_adds_up(before, after, run.makes)
+    })
+}
+
+// A step starts with no history, and gains just that of its runs which are reported.
+fn history_adds_up(before: State, after: State, makes: Str) -> Bool {
+  claim if books.history_adds_up(before, after, makes) { result }
+
+  now = after.steps.get(makes) else return true
+  earlier = earlier_history(before.steps.get(makes), now)
+  runs = after.runs.total_change(before.runs, run => history_of(run, makes).runs)
+  successes = after.runs.total_change(before.runs, run => history_of(run, makes).successes)
+  yields = after.runs.total_change(before.runs, run => history_of(run, makes).yields)
+  prove if books.history_adds_up(before, after, makes) { now.history.runs == earlier.runs + runs }
+  prove if books.history_adds_up(before, after, makes) {
+    now.history.successes == earlier.successes + successes
+  }
+
+  prove if books.history_adds_up(before, after, makes) {
+    now.history.yields == earlier.yields + yields
+  }
+
+  now.history.runs == earlier.runs + runs
+    and now.history.successes == earlier.successes + successes
+    and now.history.yields == earlier.yields + yields
+}
+
+pub fn earlier_history(old_step: Step?, now: Step) -> History {
+  if old_step is some(was) and is_same_step(was, now) { was.history } else { History {} }
+}
+
+// What this run adds to the history of the step that makes this material.
+pub fn history_of(run: Run, makes: Str) -> History {
+  if run.makes == makes and run.status is :reported(mg) {
+    History { runs: 1, successes: min(mg, 1), yields: mg * 10_000 / run.scale }
+  } else {
+    History {}
+  }
 }
 
 pub fn is_same_step(was: Step, now: Step) -> Bool { was.id == now.id and was.inputs == now.inputs }

@@ -167,6 +167,37 @@ test "a trial can't pass its share by enlarging a portion" {
   }) == "trials keep to their share"
 }
 
+const unearned_history = "a step's history is that of its reported runs"
+
+test "nobody can give a step a success that wasn't reported" {
+  expect broken_by(each("ann", "lee"), (lab, _) => {
+    _ = lab.steps.update("dye", step => step.history = History { runs: 1, successes: 1 })
+  }) == unearned_history
+}
+
+test "a report adds just its own result to its step's history" {
+  history = each(
+    History {},
+    History { runs: 2 },
+    History { runs: 1, successes: 1 },
+    History { runs: 1, yields: 1 },
+    History { runs: 1 },
+  )
+
+  broken = broken_by("ann", (lab, tx) => {
+    bench.report(edit lab, edit tx, first_run(lab), 0)
+    _ = lab.steps.update("dye", step => step.history = history)
+  })
+
+  expect broken == if history == (History { runs: 1 }) { none } else { unearned_history }
+}
+
+test "a new step inherits no success" {
+  expect broken_by("lee", (lab, _) => {
+    lab.steps.put("ink", Step { ..dye_step(lab), history: History { runs: 1, successes: 1 } })
+  }) == unearned_history
+}
+
 test "what a step has drawn can't be forgotten" {
   expect broken_by("lee", (lab, _) => { _ = lab.drawn.remove_range(:all) })
     == "a step's draws add up"

@@ -116,6 +116,12 @@ pub State is saved_state.Stored {
       tx.keeps_rule("a step outlasts its open runs", rules.steps_outlast_runs(before, after))
     proved require outlast
 
+    are_earned = tx.keeps_rule(
+      "a step's history is that of its reported runs",
+      rules.histories_follow_reports(before, after),
+    )
+    proved require are_earned
+
     tx.guard_rule(
       "only a leader does a leader's work",
       tx.role >= leader_role or rules.needs_no_leader(before, after),
