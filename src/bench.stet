@@ -18,6 +18,7 @@ pub fn start_run(edit state: State, edit tx: Tx, makes: Str, scale: PositiveMg) 
   claim if succeeds { rules.trials_keep_to_share(old state, state) }
   claim if succeeds { books.runs_match_portions(old state, state) }
   claim if succeeds { books.histories_match_runs(old state, state) }
+  claim if succeeds { books.ledger_matches_runs(old state, state) }
   claim if succeeds and state.steps.row(makes) is some(claimed) {
     every input, _ in claimed.inputs { books.holds_due(state, result, claimed, scale, input) }
   }
@@ -67,6 +68,7 @@ pub fn report(edit state: State, edit tx: Tx, id: Str, obtained: Mg) {
   claim if succeeds { books.are_kept(old state, state) }
   claim if succeeds { books.runs_match_portions(old state, state) }
   claim if succeeds { books.histories_match_runs(old state, state) }
+  claim if succeeds { books.ledger_matches_runs(old state, state) }
 
   run = run_to_end(state, tx, id)
   if obtained > run.scale {
@@ -88,6 +90,7 @@ pub fn release(edit state: State, edit tx: Tx, id: Str) {
   claim if succeeds { books.are_kept(old state, state) }
   claim if succeeds { books.runs_match_portions(old state, state) }
   claim if succeeds { books.histories_match_runs(old state, state) }
+  claim if succeeds { books.ledger_matches_runs(old state, state) }
 
   run = run_to_end(state, tx, id)
   state.runs.put(id, Run { ..run, status: :released })

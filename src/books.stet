@@ -4,7 +4,7 @@ import ./amounts { whole }
 import ./rules
 import ./state { State }
 import ./steps { History, Step }
-import ./stock { Fate, Portion }
+import ./stock { Cause, Fate, Portion }
 
 pub spec fn are_kept(before: State, after: State) -> Bool {
   ledger_only_grows(before, after)
@@ -80,6 +80,32 @@ pub spec fn draws_follow_portions(before: State, after: State) -> Bool {
     }
 }
 
+pub spec fn ledger_matches_runs(before: State, after: State) -> Bool {
+  ledger_only_grows(before, after)
+    and after.ledger.has_same_origin(before.ledger)
+    and after.portions.has_same_origin(before.portions)
+    and runs_stay(before, after)
+    and every cause: Cause, name: Text {
+      cause is :adjusted(_) or is_booked(before, after, cause, name)
+    }
+}
+
+pub spec fn is_booked(before: State, after: State, cause: Cause, name: Str) -> Bool {
+  booked(before, after, cause, name)
+    == rules.owed(after, cause, name) - rules.owed(before, cause, name)
+}
+
+// What the new lines with this cause come to, in a material's ledger.
+pub spec fn booked(before: State, after: State, cause: Cause, name: Str) -> Int? {
+  after.ledger.sum_change(before.ledger, entry => rules.change_for(entry, cause, name))
+}
+
+pub spec fn runs_stay(before: State, after: State) -> Bool {
+  after.runs.has_same_origin(before.runs) and every id: Text {
+    before.runs.row(id) is none or after.runs.row(id) is not none
+  }
+}
+
 pub spec fn runs_match_portions(before: State, after: State) -> Bool {
   after.portions.has_same_origin(before.portions)
     and after.runs.has_same_origin(before.runs)
@@ -117,10 +143,7 @@ pub spec fn share_fate(state: State, run_id: Str, fate: Fate) -> Bool {
 
 pub spec fn histories_match_runs(before: State, after: State) -> Bool {
   after.steps.has_same_origin(before.steps)
-    and after.runs.has_same_origin(before.runs)
-    and every id: Text {
-      before.runs.row(id) is none or after.runs.row(id) is not none
-    }
+    and runs_stay(before, after)
     and every makes: Text { history_adds_up(before, after, makes) }
 }
 

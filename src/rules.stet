@@ -1,12 +1,12 @@
 // What `State.rules` asks of every change, whichever route made it. These call none of the code
 // that makes the changes, so that one slip can't be in both.
 import server/saved_state { Tx }
-import ./amounts { PositiveMg }
+import ./amounts { MgChange, PositiveMg }
 import ./books
 import ./runs { Run, Status }
 import ./state { leader_role, State }
 import ./steps { History, Step }
-import ./stock { Fate, Material, Portion }
+import ./stock { Cause, Entry, Fate, Material, Portion }
 
 pub fn stock_balances(before: State, after: State) -> Bool {
   after.ledger.totals_match(
@@ -21,6 +21,46 @@ pub fn stock_balances(before: State, after: State) -> Bool {
 
 pub fn ledger_is_fixed(before: State, after: State) -> Bool {
   after.ledger.all_old_rows(before.ledger, _ => false)
+}
+
+// Apart from a leader's adjustments, the ledger has what reported runs used and gave, and no more.
+pub fn ledger_follows_runs(before: State, after: State) -> Bool {
+  claim if books.ledger_matches_runs(before, after) { result }
+
+  after.ledger.all_changes(before.ledger, (_, _, new_entry) => {
+    new_entry is some(entry)
+      and (entry.cause is :adjusted(_) or is_booked(before, after, entry.cause, entry.material))
+  })
+    and after.portions.all_changes(before.portions, ((run_id, name), _, _) => {
+      is_booked(before, after, :used(run_id), name)
+    })
+    and after.runs.all_changes(before.runs, (id, _, new_run) => {
+      new_run is some(run) and is_booked(before, after, :made(id), run.makes)
+    })
+}
+
+fn is_booked(before: State, after: State, cause: Cause, name: Str) -> Bool {
+  claim if books.is_booked(before, after, cause, name) { result }
+
+  after.ledger.total_change(before.ledger, entry => change_for(entry, cause, name))
+    == owed(after, cause, name) - owed(before, cause, name)
+}
+
+pub fn change_for(entry: Entry, cause: Cause, name: Str) -> MgChange {
+  if entry.cause == cause and entry.material == name { entry.change } else { 0 }
+}
+
+// What a run's lines in a material's ledger should come to.
+pub fn owed(state: State, cause: Cause, name: Str) -> MgChange {
+  match cause {
+    :used(run_id) if state.portions.get((run_id, name)) is some(portion) => {
+      if portion.fate is :used { -portion.mg } else { 0 }
+    }
+    :made(run_id) if state.runs.get(run_id) is some(run) => {
+      if run.makes == name and run.status is :reported(mg) { mg } else { 0 }
+    }
+    else => 0
+  }
 }
 
 // A Material can't have more reserved than on hand, so this keeps two runs from holding the same

@@ -69,6 +69,39 @@ test "the ledger can't be rewritten" {
   }) == "the ledger is never rewritten"
 }
 
+const wrongly_booked = "the ledger has what reported runs used and gave"
+
+test "a report books no more and no less than its run used and gave" {
+  (material, change) = (each("salt", "dye"), each(-1, 1))
+  is_use = each(true, false)
+  expect broken_by("ann", (lab, tx) => {
+    id = first_run(lab)
+    bench.report(edit lab, edit tx, id, 3)
+    stockroom.book(edit lab, edit tx, material, change, if is_use { :used(id) } else { :made(id) })
+  }) == wrongly_booked
+}
+
+test "a report can't leave its inputs or its product out of the books" {
+  material = each("salt", "dye")
+  expect broken_by("ann", (lab, tx) => {
+    bench.report(edit lab, edit tx, first_run(lab), 3)
+    for (id, entry) in lab.ledger.all_with_key(it => it.material, material).to_list() {
+      if entry.cause is :adjusted(_) { continue }
+      lab.ledger.remove(id)
+      _ = lab.materials.update(material, stock => stock.on_hand -= entry.change)
+    }
+  }) == wrongly_booked
+}
+
+test "nothing is booked to a run that's open, released or unknown" {
+  state = each("open", "released", "unknown")
+  expect broken_by("ann", (lab, tx) => {
+    if state == "released" { bench.release(edit lab, edit tx, first_run(lab)) }
+    id = if state == "unknown" { "r" } else { first_run(lab) }
+    stockroom.book(edit lab, edit tx, "salt", -5, :used(id))
+  }) == wrongly_booked
+}
+
 test "only a leader adjusts stock" {
   person = each("lee", "ann")
   broken =

@@ -122,6 +122,12 @@ pub State is saved_state.Stored {
     )
     proved require are_earned
 
+    are_booked = tx.keeps_rule(
+      "the ledger has what reported runs used and gave",
+      rules.ledger_follows_runs(before, after),
+    )
+    proved require are_booked
+
     tx.guard_rule(
       "only a leader does a leader's work",
       tx.role >= leader_role or rules.needs_no_leader(before, after),

@@ -9,6 +9,12 @@ import ./stock { Cause, Entry, Material, Portion }
 // Adds to what's on hand, or takes from it, and writes that in the ledger.
 pub fn book(edit state: State, edit tx: Tx, name: Str, change: MgChange, take cause: Cause) {
   claim if succeeds { books.are_kept(old state, state) }
+  claim if succeeds {
+    every other_cause: Cause, other: Text {
+      books.booked(old state, state, other_cause, other)
+        == if other_cause == old cause and other == name { change } else { 0 }
+    }
+  }
 
   var material = error.found(state.materials.get(name))
   check_free(material, -change)
@@ -36,10 +42,14 @@ pub fn reserve(edit state: State, run_id: Str, portion: Portion) {
 pub fn settle(edit state: State, edit tx: Tx, run_id: Str, were_used: Bool) {
   claim if succeeds { books.are_kept(old state, state) }
   claim if succeeds { books.settle_run(old state, state, run_id, were_used) }
+  claim if succeeds {
+    every cause: Cause, name: Text { books.is_booked(old state, state, cause, name) }
+  }
 
   keys = state.portions.all().under(run_id).keys()
   for done, key in keys {
     invariant books.are_kept(old state, state)
+    invariant every cause: Cause, name: Text { books.is_booked(old state, state, cause, name) }
     invariant every other: (Text, Text) {
       if keys[..done].has(other) {
         books.settle_portion(old state, state, other, were_used)
@@ -50,6 +60,7 @@ pub fn settle(edit state: State, edit tx: Tx, run_id: Str, were_used: Bool) {
 
     portion = state.portions.get(key) else panic("the key was just listed")
     if portion.fate is not :reserved { panic("a run is settled only once") }
+    if portion.material != key.1 { panic("a portion is kept under its own material") }
 
     var material = state.material(portion.material)
     material.reserved -= portion.mg
