@@ -1,10 +1,10 @@
 // A run's life: it's claimed, and then reported or released.
 import error
 import server/saved_state { Tx }
-import ./amounts { Mg, PositiveMg }
+import ./amounts { max_mg, Mg, PositiveMg }
 import ./books
 import ./rules
-import ./runs { Run }
+import ./runs { Run, Status }
 import ./state { leader_role, State }
 import ./steps { Step }
 import ./stock { Portion }
@@ -65,6 +65,26 @@ fn take_input(edit state: State, run_id: Str, step: Step, material: Str, mg: Pos
 
 // Uses up the run's inputs, and stocks what it gave. A run that failed gave 0.
 pub fn report(edit state: State, edit tx: Tx, id: Str, obtained: Mg) {
+  spec was = old state
+  claim if succeeds { state.runs.row(id)?.status == Status.reported(obtained) }
+  claim if succeeds and was.runs.row(id) is some(ended) {
+    every name: Text {
+      books.on_hand(state, name)
+        == books.on_hand(was, name)
+          - books.held(was, id, name)
+          + if name == ended.makes { obtained } else { 0 }
+    }
+  }
+
+  // It's accepted if the amount is possible, and the stock has room for it.
+  claim if may_end(was, old tx, id) and was.runs.row(id) is some(ended) {
+    if obtained <= ended.scale
+        and was.materials.row(ended.makes) is some(product)
+        and product.on_hand + obtained <= max_mg {
+      succeeds
+    }
+  }
+
   claim if succeeds { books.are_kept(old state, state) }
   claim if succeeds { books.runs_match_portions(old state, state) }
   claim if succeeds { books.histories_match_runs(old state, state) }
@@ -87,6 +107,10 @@ pub fn report(edit state: State, edit tx: Tx, id: Str, obtained: Mg) {
 
 // Gives up a run whose inputs haven't been touched.
 pub fn release(edit state: State, edit tx: Tx, id: Str) {
+  claim succeeds == may_end(old state, old tx, id)
+  claim if succeeds { state.runs.row(id)?.status == Status.released }
+  claim if succeeds { identical(state.ledger, (old state).ledger) }
+
   claim if succeeds { books.are_kept(old state, state) }
   claim if succeeds { books.runs_match_portions(old state, state) }
   claim if succeeds { books.histories_match_runs(old state, state) }
@@ -95,6 +119,12 @@ pub fn release(edit state: State, edit tx: Tx, id: Str) {
   run = run_to_end(state, tx, id)
   state.runs.put(id, Run { ..run, status: :released })
   stockroom.settle(edit state, edit tx, id, were_used: false)
+}
+
+pub spec fn may_end(state: State, tx: Tx, id: Str) -> Bool {
+  state.runs.row(id) is some(run)
+    and run.status is :open
+    and (run.chemist == tx.user_id or tx.role >= leader_role)
 }
 
 // A leader may end anyone's run, or a chemist who left would hold its inputs forever.

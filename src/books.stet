@@ -158,6 +158,13 @@ pub spec fn history_adds_up(before: State, after: State, makes: Str) -> Bool {
       == now.history.yields - earlier.yields
 }
 
+pub spec fn on_hand(state: State, name: Str) -> Int { state.materials.row(name)?.on_hand else 0 }
+
+// What a run claimed of a material.
+pub spec fn held(state: State, run_id: Str, name: Str) -> Int {
+  state.portions.row((run_id, name))?.mg else 0
+}
+
 // All of this run's portions are settled, and no others change.
 pub spec fn settle_run(before: State, after: State, run_id: Str, were_used: Bool) -> Bool {
   after.portions.has_same_origin(before.portions) and every key: (Text, Text) {

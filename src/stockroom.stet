@@ -42,6 +42,18 @@ pub fn reserve(edit state: State, run_id: Str, portion: Portion) {
 pub fn settle(edit state: State, edit tx: Tx, run_id: Str, were_used: Bool) {
   claim if succeeds { books.are_kept(old state, state) }
   claim if succeeds { books.settle_run(old state, state, run_id, were_used) }
+  claim succeeds
+  claim if not were_used { identical(state.ledger, (old state).ledger) }
+  claim every name: Text {
+    books.on_hand(state, name)
+      == books.on_hand(old state, name)
+        - if were_used { books.held(old state, run_id, name) } else { 0 }
+  }
+
+  claim every name: Text {
+    (old state).materials.row(name) is none or state.materials.row(name) is not none
+  }
+
   claim if succeeds {
     every cause: Cause, name: Text { books.is_booked(old state, state, cause, name) }
   }
@@ -50,6 +62,21 @@ pub fn settle(edit state: State, edit tx: Tx, run_id: Str, were_used: Bool) {
   for done, key in keys {
     invariant books.are_kept(old state, state)
     invariant every cause: Cause, name: Text { books.is_booked(old state, state, cause, name) }
+    invariant if not were_used { identical(state.ledger, (old state).ledger) }
+    invariant every name: Text {
+      books.on_hand(state, name)
+        == books.on_hand(old state, name)
+          - if were_used and keys[..done].has((run_id, name)) {
+            books.held(old state, run_id, name)
+          } else {
+            0
+          }
+    }
+
+    invariant every name: Text {
+      (old state).materials.row(name) is none or state.materials.row(name) is not none
+    }
+
     invariant every other: (Text, Text) {
       if keys[..done].has(other) {
         books.settle_portion(old state, state, other, were_used)
