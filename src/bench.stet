@@ -1,7 +1,7 @@
 // A run's life: it's claimed, and then reported or released.
 import error
 import server/saved_state { Tx }
-import ./amounts { max_mg, Mg, PositiveMg }
+import ./amounts { max_mg, Mg, PositiveMg, whole }
 import ./books
 import ./rules
 import ./runs { Run, Status }
@@ -14,6 +14,12 @@ const max_open_runs = 10_000
 
 // Reserves the inputs of the step that makes this material, and returns the new run's id.
 pub fn start_run(edit state: State, edit tx: Tx, makes: Str, scale: PositiveMg) -> Text {
+  // It's accepted if all of the inputs are there for the taking, and only then.
+  claim succeeds == (has_room(old state) and can_claim(old state, makes, scale))
+  claim if succeeds {
+    state.runs.row(result) is some(run) and run.makes == makes and run.scale == scale
+  }
+
   claim if succeeds { books.are_kept(old state, state) }
   claim if succeeds { rules.trials_keep_to_share(old state, state) }
   claim if succeeds { books.runs_match_portions(old state, state) }
@@ -24,7 +30,7 @@ pub fn start_run(edit state: State, edit tx: Tx, makes: Str, scale: PositiveMg) 
   }
 
   step = state.steps.get(makes) else fail error.not_found("no step makes that")
-  if state.runs.all_by(it => it.open).count() >= max_open_runs {
+  if not has_room(state) {
     fail error.conflict("a lab has at most {max_open_runs} open runs", code: "too_many_runs")
   }
 
@@ -33,6 +39,15 @@ pub fn start_run(edit state: State, edit tx: Tx, makes: Str, scale: PositiveMg) 
     invariant books.are_kept(old state, state)
     invariant books.gain_fair_portions(old state, state, id, step)
     invariant books.gain_due_portions(old state, state, id, step, scale)
+    invariant every input, its_parts in step.inputs {
+      if _rest.has(input) {
+        state.materials.row(input) == (old state).materials.row(input)
+          and state.drawn.row((step.id, input)) == (old state).drawn.row((step.id, input))
+      } else {
+        can_draw(old state, step, input, (scale * its_parts).ceil_div(step.total_parts()))
+      }
+    }
+
     invariant every input, _ in step.inputs {
       _rest.has(input) or books.holds_due(state, id, step, scale, input)
     }
@@ -47,7 +62,27 @@ pub fn start_run(edit state: State, edit tx: Tx, makes: Str, scale: PositiveMg) 
   id
 }
 
+fn has_room(state: State) -> Bool { state.runs.all_by(it => it.open).count() < max_open_runs }
+
+pub spec fn can_claim(state: State, makes: Str, scale: Int) -> Bool {
+  state.steps.row(makes) is some(step) and every input, parts in step.inputs {
+    can_draw(state, step, input, (scale * parts).ceil_div(step.total_parts()))
+  }
+}
+
+// This much is in stock and unreserved, and within any trial share that applies.
+pub spec fn can_draw(state: State, step: Step, input: Str, mg: Int) -> Bool {
+  material = state.materials.row(input) else return false
+  free = material.on_hand - material.reserved
+  drawn = state.drawn.row((step.id, input)) else 0
+  mg <= free
+    and if step.history.successes == 0 and material.trial_share is some(share) {
+      (drawn + mg) * whole <= (drawn + free) * share.units
+    }
+}
+
 fn take_input(edit state: State, run_id: Str, step: Step, material: Str, mg: PositiveMg) {
+  claim succeeds == can_draw(old state, step, material, mg)
   claim if succeeds { books.has_fair_share(state, step, material) }
 
   limit = state.usable_by(step, material)
