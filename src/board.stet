@@ -2,6 +2,7 @@
 // that it's read, so jobs grow, shrink and vanish with no stored plan to fall behind.
 import json { Json }
 import ./amounts { Mg, PositiveMg, Yield }
+import ./outcome
 import ./planner { Feed, Node, Recipe, Target }
 import ./route_book
 import ./state { State }
@@ -43,6 +44,8 @@ pub fn draw_up(state: State) -> Board {
   for at, name in names { positions[name] = at }
 
   nodes = names.map(name => node_for(state, name, positions))
+  if not planner.is_in_order(nodes) { panic("each material is listed after its inputs") }
+
   wanted = names.map(name => Int(state.goals.get(name)?.wanted else 0))
   targets = goals.map(((product, goal)) => Target { node: positions[product], wanted: goal.wanted })
   (on_course, covered) = forecast(state, names, nodes, targets)
@@ -75,8 +78,12 @@ fn forecast(
   take nodes: List<Node>,
   targets: [Target],
 ) -> (List<Int>, List<Mg>) {
+  proved require outcome.is_in_order(nodes)
+
   // A held step makes nothing until the leader acts.
   for at, name in names {
+    invariant outcome.is_in_order(nodes)
+
     if state.steps.get(name) is some(step) and is_held(state, name, step) {
       nodes[at].recipe = none
     }

@@ -2,23 +2,70 @@
 //
 // Materials are known here by their positions in a list, in which each comes after its inputs.
 import ./amounts { max_mg, Mg, PositiveMg, Yield }
+import ./outcome { given, taken, top_up }
 import ./steps { Parts }
 
 // `supply` is what's free, plus what open runs should give. A material with no recipe is bought.
 pub data Node { supply: Int, recipe: Recipe? = none }
-pub data Recipe { estimate: Yield, feeds: List<Feed>, total_parts: Int }
+pub data Recipe { estimate: Yield, feeds: List<Feed>, total_parts: Int } where total_parts > 0
 pub data Feed { node: Size, parts: Parts }
 
 // A material that there's too little of, and the scale of the job that makes it up, if it has a
 // recipe.
 pub data Order { node: Size, shortfall: Int, scale: PositiveMg? }
 
+pub fn is_in_order(nodes: [Node]) -> Bool {
+  claim if result { outcome.is_in_order(nodes) }
+
+  every at, node in nodes {
+    if node.recipe is some(recipe) { recipe.feeds.all(feed => feed.node < at) } else { true }
+  }
+}
+
 // Returns the orders, last step first. `wanted` has an amount for each node.
 pub fn plan(nodes: [Node], wanted: [Int]) -> List<Order> {
   require wanted.size == nodes.size
+  proved require outcome.is_in_order(nodes)
+
+  // Each material gets enough for what's wanted and for the jobs that take it, and no more.
+  claim every at, node in nodes {
+    given(nodes, result, at) == top_up(node, wanted[at] + taken(nodes, result, at))
+  }
+
+  claim every order in result { order.node < nodes.size and outcome.is_lean(nodes, order) }
+  claim every order in result {
+    order.shortfall
+      == wanted[order.node] + taken(nodes, result, order.node) - nodes[order.node].supply
+  }
+
+  claim outcome.is_last_first(result)
+
+  // So nothing ends up short, unless it would take more than the largest run, and nothing that's
+  // ordered is left over.
+  claim every at in 0..nodes.size {
+    outcome.stock_after(nodes, result, at) >= wanted[at]
+      or (nodes[at].recipe is some(recipe)
+        and given(nodes, result, at) == outcome.product(recipe, max_mg))
+  }
+
+  claim every order in result {
+    outcome.stock_after(nodes, result, order.node) <= wanted[order.node]
+  }
 
   var needed = copy wanted, orders = List<Order>()
   for at, node in reverse nodes {
+    invariant needed.size == nodes.size
+    invariant every i in 0..nodes.size { needed[i] == wanted[i] + taken(nodes, orders, i) }
+    invariant every i in 0..at { given(nodes, orders, i) == 0 }
+    invariant every i in at..nodes.size { given(nodes, orders, i) == top_up(nodes[i], needed[i]) }
+    invariant every order in orders {
+      at <= order.node < nodes.size
+        and outcome.is_lean(nodes, order)
+        and order.shortfall == needed[order.node] - nodes[order.node].supply
+    }
+
+    invariant outcome.is_last_first(orders)
+
     shortfall = needed[at] - node.supply
     if shortfall <= 0 { continue }
     recipe = node.recipe else {
@@ -37,6 +84,15 @@ pub fn plan(nodes: [Node], wanted: [Int]) -> List<Order> {
 }
 
 fn add_inputs(edit needed: List<Int>, recipe: Recipe, scale: PositiveMg) {
+  claim needed.size == (old needed).size
+  claim every at in 0..needed.size {
+    needed[at] == (old needed)[at] + outcome.intake(recipe, scale, at)
+  }
+
+  claim every at in 0..needed.size {
+    if every feed in recipe.feeds { feed.node != at } { needed[at] == (old needed)[at] }
+  }
+
   for feed in recipe.feeds {
     needed[feed.node] += steps.input_at(scale, feed.parts, recipe.total_parts)
   }
@@ -44,6 +100,8 @@ fn add_inputs(edit needed: List<Int>, recipe: Recipe, scale: PositiveMg) {
 
 // Whether jobs alone would reach these amounts, with nothing bought.
 pub fn can_reach(nodes: [Node], wanted: [Int]) -> Bool {
+  proved require outcome.is_in_order(nodes)
+
   plan(nodes, wanted).all(order => {
     nodes[order.node].recipe is some(recipe)
       and order.scale is some(scale)
@@ -56,6 +114,8 @@ pub data Target { node: Size, wanted: Mg }
 // Returns an amount for each node, which is as much of its target as can be reached with nothing
 // bought. Where targets compete for a material, the earlier one is served first.
 pub fn on_course(nodes: [Node], targets: [Target]) -> List<Int> {
+  proved require outcome.is_in_order(nodes)
+
   var amounts = List.filled(nodes.size, 0)
   for target in targets { raise_toward(nodes, edit amounts, target) }
   amounts
@@ -64,6 +124,8 @@ pub fn on_course(nodes: [Node], targets: [Target]) -> List<Int> {
 // A binary search. Pushing the stock forward through the steps would be quicker, but wouldn't know
 // how to divide a material between two branches of a route that meet again.
 fn raise_toward(nodes: [Node], edit amounts: List<Int>, target: Target) {
+  proved require outcome.is_in_order(nodes)
+
   var reached = 0, too_much = target.wanted + 1
 
   // Most goals are wholly on course, so the whole is tried first.

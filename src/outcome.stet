@@ -1,0 +1,90 @@
+// What a plan's orders would do to the stock, at the estimated yields. The planner's claims are
+// stated in these terms, which call none of its arithmetic.
+import ./amounts { max_mg, whole }
+import ./planner { Node, Order, Recipe }
+
+pub spec fn product(recipe: Recipe, scale: Int) -> Int { scale * recipe.estimate.units / whole }
+
+// What a run at this scale takes of the material at `at`.
+pub spec fn intake(recipe: Recipe, scale: Int, at: Int) -> Int {
+  recipe.feeds.sum(feed => if feed.node == at {
+    (scale * feed.parts).ceil_div(recipe.total_parts)
+  } else {
+    0
+  })
+}
+
+pub spec fn recipe_of(nodes: [Node], order: Order) -> Recipe? { nodes.get(order.node)?.recipe }
+
+pub spec fn takes(nodes: [Node], order: Order, at: Int) -> Int {
+  recipe = recipe_of(nodes, order) else return 0
+  intake(recipe, order.scale else 0, at)
+}
+
+// An order for a material with no recipe is a purchase.
+pub spec fn gives(nodes: [Node], order: Order, at: Int) -> Int {
+  if order.node != at { return 0 }
+  recipe = recipe_of(nodes, order) else return order.shortfall
+  product(recipe, order.scale else 0)
+}
+
+pub spec fn taken(nodes: [Node], orders: [Order], at: Int) -> Int {
+  orders.sum(order => takes(nodes, order, at))
+}
+
+pub spec fn given(nodes: [Node], orders: [Order], at: Int) -> Int {
+  orders.sum(order => gives(nodes, order, at))
+}
+
+// What orders should add to a material, if this much is needed: just what's missing, or as much of
+// that as the largest run gives.
+pub spec fn top_up(node: Node, needed: Int) -> Int {
+  missing = max(needed - node.supply, 0)
+  if node.recipe is some(recipe) { min(missing, product(recipe, max_mg)) } else { missing }
+}
+
+// It's a purchase only if nothing makes the material, and a smaller job would give less.
+pub spec fn is_lean(nodes: [Node], order: Order) -> Bool {
+  recipe = recipe_of(nodes, order) else return order.scale is none and order.shortfall > 0
+  order.scale is some(scale) and product(recipe, scale - 1) < product(recipe, scale)
+}
+
+// Each material comes after its inputs.
+pub spec fn is_in_order(nodes: [Node]) -> Bool {
+  every at, node in nodes {
+    if node.recipe is some(recipe) {
+      every feed in recipe.feeds { feed.node < at }
+    }
+  }
+}
+
+pub spec fn stock_after(nodes: [Node], orders: [Order], at: Int) -> Int {
+  (nodes.get(at)?.supply else 0) + given(nodes, orders, at) - taken(nodes, orders, at)
+}
+
+pub spec fn is_last_first(orders: [Order]) -> Bool {
+  every i in 0..orders.size, j in 0..i { orders[i].node < orders[j].node }
+}
+
+// If the orders are carried out from the end of the list and leave no material overdrawn, then no
+// job lacks an input when its turn comes.
+pub proof fn no_job_goes_short(nodes: [Node], orders: [Order], turn: Int, at: Int) {
+  require is_in_order(nodes), is_last_first(orders), 0 <= turn < orders.size, 0 <= at < nodes.size
+  require stock_after(nodes, orders, at) >= 0
+  claim takes(nodes, orders[turn], at) == 0
+    or takes(nodes, orders[turn], at) <= stock_after(nodes, orders[turn + 1..], at)
+
+  if takes(nodes, orders[turn], at) != 0 {
+    prove at < orders[turn].node
+    prove every order in orders[..turn + 1] { gives(nodes, order, at) == 0 }
+    prove given(nodes, orders[..turn + 1], at) == 0
+    prove every order in orders[..turn] { takes(nodes, order, at) >= 0 }
+    prove taken(nodes, orders[..turn], at) >= 0
+    prove given(nodes, orders, at)
+      == given(nodes, orders[..turn + 1], at) + given(nodes, orders[turn + 1..], at)
+    prove taken(nodes, orders, at)
+      == taken(nodes, orders[..turn], at)
+        + takes(nodes, orders[turn], at)
+        + taken(nodes, orders[turn + 1..], at)
+  }
+}
