@@ -66,6 +66,18 @@ pub spec fn is_last_first(orders: [Order]) -> Bool {
   every i in 0..orders.size, j in 0..i { orders[i].node < orders[j].node }
 }
 
+// These orders buy nothing, and leave at least these amounts in stock.
+pub spec fn makes(nodes: [Node], orders: [Order], amounts: [Int]) -> Bool {
+  amounts.size == nodes.size
+    and is_last_first(orders)
+    and orders.all(order => recipe_of(nodes, order) is not none)
+    and every at in 0..nodes.size { stock_after(nodes, orders, at) >= amounts[at] }
+}
+
+pub spec fn can_be_made(nodes: [Node], amounts: [Int]) -> Bool {
+  any orders: List<Order> { makes(nodes, orders, amounts) }
+}
+
 // If the orders are carried out from the end of the list and leave no material overdrawn, then no
 // job lacks an input when its turn comes.
 pub proof fn no_job_goes_short(nodes: [Node], orders: [Order], turn: Int, at: Int) {

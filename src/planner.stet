@@ -6,7 +6,7 @@ import ./outcome { given, taken, top_up }
 import ./steps { Parts }
 
 // `supply` is what's free, plus what open runs should give. A material with no recipe is bought.
-pub data Node { supply: Int, recipe: Recipe? = none }
+pub data Node { supply: Size, recipe: Recipe? = none }
 pub data Recipe { estimate: Yield, feeds: List<Feed>, total_parts: Int } where total_parts > 0
 pub data Feed { node: Size, parts: Parts }
 
@@ -101,6 +101,8 @@ fn add_inputs(edit needed: List<Int>, recipe: Recipe, scale: PositiveMg) {
 // Whether jobs alone would reach these amounts, with nothing bought.
 pub fn can_reach(nodes: [Node], wanted: [Int]) -> Bool {
   proved require outcome.is_in_order(nodes)
+  claim if result { outcome.can_be_made(nodes, wanted) }
+  claim result == outcome.makes(nodes, plan(nodes, wanted), wanted)
 
   plan(nodes, wanted).all(order => {
     nodes[order.node].recipe is some(recipe)
@@ -115,22 +117,55 @@ pub data Target { node: Size, wanted: Mg }
 // bought. Where targets compete for a material, the earlier one is served first.
 pub fn on_course(nodes: [Node], targets: [Target]) -> List<Int> {
   proved require outcome.is_in_order(nodes)
+  claim outcome.can_be_made(nodes, result)
+  claim are_within(result, targets)
 
   var amounts = List.filled(nodes.size, 0)
-  for target in targets { raise_toward(nodes, edit amounts, target) }
+  prove outcome.makes(nodes, [], amounts)
+  for target in targets {
+    invariant outcome.can_be_made(nodes, amounts)
+    invariant are_within(amounts, targets)
+
+    raise_toward(nodes, edit amounts, target)
+  }
+
   amounts
+}
+
+pub spec fn are_within(amounts: [Int], targets: [Target]) -> Bool {
+  every at, amount in amounts {
+    amount == 0 or targets.any(target => target.node == at and 0 < amount <= target.wanted)
+  }
 }
 
 // A binary search. Pushing the stock forward through the steps would be quicker, but wouldn't know
 // how to divide a material between two branches of a route that meet again.
 fn raise_toward(nodes: [Node], edit amounts: List<Int>, target: Target) {
+  require target.node < amounts.size
   proved require outcome.is_in_order(nodes)
+  proved require outcome.can_be_made(nodes, amounts) and (amounts.get(target.node) else 0) >= 0
+  spec was = old amounts
+  claim outcome.can_be_made(nodes, amounts)
+  claim amounts == was.with_item_at(target.node, amounts[target.node])
+  claim 0 <= amounts[target.node] <= target.wanted
+
+  // It stops short only where the plan for a milligram more would fail.
+  claim amounts[target.node] == target.wanted
+    or not can_reach(nodes, was.with_item_at(target.node, amounts[target.node] + 1))
 
   var reached = 0, too_much = target.wanted + 1
 
   // Most goals are wholly on course, so the whole is tried first.
   var guess: Int = target.wanted
   while reached + 1 < too_much {
+    invariant 0 <= reached < too_much <= target.wanted + 1
+    invariant if reached + 1 < too_much { reached < guess < too_much }
+    invariant amounts.size == was.size
+      and amounts == was.with_item_at(target.node, amounts[target.node])
+    invariant outcome.can_be_made(nodes, was.with_item_at(target.node, reached))
+    invariant too_much > target.wanted
+      or not can_reach(nodes, was.with_item_at(target.node, too_much))
+
     amounts[target.node] = guess
     if can_reach(nodes, amounts) { reached = guess } else { too_much = guess }
     guess = (reached + too_much) / 2

@@ -43,7 +43,7 @@ fn nodes_of(sketches: [Sketch]) -> List<Node> {
 // The lab's side of a plan: it buys, and runs each job at exactly its estimated yield. Returns the
 // stock afterward, or none if a job lacked an input.
 fn carry_out(nodes: [Node], orders: [Order]) -> List<Int>? {
-  var stock = nodes.map(node => node.supply)
+  var stock = nodes.map(node => Int(node.supply))
   for order in reverse orders {
     recipe = nodes[order.node].recipe else {
       stock[order.node] += order.shortfall
