@@ -2,6 +2,7 @@
 // that it's read, so jobs grow, shrink and vanish with no stored plan to fall behind.
 import json { Json }
 import ./amounts { Mg, PositiveMg, Yield }
+import ./bench
 import ./outcome
 import ./planner { Feed, Node, Recipe, Target }
 import ./route_book
@@ -121,10 +122,26 @@ fn in_progress(state: State, name: Str) -> Int {
 }
 
 fn job_for(state: State, makes: Str, shortfall: Int, scale: PositiveMg, covered: Mg) -> Job {
+  // A job offers all that could be claimed of it now, and nothing that would be refused.
+  claim result.claimable_mg <= scale
+  claim if result.claimable_mg > 0 { bench.can_claim(state, makes, result.claimable_mg) }
+  claim if result.claimable_mg < scale {
+    not bench.can_claim(state, makes, result.claimable_mg + 1)
+  }
+
   step = state.steps.get(makes) else panic("only a step has a job")
   total_parts = step.total_parts()
   var inputs_mg = Map<Text, Mg>(), claimable: Mg = scale
   for input, parts in step.inputs {
+    invariant claimable <= scale
+    invariant every done, its_parts in step.inputs {
+      _rest.has(done) or claimable * its_parts <= state.usable_by(step, done) * total_parts
+    }
+
+    invariant claimable == scale or any short, its_parts in step.inputs {
+      not bench.can_draw(state, step, short, ((claimable + 1) * its_parts).ceil_div(total_parts))
+    }
+
     inputs_mg[input] = steps.input_at(scale, parts, total_parts)
     claimable = steps.scale_within(claimable, state.usable_by(step, input), parts, total_parts)
   }

@@ -2,6 +2,7 @@
 import server/saved_state { Tx }
 import server/store
 import ./amounts { Mg, PositiveMg }
+import ./bench
 import ./books
 import ./rules
 import ./runs { Run }
@@ -55,6 +56,8 @@ pub fn State.drawn_by(self, step_id: Str, material: Str) -> Int {
 
 // The most of an input that a step may claim now.
 pub fn State.usable_by(self, step: Step, input: Str) -> Mg {
+  claim every mg: PositiveMg { (mg <= result) == bench.can_draw(self, step, input, mg) }
+
   material = @material(input)
   if step.has_succeeded() {
     material.free()
