@@ -2,6 +2,7 @@
 import server/saved_state { Tx }
 import server/store
 import ./amounts { Mg, PositiveMg }
+import ./audit
 import ./bench
 import ./books
 import ./rules
@@ -135,5 +136,9 @@ pub State is saved_state.Stored {
       "only a leader does a leader's work",
       tx.role >= leader_role or rules.needs_no_leader(before, after),
     )
+
+    if not tx.skips_proof {
+      proved require if audit.is_sound(before) { audit.is_sound(after) }
+    }
   }
 }
