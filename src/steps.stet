@@ -78,6 +78,24 @@ pub fn input_at(scale: Mg, parts: Parts, total_parts: Int) -> Mg {
   (scale * parts).ceil_div(total_parts)
 }
 
+// A run's inputs weigh at least its scale, which is the most that it may give, and rounding adds
+// less than a milligram to each.
+pub proof fn inputs_come_to_scale(step: Step, scale: Mg) {
+  spec mass = step.inputs.values().sum(parts => (scale * parts).ceil_div(step.total_parts()))
+  claim scale <= mass < scale + step.inputs.size
+
+  round_up_each(step.inputs.values(), scale, step.total_parts())
+}
+
+proof fn round_up_each(parts: [Parts], scale: Mg, total: Int) {
+  require total > 0
+
+  spec mass = parts.sum(each => (scale * each).ceil_div(total))
+  claim scale * parts.sum() <= mass * total <= scale * parts.sum() + parts.size * (total - 1)
+
+  if parts.size > 0 { round_up_each(parts[..parts.size - 1], scale, total) }
+}
+
 expect input_at(1_000, 3, 4) == 750
 expect input_at(1_001, 1, 4) == 251
 
