@@ -50,7 +50,10 @@ fn grow_portion(edit lab: State) {
 
 // Returns the first rule that this person's edit breaks.
 fn broken_by(person: Str, make_edit: fn(edit State, edit Tx)) -> Text? {
-  before = sample_lab()
+  broken_from(sample_lab(), person, make_edit)
+}
+
+fn broken_from(before: State, person: Str, make_edit: fn(edit State, edit Tx)) -> Text? {
   var after = copy before, tx = tx_for(person, 9)
   make_edit(edit after, edit tx)
   saved_state.run_rules(before, after, edit tx)
@@ -123,6 +126,23 @@ test "only its chemist or a leader ends a run" {
   })
 
   expect broken == if person == "bo" { "a run ends once, by its chemist or a leader" } else { none }
+}
+
+test "a run can't be removed, resized or opened in another's name" {
+  way = each("remove", "resize", "open")
+  expect broken_by("lee", (lab, _) => match way {
+    "remove" => lab.runs.remove(first_run(lab))
+    "resize" => { _ = lab.runs.update(first_run(lab), run => run.scale = 6) }
+    else => lab.runs.insert("r", new_run(1))
+  }) == "a run ends once, by its chemist or a leader"
+}
+
+test "a run that has ended can't be reopened or reported again" {
+  var before = sample_lab(), tx = tx_for("ann", 5)
+  bench.report(edit before, edit tx, first_run(before), 3)
+  status: Status = each(:open, :released, :reported(4))
+  expect broken_from(before, "lee", (lab, _) => set_status(edit lab, status))
+    == "a run ends once, by its chemist or a leader"
 }
 
 test "a run can't end and still hold stock" {
@@ -253,4 +273,18 @@ test "only a leader sets a goal" {
   person = each("lee", "ann")
   broken = broken_by(person, (lab, _) => lab.goals.put("dye", Goal { id: "g", wanted: 1 }))
   expect (broken is none) == (person == "lee")
+}
+
+test "only a leader adds or removes a step, or adds a material" {
+  (person, way) = (each("lee", "ann"), each("add step", "remove step", "add material"))
+  broken = broken_by(person, (lab, tx) => match way {
+    "add step" => lab.steps.put("ink", dye_step(lab))
+    "remove step" => {
+      bench.release(edit lab, edit tx, first_run(lab))
+      lab.steps.remove("dye")
+    }
+    else => lab.materials.put("ink", Material {})
+  })
+
+  expect broken == if person == "lee" { none } else { "only a leader does a leader's work" }
 }

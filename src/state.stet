@@ -132,10 +132,11 @@ pub State is saved_state.Stored {
     )
     proved require are_booked
 
-    tx.guard_rule(
+    is_allowed = tx.keeps_rule(
       "only a leader does a leader's work",
       tx.role >= leader_role or rules.needs_no_leader(before, after),
     )
+    proved require is_allowed
 
     if not tx.skips_proof {
       proved require if audit.is_sound(before) { audit.is_sound(after) }
