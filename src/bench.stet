@@ -84,6 +84,10 @@ pub spec fn can_draw(state: State, step: Step, input: Str, mg: Int) -> Bool {
 fn take_input(edit state: State, run_id: Str, step: Step, material: Str, mg: PositiveMg) {
   claim succeeds == can_draw(old state, step, material, mg)
   claim if succeeds { books.has_fair_share(state, step, material) }
+  claim if succeeds {
+    state.materials.differs_only_at((old state).materials, material)
+      and state.drawn.differs_only_at((old state).drawn, (step.id, material))
+  }
 
   limit = state.usable_by(step, material)
 

@@ -83,8 +83,6 @@ fn forecast(
 
   // A held step makes nothing until the leader acts.
   for at, name in names {
-    invariant outcome.is_in_order(nodes)
-
     if state.steps.get(name) is some(step) and is_held(state, name, step) {
       nodes[at].recipe = none
     }

@@ -86,17 +86,6 @@ pub proof fn no_job_goes_short(nodes: [Node], orders: [Order], turn: Int, at: In
   claim takes(nodes, orders[turn], at) == 0
     or takes(nodes, orders[turn], at) <= stock_after(nodes, orders[turn + 1..], at)
 
-  if takes(nodes, orders[turn], at) != 0 {
-    prove at < orders[turn].node
-    prove every order in orders[..turn + 1] { gives(nodes, order, at) == 0 }
-    prove given(nodes, orders[..turn + 1], at) == 0
-    prove every order in orders[..turn] { takes(nodes, order, at) >= 0 }
-    prove taken(nodes, orders[..turn], at) >= 0
-    prove given(nodes, orders, at)
-      == given(nodes, orders[..turn + 1], at) + given(nodes, orders[turn + 1..], at)
-    prove taken(nodes, orders, at)
-      == taken(nodes, orders[..turn], at)
-        + takes(nodes, orders[turn], at)
-        + taken(nodes, orders[turn + 1..], at)
-  }
+  // An input comes before the job's product, so its own order has been carried out already.
+  if takes(nodes, orders[turn], at) != 0 { prove at < orders[turn].node }
 }

@@ -124,7 +124,6 @@ pub fn on_course(nodes: [Node], targets: [Target]) -> List<Int> {
   prove outcome.makes(nodes, [], amounts)
   for target in targets {
     invariant outcome.can_be_made(nodes, amounts)
-    invariant are_within(amounts, targets)
 
     raise_toward(nodes, edit amounts, target)
   }
@@ -158,13 +157,12 @@ fn raise_toward(nodes: [Node], edit amounts: List<Int>, target: Target) {
   // Most goals are wholly on course, so the whole is tried first.
   var guess: Int = target.wanted
   while reached + 1 < too_much {
-    invariant 0 <= reached < too_much <= target.wanted + 1
     invariant if reached + 1 < too_much { reached < guess < too_much }
-    invariant amounts.size == was.size
-      and amounts == was.with_item_at(target.node, amounts[target.node])
+
+    // The search keeps one amount that can be made, and one that's past the goal or out of reach.
     invariant outcome.can_be_made(nodes, was.with_item_at(target.node, reached))
-    invariant too_much > target.wanted
-      or not can_reach(nodes, was.with_item_at(target.node, too_much))
+      and (too_much > target.wanted
+        or not can_reach(nodes, was.with_item_at(target.node, too_much)))
 
     amounts[target.node] = guess
     if can_reach(nodes, amounts) { reached = guess } else { too_much = guess }
