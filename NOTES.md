@@ -11,15 +11,18 @@
   share its step and its stock. To try another way, the leader removes the step and enters the new one.
 - **Is a wanted amount an order or a stock level?** A stock level. If product is taken out while its
   goal stands, the board asks for more.
+- **Should an untried step count as on course?** It does unless it's held, since its trial is taken
+  to succeed. That's too hopeful where an input is yet to be made, and so little is wanted that its
+  share will come to less than 1 mg. Such a step is held only once some of that input is in stock.
 
 ## Rules that must always hold
 
 1. A step is claimed only when all its inputs are in stock and unreserved, so no milligram is
-   promised to two chemists.
+   promised to two chemists. A run holds those inputs for just as long as it's open.
 2. A step that has never succeeded gets no more than the leader's trial share of a scarce input,
-   however its claims are split.
+   however its claims are split. Only a reported run counts toward a success or an estimate.
 3. Stock balances to the milligram: what's on hand is the sum of a ledger that's never rewritten,
-   and is never negative.
+   and is never negative. A report books what its run held and obtained, and a release books nothing.
 4. A run ends once, by its chemist or a leader, and never gives more product than went into it.
 5. The board asks for enough to reach each wanted amount at the estimated yields, and no more.
 6. What's shown as on course can be made, at the estimated yields, from what the lab already has.
@@ -42,6 +45,6 @@
 - Where goals compete for stock, the oldest counts as on course first. Revising a goal keeps its place.
 - What's on course supposes that trials will succeed, but counts nothing from a step that's held.
 - A step whose share of an input is 0, or is lost, is held even while none of that input is in stock.
-  A share that's only too small to come to 1 mg holds it once some of the input is there.
+- The board counts each job as one run. Splitting it can lose a milligram to rounding on each part.
 - Jobs that share an input each show what they could claim of it, and the first claim gets it.
 - A job that would be over 1,000 tonnes is shown at that scale, with its full shortfall.

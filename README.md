@@ -69,23 +69,59 @@ of milligrams, up to 1,000 tonnes, and a percentage has two decimal places.
 
 ## What's proved, and what isn't
 
-Proved for every request, trusting the store's library, and checked again as each change is saved:
+The proofs trust the store's library. They cover calls that return, and a request that panics saves
+nothing.
+
+Proved for every request, and checked again as each change is saved (src/rules.stet):
 
 - Stock on hand is the sum of its ledger, and no line of that is changed or removed.
-- What's reserved is the sum of what runs hold.
+- What's reserved is the sum of what open runs hold. A run holds its proportion of every input,
+  rounded up, from its claim until it ends, and its step stays in place meanwhile.
+- The ledger's lines for a reported run come to exactly what it held and what it obtained. For any
+  other run they come to nothing.
 - After a claim by a step with no success on record, all that it has reserved or used of a scarce
   input is within the trial share of that plus the unreserved stock.
+- A step's record of runs, successes and yields starts empty, and gains just its reported runs.
 - A run ends at most once, by its chemist or a leader.
+- Only a leader changes routes, goals and trial shares, or adjusts stock.
 
-Proved of single functions:
+Those look at one change at a time. src/audit.stet proves that they add up: in a lab that starts empty,
+the totals are always right, only open runs hold stock, each holds all of its inputs, and a step has
+no more successes than were reported for its product. Nothing rechecks that of the rows on disk.
 
-- An accepted claim reserves at least its proportion of every input.
-- The scale worked out for a shortfall is the smallest that should give it, if any run could.
-- A run below the estimate never raises it, and one above it never lowers it.
+Proved of claims and reports (src/bench.stet, src/steps.stet):
+
+- While the lab has room for another run, a claim is accepted exactly when each input is in stock,
+  unreserved and within any trial share. Its inputs weigh at least its scale.
+- A report takes out of stock just what the run held, and puts in just the amount given. A release
+  writes nothing in the ledger. Either is accepted for an open run from its chemist or a leader, if a
+  report's amount is within the scale and the stock has room for it.
+- The estimate is the mean described above, to within 0.01 of a point. A run below it never raises it,
+  and one above it never lowers it.
+
+Proved of the planner, given each material's supply, recipe and estimate (src/planner.stet):
+
+- A plan reaches every wanted amount, unless that would take more than the largest run. Nothing that
+  it orders is left over, no smaller job would do, and it buys only what no step makes.
+- What it puts on course is within each goal, and can be made by jobs with nothing bought. Its
+  search for one goal stops short only where the plan for one more milligram would fail. That it
+  searches for every goal, oldest first, is only tested.
+- If such jobs leave nothing overdrawn, then done in order, each has its inputs when its turn comes.
+- On the board, `claimable_mg` is exactly as much of the job as the stock and the shares allow.
+
+The planner's proofs suppose that each job is done as one run, at exactly its estimate. They stop at
+the planner: working out its inputs from the stock, the open runs, the held steps and the order of
+goals, and turning its answers into the board, are only tested.
 
 Checked as it runs: stock is never negative, no more is reserved than is on hand, no run gives more
-than its scale, and only a leader changes routes, goals and shares, or adjusts stock.
+than its scale, the planner gets each material after its inputs, and the `covered_mg` jobs take no
+purchase.
 
-Only tested: that a fair claim is accepted, and that a report or a release books the right amounts
-(against a plain model); that a whole plan is enough and no more, and that what's on course can be made
-(by carrying out plans for random routes); who may send each request; and races, crashes and retries.
+Only tested:
+
+- The board as it's sent. On random routes, after each action of a random day, a plain model checks
+  every figure, carries out the jobs and purchases, and then just what's on course (src/model.tests).
+- That a request passes on the amounts that were sent, and replies with what was saved.
+- That a circular route is refused, and the limit on open runs.
+- That each of the rules above refuses a bad change, which a proof of it can't show.
+- Signing in, who may send each request, and races, crashes and retries.
