@@ -117,6 +117,65 @@ test "a step that has lost its share stays held when the rest of that input goes
   })
 }
 
+test "a small first batch of a scarce input doesn't hold the step that waits for the rest" {
+  with_server(() => {
+    lee = stocked_lab()
+    set_goal(lee, "dye", 800)
+    set_share(lee, "base", 1)
+    run_step(lee, "base", 160, 80)
+    expect jobs_for(lee) == ["base ready 1340/1340", "dye waiting 0/1000"]
+    expect on_course_for(lee) == [800]
+
+    _ = claim_run(lee, "base", 1_340)
+    expect jobs_for(lee) == ["dye waiting 0/1000"] and on_course_for(lee) == [800]
+  })
+}
+
+test "a failed trial doesn't hold a step, if the board orders enough for another" {
+  with_server(() => {
+    lee = stocked_lab()
+    set_goal(lee, "dye", 800)
+    set_share(lee, "base", 10)
+    run_step(lee, "base", 600, 300)
+    run_step(lee, "dye", 40, 0)
+    expect jobs_for(lee) == ["base ready 2460/2460", "dye waiting 0/2000"]
+    expect on_course_for(lee) == [800]
+
+    run_step(lee, "base", 2_460, 1_230)
+    expect jobs_for(lee) == ["dye ready 164/2000"] and on_course_for(lee) == [800]
+  })
+}
+
+test "a step is held from the start, if its share of all that's ordered is under a milligram" {
+  with_server(() => {
+    lee = stocked_lab()
+    set_share(lee, "base", 1)
+    set_goal(lee, "dye", 80)
+    expect jobs_for(lee) == ["base ready 150/150", "dye held 0/100"] and on_course_for(lee) == [0]
+
+    // This takes 100 mg of base, which is just enough.
+    set_goal(lee, "dye", 106)
+    expect jobs_for(lee) == ["base ready 200/200", "dye waiting 0/133"]
+    expect on_course_for(lee) == [106]
+  })
+}
+
+test "a step is on course only if the lab can make enough of a scarce input for its trial" {
+  with_server(() => {
+    lee = stocked_lab()
+    set_goal(lee, "dye", 800)
+    set_share(lee, "base", 1)
+    _ = add_stock(lee, "ore", -9_801)
+    _ = add_stock(lee, "salt", -990)
+    expect on_course_for(lee) == [0]
+
+    // The salt allows 32 mg of dye. That uses only 30 mg of base, but its trial takes 100 in stock.
+    _ = add_stock(lee, "ore", 1)
+    expect on_course_for(lee) == [32]
+    expect board_for(lee).jobs.map(job => job.covered_mg) == [200, 40]
+  })
+}
+
 test "what's on course falls with a poor run, and recovers once the shopping list is delivered" {
   with_server(() => {
     lee = stocked_lab()
