@@ -230,24 +230,38 @@ fn Lab.in_progress(self, stuff: Stuff) -> Int {
   open.sum(attempt => @gives(stuff, attempt.scale))
 }
 
-// An empty shelf isn't the share's doing, unless the share is nothing or has been overdrawn.
-fn Lab.is_held(self, makes: Stuff) -> Bool {
-  not @is_under_way(makes) and @recipes[makes].parts.any((input, _) => {
-    (tenths, free) = (@tenths_for(makes, input), @free(input))
-    earlier = taken_by(@attempts_at(makes), input)
-    tenths == 0 or (earlier + min(free, 1)) * 10 > (earlier + free) * tenths
-  })
+// Whether the step's share would stop it from starting, if this much of an input were free.
+fn Lab.denies_trial(self, makes: Stuff, input: Stuff, free: Int) -> Bool {
+  earlier = taken_by(@attempts_at(makes), input)
+  @recipes[makes].parts.has(input)
+    and not @is_under_way(makes)
+    and (earlier + 1) * 10 > (earlier + free) * @tenths_for(makes, input)
+}
+
+fn Lab.is_held(self, makes: Stuff, stock: Map<Stuff, Int>) -> Bool {
+  stock.any((input, mg) => @denies_trial(makes, input, mg))
+}
+
+// The stock once the open attempts, purchases and jobs have come in, before any job takes from it.
+fn Lab.gathered(self, purchases: Map<Stuff, Int>, jobs: [(Stuff, Int)]) -> Map<Stuff, Int> {
+  var stock = Map.of(Stuff.all, stuff => (stuff, @free(stuff) + @in_progress(stuff)))
+  for stuff, mg in purchases { stock[stuff] += mg }
+  for (makes, scale) in jobs { stock[makes] += @gives(makes, scale) }
+  stock
 }
 
 // Finishes the open attempts, and then does each job whole and in order, all at the estimated
-// yields. That has to reach these amounts, with nothing over of what's bought or made for them.
-fn Lab.carry_out(self, purchases: Map<Stuff, Int>, jobs: [(Stuff, Int)], amounts: Map<Stuff, Int>) {
-  var stock = Map.of(Stuff.all, stuff => (stuff, @free(stuff) + @in_progress(stuff)))
-  for stuff, mg in purchases {
-    expect mg > 0 and not @recipes.has(stuff)
-    stock[stuff] += mg
-  }
+// yields. That has to reach these amounts. Returns the materials that were bought or made, and of
+// which some is then left over.
+fn Lab.carry_out(
+  self,
+  purchases: Map<Stuff, Int>,
+  jobs: [(Stuff, Int)],
+  amounts: Map<Stuff, Int>,
+) -> List<Stuff> {
+  for stuff, mg in purchases { expect mg > 0 and not @recipes.has(stuff) }
 
+  var stock = @gathered(purchases, [])
   for (makes, scale) in jobs {
     for input, _ in @recipes[makes].parts {
       stock[input] -= @recipes[makes].takes(scale, input)
@@ -258,28 +272,30 @@ fn Lab.carry_out(self, purchases: Map<Stuff, Int>, jobs: [(Stuff, Int)], amounts
     stock[makes] += @gives(makes, scale)
   }
 
-  for stuff, mg in stock {
-    is_ordered = purchases.has(stuff) or jobs.any(job => job.0 == stuff)
-    over = mg - (amounts.get(stuff) else 0)
-    expect if is_ordered { over == 0 } else { over >= 0 }
-  }
+  for stuff, mg in stock { expect mg >= (amounts.get(stuff) else 0) }
+  ordered = purchases.keys() + jobs.map(job => job.0)
+  ordered.filter(stuff => stock[stuff] > (amounts.get(stuff) else 0))
 }
 
-// Whether steps that aren't held could reach these amounts, with nothing bought.
-fn Lab.can_make(self, amounts: Map<Stuff, Int>) -> Bool {
-  var needed = Map.of(Stuff.all, stuff => (stuff, amounts.get(stuff) else 0))
+// Whether these amounts could be reached with nothing bought, and a trial allowed to each step.
+// `planned` is all that the board gathers.
+fn Lab.can_make(self, amounts: Map<Stuff, Int>, planned: Map<Stuff, Int>) -> Bool {
+  var needed = Map.of(Stuff.all, stuff => (stuff, amounts.get(stuff) else 0)), run = List<Stuff>()
   for stuff in reverse Stuff.all {
+    while run.any(makes => @denies_trial(makes, stuff, needed[stuff])) { needed[stuff] += 1 }
+
     missing = needed[stuff] - @free(stuff) - @in_progress(stuff)
     if missing <= 0 { continue }
-    if not @recipes.has(stuff) or @is_held(stuff) { return false }
+    if not @recipes.has(stuff) or @is_held(stuff, planned) { return false }
     scale = (missing * 10_000).ceil_div(@estimate(stuff))
     for input in Stuff.all { needed[input] += @recipes[stuff].takes(scale, input) }
+    run.push(stuff)
   }
 
   true
 }
 
-fn Lab.check_job(self, job: Job) {
+fn Lab.check_job(self, job: Job, planned: Map<Stuff, Int>) {
   makes = stuff_named(job.makes)
   recipe = @recipes[makes]
   expect job.estimated_yield_percent.units == @estimate(makes)
@@ -294,17 +310,20 @@ fn Lab.check_job(self, job: Job) {
   expect offered <= job.scale_mg and (offered == 0 or @allows(makes, offered))
   expect offered == job.scale_mg or not @allows(makes, offered + 1)
 
-  expect (job.status is :ready) == (offered > 0) and (job.status is :held) == @is_held(makes)
-  expect job.covered_mg <= if @is_held(makes) { 0 } else { job.scale_mg }
+  is_held = @is_held(makes, planned)
+  expect (job.status is :ready) == (offered > 0) and (job.status is :held) == is_held
+  expect job.covered_mg <= if is_held { 0 } else { job.scale_mg }
 }
 
 fn Lab.check_board(self, board: Board) {
   expect Set.of(board.jobs.map(job => job.makes)).size == board.jobs.size
-  for job in board.jobs { @check_job(job) }
-
   purchases = Map.of(board.to_buy, purchase => (stuff_named(purchase.material), purchase.mg))
   expect purchases.size == board.to_buy.size
-  @carry_out(purchases, board.jobs.map(job => (stuff_named(job.makes), Int(job.scale_mg))), @goals)
+  jobs = board.jobs.map(job => (stuff_named(job.makes), Int(job.scale_mg)))
+  expect @carry_out(purchases, jobs, @goals).is_empty()
+
+  planned = @gathered(purchases, jobs)
+  for job in board.jobs { @check_job(job, planned) }
 
   // Each goal in its turn gets all that the older ones leave, and not a milligram more.
   expect board.goals.map(goal => stuff_named(goal.product)) == @goals.keys()
@@ -315,12 +334,19 @@ fn Lab.check_board(self, board: Board) {
       == (@goals[product], @free(product), @in_progress(product))
     expect 0 <= goal.on_course_mg <= goal.wanted_mg
     on_course[product] = goal.on_course_mg + 1
-    expect goal.on_course_mg == goal.wanted_mg or not @can_make(on_course)
+    expect goal.on_course_mg == goal.wanted_mg or not @can_make(on_course, planned)
     on_course[product] = goal.on_course_mg
   }
 
-  covered = board.jobs.filter(job => job.covered_mg > 0)
-  @carry_out(Map(), covered.map(job => (stuff_named(job.makes), Int(job.covered_mg))), on_course)
+  // The covered work allows each of its steps a trial, and makes something extra only for that.
+  covered = board.jobs
+    .filter(job => job.covered_mg > 0)
+    .map(job => (stuff_named(job.makes), Int(job.covered_mg)))
+  stock = @gathered(Map(), covered)
+  expect not covered.any(job => @is_held(job.0, stock))
+  for extra in @carry_out(Map(), covered, on_course) {
+    expect covered.any(job => @denies_trial(job.0, extra, stock[extra] - 1))
+  }
 }
 
 fn run_day(route: [(Stuff, Sketch)], actions: [Action]) {
