@@ -11,9 +11,12 @@
   share its step and its stock. To try another way, the leader removes the step and enters the new one.
 - **Is a wanted amount an order or a stock level?** A stock level. If product is taken out while its
   goal stands, the board asks for more.
-- **Should an untried step count as on course?** It does unless it's held, since its trial is taken
-  to succeed. That's too hopeful where an input is yet to be made, and so little is wanted that its
-  share will come to less than 1 mg. Such a step is held only once some of that input is in stock.
+- **Should an untried step count as on course?** It does if the lab can gather enough of each scarce
+  input for a trial of 1 mg, and that trial is taken to succeed. That's too hopeful if another job
+  uses the input up first, as an earlier step of the same route may. The step is then held, and its
+  product drops off course. The alternative is to set stock aside for each trial.
+- **Should the board order extra, just to allow a trial?** It doesn't, since that could spend a great
+  deal to get around a small share. The step is shown as held.
 
 ## Rules that must always hold
 
@@ -44,7 +47,8 @@
 - A goal for an intermediate is wanted on top of what later steps need of it.
 - Where goals compete for stock, the oldest counts as on course first. Revising a goal keeps its place.
 - What's on course supposes that trials will succeed, but counts nothing from a step that's held.
-- A step whose share of an input is 0, or is lost, is held even while none of that input is in stock.
+- A step isn't held while it has an open run.
+- Covered work may make more of a scarce input than it uses, if a trial needs that much in stock.
 - The board counts each job as one run. Splitting it can lose a milligram to rounding on each part.
 - Jobs that share an input each show what they could claim of it, and the first claim gets it.
 - A job that would be over 1,000 tonnes is shown at that scale, with its full shortfall.

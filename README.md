@@ -35,7 +35,8 @@ Those two settings add a leader, if the name is new. It listens on `HOST` and `P
   **yield** is the product's mass as a percentage of that.
 - A step's **estimate** is the mean of its runs' yields, with the leader's figure as one more run.
 - A **job** is the unclaimed work on one step. It's `ready` if some can be claimed now
-  (`claimable_mg`), `held` if its trial share has run out, and otherwise `waiting`.
+  (`claimable_mg`), `held` if its trial share would leave it nothing even once the open runs, jobs
+  and purchases have come in, and otherwise `waiting`.
 - **On course** is how much of a goal the stock, the open runs and the jobs should give, with nothing
   bought. A job's `covered_mg` is the scale that this takes, and `to_buy` is what the rest would take.
 
@@ -99,19 +100,24 @@ Proved of claims and reports (src/bench.stet, src/steps.stet):
 - The estimate is the mean described above, to within 0.01 of a point. A run below it never raises it,
   and one above it never lowers it.
 
-Proved of the planner, given each material's supply, recipe and estimate (src/planner.stet):
+Proved of the planner, given each material's supply, recipe and estimate, and the stock that each
+trial calls for (src/planner.stet):
 
 - A plan reaches every wanted amount, unless that would take more than the largest run. Nothing that
-  it orders is left over, no smaller job would do, and it buys only what no step makes.
-- What it puts on course is within each goal, and can be made by jobs with nothing bought. Its
-  search for one goal stops short only where the plan for one more milligram would fail. That it
+  it orders is left over, unless a trial calls for it. No smaller job would do, and it buys only what
+  no step makes.
+- What it puts on course is within each goal, and can be made by jobs with nothing bought. Those
+  jobs gather the stock that their trials call for, though they may use it before a trial's turn.
+- Its search for one goal stops short only where the plan for one more milligram would fail. That it
   searches for every goal, oldest first, is only tested.
+- The stock that a trial calls for is the least whose share allows 1 mg more (src/stock.stet).
 - If such jobs leave nothing overdrawn, then done in order, each has its inputs when its turn comes.
 - On the board, `claimable_mg` is exactly as much of the job as the stock and the shares allow.
 
 The planner's proofs suppose that each job is done as one run, at exactly its estimate. They stop at
-the planner: working out its inputs from the stock, the open runs, the held steps and the order of
-goals, and turning its answers into the board, are only tested.
+the planner: working out its inputs from the stock, the open runs, the trials, the held steps and the
+order of goals, and turning its answers into the board, are only tested. So is the rule that the
+board's own jobs order nothing extra for a trial.
 
 Checked as it runs: stock is never negative, no more is reserved than is on hand, no run gives more
 than its scale, the planner gets each material after its inputs, and the `covered_mg` jobs take no

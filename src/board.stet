@@ -4,7 +4,7 @@ import json { Json }
 import ./amounts { Mg, PositiveMg, Yield }
 import ./bench
 import ./outcome
-import ./planner { Feed, Node, Recipe, Target }
+import ./planner { Feed, Node, Order, Recipe, Target }
 import ./route_book
 import ./state { State }
 import ./steps { Step }
@@ -32,7 +32,7 @@ pub data Job {
   status: Readiness,
 }
 
-// A job waits for its inputs, and is held if its trial share has run out.
+// A job waits for its inputs, and is held if its trial share of all that's coming is too small.
 pub type Readiness = ready | waiting | held
 
 pub data Purchase { material: Text, mg: Int }
@@ -49,13 +49,16 @@ pub fn draw_up(state: State) -> Board {
 
   wanted = names.map(name => Int(state.goals.get(name)?.wanted else 0))
   targets = goals.map(((product, goal)) => Target { node: positions[product], wanted: goal.wanted })
-  (on_course, covered) = forecast(state, names, nodes, targets)
+  orders = planner.plan(nodes, wanted)
+  limited = with_trials(state, names, nodes, orders)
+  (on_course, covered) = forecast(limited, targets)
 
   var jobs = List<Job>(), to_buy = List<Purchase>()
-  for order in reverse planner.plan(nodes, wanted) {
+  for order in reverse orders {
     name = names[order.node]
     if order.scale is some(scale) {
-      jobs.push(job_for(state, name, order.shortfall, scale, covered[order.node]))
+      is_held = limited[order.node].recipe is none
+      jobs.push(job_for(state, name, order.shortfall, scale, covered[order.node], is_held))
     } else {
       to_buy.push(Purchase { material: name, mg: order.shortfall })
     }
@@ -72,21 +75,54 @@ pub fn draw_up(state: State) -> Board {
   Board { goals: progress, jobs, to_buy }
 }
 
-// For each node, the amount that's on course, and the scale of its job that those amounts take.
-fn forecast(
-  state: State,
-  names: [Text],
-  take nodes: List<Node>,
-  targets: [Target],
-) -> (List<Int>, List<Mg>) {
+// The nodes, with the stock that each step's trial calls for. A step is held, and so loses its
+// recipe, if there would be less than that even once all of the orders had come in.
+fn with_trials(state: State, names: [Text], take nodes: List<Node>, orders: [Order]) -> List<Node> {
   proved require outcome.is_in_order(nodes)
+  claim outcome.is_in_order(result)
 
-  // A held step makes nothing until the leader acts.
+  var planned = nodes.map(node => Int(node.supply))
+  for order in orders { planned[order.node] += order.shortfall }
+
   for at, name in names {
-    if state.steps.get(name) is some(step) and is_held(state, name, step) {
-      nodes[at].recipe = none
-    }
+    invariant outcome.is_in_order(nodes)
+
+    // A trial that's under way is taken to succeed.
+    step = state.steps.get(name) else continue
+    if step.has_succeeded() or state.runs.count_by(it => it.open, name) > 0 { continue }
+
+    recipe = nodes[at].recipe.take() else panic("a step has a recipe")
+    nodes[at].recipe = with_trial(state, step, recipe, names, planned)
   }
+
+  nodes
+}
+
+// Returns none if the step is held.
+fn with_trial(
+  state: State,
+  step: Step,
+  take recipe: Recipe,
+  names: [Text],
+  planned: [Int],
+) -> Recipe? {
+  claim if result is some(limited) {
+    limited.feeds.size == (old recipe).feeds.size
+      and every at, feed in limited.feeds { feed.node == (old recipe).feeds[at].node }
+  }
+
+  for edit feed in recipe.feeds {
+    input = names[feed.node]
+    feed.trial_stock = try state.material(input).stock_for_trial(state.drawn_by(step.id, input))
+    if feed.trial_stock > planned[feed.node] { return none }
+  }
+
+  recipe
+}
+
+// For each node, the amount that's on course, and the scale of its job that those amounts take.
+fn forecast(nodes: [Node], targets: [Target]) -> (List<Int>, List<Mg>) {
+  proved require outcome.is_in_order(nodes)
 
   amounts = planner.on_course(nodes, targets)
   var scales = List<Mg>.filled(nodes.size, 0)
@@ -119,7 +155,14 @@ fn in_progress(state: State, name: Str) -> Int {
     .sum(run => steps.product_at(run.scale, estimate))
 }
 
-fn job_for(state: State, makes: Str, shortfall: Int, scale: PositiveMg, covered: Mg) -> Job {
+fn job_for(
+  state: State,
+  makes: Str,
+  shortfall: Int,
+  scale: PositiveMg,
+  covered: Mg,
+  is_held: Bool,
+) -> Job {
   // A job offers all that could be claimed of it now, and nothing that would be refused.
   claim result.claimable_mg <= scale
   claim if result.claimable_mg > 0 { bench.can_claim(state, makes, result.claimable_mg) }
@@ -152,22 +195,6 @@ fn job_for(state: State, makes: Str, shortfall: Int, scale: PositiveMg, covered:
     inputs_mg,
     claimable_mg: claimable,
     covered_mg: covered,
-    status: if claimable > 0 {
-      :ready
-    } else if is_held(state, makes, step) {
-      :held
-    } else {
-      :waiting
-    },
+    status: if claimable > 0 { :ready } else if is_held { :held } else { :waiting },
   }
-}
-
-// Whether the step's trial share of an input has run out, and it has no trial under way that could
-// change that.
-fn is_held(state: State, makes: Str, step: Step) -> Bool {
-  not step.has_succeeded()
-    and state.runs.count_by(it => it.open, makes) == 0
-    and step.inputs.any(
-      (input, _) => state.material(input).is_closed_to_trials(state.drawn_by(step.id, input))
-    )
 }

@@ -1,7 +1,7 @@
 // What a plan's orders would do to the stock, at the estimated yields. The planner's claims are
 // stated in these terms, which call none of its arithmetic.
 import ./amounts { max_mg, whole }
-import ./planner { Node, Order, Recipe }
+import ./planner { Feed, Node, Order, Recipe }
 
 pub spec fn product(recipe: Recipe, scale: Int) -> Int { scale * recipe.estimate.units / whole }
 
@@ -36,6 +36,36 @@ pub spec fn given(nodes: [Node], orders: [Order], at: Int) -> Int {
   orders.sum(order => gives(nodes, order, at))
 }
 
+// The most of a material that any of these orders' trials calls for.
+pub spec fn for_trials(nodes: [Node], orders: [Order], at: Int) -> Int {
+  claim every order in orders { for_order(nodes, order, at) <= result }
+  claim result == 0 or any order in orders { for_order(nodes, order, at) == result }
+
+  last = orders.last() else return 0
+  max(for_trials(nodes, orders[..orders.size - 1], at), for_order(nodes, last, at))
+}
+
+pub spec fn for_order(nodes: [Node], order: Order, at: Int) -> Int {
+  recipe = recipe_of(nodes, order) else return 0
+  for_feeds(recipe.feeds, at)
+}
+
+pub spec fn for_feeds(feeds: [Feed], at: Int) -> Int {
+  claim every feed in feeds {
+    if feed.node == at { feed.trial_stock <= result }
+  }
+
+  claim result == 0 or any feed in feeds { feed.node == at and feed.trial_stock == result }
+
+  last = feeds.last() else return 0
+  max(for_feeds(feeds[..feeds.size - 1], at), if last.node == at { last.trial_stock } else { 0 })
+}
+
+// How much of a material there has to be, for what's wanted of it and for these orders.
+pub spec fn demand(nodes: [Node], orders: [Order], wanted: Int, at: Int) -> Int {
+  max(wanted + taken(nodes, orders, at), for_trials(nodes, orders, at))
+}
+
 // What orders should add to a material, if this much is needed: just what's missing, or as much of
 // that as the largest run gives.
 pub spec fn top_up(node: Node, needed: Int) -> Int {
@@ -58,19 +88,26 @@ pub spec fn is_in_order(nodes: [Node]) -> Bool {
   }
 }
 
+// The stock before any job takes from it.
+pub spec fn gathered(nodes: [Node], orders: [Order], at: Int) -> Int {
+  (nodes.get(at)?.supply else 0) + given(nodes, orders, at)
+}
+
 pub spec fn stock_after(nodes: [Node], orders: [Order], at: Int) -> Int {
-  (nodes.get(at)?.supply else 0) + given(nodes, orders, at) - taken(nodes, orders, at)
+  gathered(nodes, orders, at) - taken(nodes, orders, at)
 }
 
 pub spec fn is_last_first(orders: [Order]) -> Bool {
   every i in 0..orders.size, j in 0..i { orders[i].node < orders[j].node }
 }
 
-// These orders buy nothing, and leave at least these amounts in stock.
+// These orders buy nothing, gather enough for their trials, and leave at least these amounts in
+// stock.
 pub spec fn makes(nodes: [Node], orders: [Order], amounts: [Int]) -> Bool {
   amounts.size == nodes.size
     and is_last_first(orders)
     and orders.all(order => recipe_of(nodes, order) is not none)
+    and every at in 0..nodes.size { gathered(nodes, orders, at) >= for_trials(nodes, orders, at) }
     and every at in 0..nodes.size { stock_after(nodes, orders, at) >= amounts[at] }
 }
 

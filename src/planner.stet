@@ -2,13 +2,16 @@
 //
 // Materials are known here by their positions in a list, in which each comes after its inputs.
 import ./amounts { max_mg, Mg, PositiveMg, Yield }
-import ./outcome { given, taken, top_up }
+import ./outcome { demand, for_trials, given, taken, top_up }
 import ./steps { Parts }
 
 // `supply` is what's free, plus what open runs should give. A material with no recipe is bought.
 pub data Node { supply: Size, recipe: Recipe? = none }
 pub data Recipe { estimate: Yield, feeds: List<Feed>, total_parts: Int } where total_parts > 0
-pub data Feed { node: Size, parts: Parts }
+
+// There has to be `trial_stock` of the input, however little the job takes, or its step couldn't be
+// tried.
+pub data Feed { node: Size, parts: Parts, trial_stock: Mg = 0 }
 
 // A material that there's too little of, and the scale of the job that makes it up, if it has a
 // recipe.
@@ -29,19 +32,19 @@ pub fn plan(nodes: [Node], wanted: [Int]) -> List<Order> {
 
   // Each material gets enough for what's wanted and for the jobs that take it, and no more.
   claim every at, node in nodes {
-    given(nodes, result, at) == top_up(node, wanted[at] + taken(nodes, result, at))
+    given(nodes, result, at) == top_up(node, demand(nodes, result, wanted[at], at))
   }
 
   claim every order in result { order.node < nodes.size and outcome.is_lean(nodes, order) }
   claim every order in result {
     order.shortfall
-      == wanted[order.node] + taken(nodes, result, order.node) - nodes[order.node].supply
+      == demand(nodes, result, wanted[order.node], order.node) - nodes[order.node].supply
   }
 
   claim outcome.is_last_first(result)
 
   // So nothing ends up short, unless it would take more than the largest run, and nothing that's
-  // ordered is left over.
+  // ordered is left over, unless a trial calls for all of it.
   claim every at in 0..nodes.size {
     outcome.stock_after(nodes, result, at) >= wanted[at]
       or (nodes[at].recipe is some(recipe)
@@ -50,23 +53,28 @@ pub fn plan(nodes: [Node], wanted: [Int]) -> List<Order> {
 
   claim every order in result {
     outcome.stock_after(nodes, result, order.node) <= wanted[order.node]
+      or outcome.gathered(nodes, result, order.node) <= for_trials(nodes, result, order.node)
   }
 
-  var needed = copy wanted, orders = List<Order>()
+  var needed = copy wanted, least = List.filled(nodes.size, 0), orders = List<Order>()
   for at, node in reverse nodes {
-    invariant needed.size == nodes.size
+    invariant needed.size == nodes.size and least.size == nodes.size
     invariant every i in 0..nodes.size { needed[i] == wanted[i] + taken(nodes, orders, i) }
+    invariant every i in 0..nodes.size { least[i] == for_trials(nodes, orders, i) }
     invariant every i in 0..at { given(nodes, orders, i) == 0 }
-    invariant every i in at..nodes.size { given(nodes, orders, i) == top_up(nodes[i], needed[i]) }
+    invariant every i in at..nodes.size {
+      given(nodes, orders, i) == top_up(nodes[i], max(needed[i], least[i]))
+    }
+
     invariant every order in orders {
       at <= order.node < nodes.size
         and outcome.is_lean(nodes, order)
-        and order.shortfall == needed[order.node] - nodes[order.node].supply
+        and order.shortfall == max(needed[order.node], least[order.node]) - nodes[order.node].supply
     }
 
     invariant outcome.is_last_first(orders)
 
-    shortfall = needed[at] - node.supply
+    shortfall = max(needed[at], least[at]) - node.supply
     if shortfall <= 0 { continue }
     recipe = node.recipe else {
       orders.push(Order { node: at, shortfall, scale: none })
@@ -77,6 +85,7 @@ pub fn plan(nodes: [Node], wanted: [Int]) -> List<Order> {
     // then the largest run, which leaves some of the shortfall.
     scale = steps.scale_for(shortfall, recipe.estimate) else max_mg
     add_inputs(edit needed, recipe, scale)
+    allow_trial(edit least, recipe)
     orders.push(Order { node: at, shortfall, scale })
   }
 
@@ -95,6 +104,24 @@ fn add_inputs(edit needed: List<Int>, recipe: Recipe, scale: PositiveMg) {
 
   for feed in recipe.feeds {
     needed[feed.node] += steps.input_at(scale, feed.parts, recipe.total_parts)
+  }
+}
+
+// Trials don't add up, since each step's share is taken of the same stock.
+fn allow_trial(edit least: List<Int>, recipe: Recipe) {
+  proved require least.all(mg => mg >= 0)
+  claim least.size == (old least).size
+  claim every at in 0..least.size {
+    least[at] == max((old least)[at], outcome.for_feeds(recipe.feeds, at))
+  }
+
+  for done, feed in recipe.feeds {
+    invariant least.size == (old least).size
+    invariant every at in 0..least.size {
+      least[at] == max((old least)[at], outcome.for_feeds(recipe.feeds[..done], at))
+    }
+
+    least[feed.node] = max(least[feed.node], feed.trial_stock)
   }
 }
 

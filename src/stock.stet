@@ -31,19 +31,21 @@ pub fn Material.left_for_trials(self, drawn: Int) -> Mg {
   max(allowed - drawn, 0)
 }
 
-// Whether it's the trial share, and not just an empty shelf, that leaves such a step nothing.
-pub fn Material.is_closed_to_trials(self, drawn: Int) -> Bool {
+// The least that has to be free for such a step to get a milligram more, or none if no stock would
+// be enough.
+pub fn Material.stock_for_trial(self, drawn: Int) -> Mg? {
   require drawn >= 0
-  claim if result { @left_for_trials(drawn) == 0 }
-  claim if @free() > 0 { result == (@left_for_trials(drawn) == 0) }
-
-  // A share that's 0, or is overdrawn, is closed however little is in stock.
+  claim if @trial_share is none { result == 0 }
   claim if @trial_share is some(share) {
-    if share == 0 or drawn * whole > (drawn + @free()) * share.units { result }
+    every free: Mg {
+      (result is some(least) and least <= free)
+        == ((drawn + 1) * whole <= (drawn + free) * share.units)
+    }
   }
 
-  share = @trial_share else return false
-  if @free() > 0 { @left_for_trials(drawn) == 0 } else { share == 0 or (drawn > 0 and share < 100) }
+  share = @trial_share else return 0
+  if share == 0 { return none }
+  Mg.of((try (drawn + 1).mul_div(whole, share.units, :ceiling)) - drawn)
 }
 
 // What one run claimed of one input.
