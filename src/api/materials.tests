@@ -1,5 +1,6 @@
+import json
 import server/scenarios { anonymous, kill, start }
-import /src/scenes { add_stock, leader, refusal, with_server }
+import /src/scenes { add_stock, enter_steps, leader, refusal, step_json, with_server }
 
 with scenarios
 
@@ -41,5 +42,16 @@ test "a name with spaces and Greek letters works in a path" {
     lee = leader()
     _ = lee.post("/materials", `{"name":"β salt, 5%"}`)
     expect lee.get("/materials/%CE%B2%20salt,%205%25").text_at("name") == "β salt, 5%"
+  })
+}
+
+test "a name that no path could reach is refused, by itself or in a route" {
+  name = each("mix;.", `..\salt`, "\u{fffd}")
+  with_server(() => {
+    lee = leader()
+    expect lee.post("/materials", json.object().put("name", name).finish()).status() == 400
+    expect enter_steps(lee, [step_json(name, [("ore", 1)], 50)]).status() == 400
+    expect enter_steps(lee, [step_json("dye", [(name, 1)], 50)]).status() == 400
+    expect lee.get("/materials").int_at("items.size") == 0
   })
 }
