@@ -1,6 +1,6 @@
 import json
 import server/scenarios { anonymous, kill, start }
-import /src/scenes { add_stock, enter_steps, leader, refusal, step_json, with_server }
+import /src/scenes { add_stock, enter_steps, leader, refusal, set_goal, step_json, with_server }
 
 with scenarios
 
@@ -53,5 +53,50 @@ test "a name that no path could reach is refused, by itself or in a route" {
     expect enter_steps(lee, [step_json(name, [("ore", 1)], 50)]).status() == 400
     expect enter_steps(lee, [step_json("dye", [(name, 1)], 50)]).status() == 400
     expect lee.get("/materials").int_at("items.size") == 0
+  })
+}
+
+// Pieces that a path might take for more than text.
+const odd_pieces: List<Text> = [
+  ".",
+  "..",
+  ";",
+  `\`,
+  "/",
+  "%",
+  "%2e",
+  "?",
+  "#",
+  "+",
+  " ",
+  "\u{fffd}",
+  "a",
+]
+
+type Piece = Int where 0 <= it < odd_pieces.size
+type Spelling = List<Piece> where 1 <= it.size <= 4
+
+test "any name that's accepted works in a path" (spellings: [Spelling; 12], other: Text) {
+  with_server(() => {
+    lee = leader()
+    for name in spellings.map(pieces => pieces.map(at => odd_pieces[at]).join("")) + [other] {
+      _ = lee.post("/materials", json.object().put("name", name).finish())
+      _ = enter_steps(lee, [step_json(name, [("ore", 1)], 50)])
+      _ = enter_steps(lee, [step_json("dye", [(name, 1)], 50)])
+      _ = lee.delete("/steps/dye")
+    }
+
+    materials = lee.get("/materials")
+    for at in 0..materials.int_at("items.size") {
+      name = materials.text_at("items.{at}.name")
+      expect add_stock(lee, name.percent_encode(), 1).text_at("name") == name
+      set_goal(lee, name.percent_encode(), 1)
+    }
+
+    steps = lee.get("/steps")
+    for at in 0..steps.int_at("steps.size") {
+      makes = steps.text_at("steps.{at}.makes")
+      expect lee.delete("/steps/{makes.percent_encode()}").status() == 204
+    }
   })
 }
