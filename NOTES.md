@@ -35,7 +35,7 @@
 
 - One server is one lab, and everyone in it sees everything. A leader can claim steps too, under the
   same limits.
-- Names are matched exactly, including case.
+- Names are matched exactly, including case. One that couldn't be sent in a path is refused.
 - A material isn't scarce until a leader gives it a trial share. A share of 0 forbids trials, and
   lowering one doesn't take back a claim. Each untried step has its own share.
 - A step can be claimed at any scale that the stock allows, even one that the board doesn't ask for.

@@ -6,7 +6,6 @@ pub type Name = Text
   where is_name(it),
     "must be 1 to 200 printable characters, with no slash and no space at either end"
 
-// A name has to work as one part of a path.
 fn is_name(text: Str) -> Bool {
   1 <= text.char_count() <= 200
     and unicode.trim(text) == text
@@ -16,3 +15,11 @@ fn is_name(text: Str) -> Bool {
 
 expect is_name(each("indigo", "2,4-dinitro (crude)", "β-naphthol"))
 expect not is_name(each("", " indigo", "indigo ", "a/b", "..", "a\nb"))
+
+// The router refuses a . or a .. that's set off by ; or \, and a lone U+FFFD. This is asked only of
+// new materials, since a stricter Name would leave some saved steps unreadable.
+pub fn fits_a_path(name: Str) -> Bool {
+  name != "\u{fffd}" and not name.split_in(ascii_set(`;\`)).any(part => part is "." | "..")
+}
+
+expect fits_a_path(each("dye; crude", `cis\trans`, "no. 2", "...", "caf\u{fffd}"))

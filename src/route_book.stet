@@ -7,7 +7,7 @@ import ./amounts { Yield }
 import ./books
 import ./state { State }
 import ./steps { Inputs, Step }
-import ./stock { Material }
+import ./stockroom
 
 pub const max_steps = 1_000
 
@@ -35,7 +35,7 @@ pub fn enter(edit state: State, edit tx: Tx, product: Str, inputs: Inputs, expec
 }
 
 fn add_if_new(edit state: State, name: Str) {
-  if not state.materials.has(name) { state.materials.insert(name, Material {}) }
+  if not state.materials.has(name) { stockroom.add_material(edit state, name) }
 }
 
 pub fn remove(edit state: State, product: Str) {

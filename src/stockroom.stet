@@ -3,8 +3,18 @@ import error
 import server/saved_state { Tx }
 import ./amounts { max_mg, Mg, MgChange }
 import ./books
+import ./names
 import ./state { State }
 import ./stock { Cause, Entry, Material, Portion }
+
+// A new material has no stock.
+pub fn add_material(edit state: State, name: Str) {
+  if not names.fits_a_path(name) {
+    fail error.bad_request("that name couldn't be used in a path", code: "bad_name")
+  }
+
+  state.materials.insert(name, Material {})
+}
 
 // Adds to what's on hand, or takes from it, and writes that in the ledger.
 pub fn book(edit state: State, edit tx: Tx, name: Str, change: MgChange, take cause: Cause) {

@@ -53,7 +53,7 @@ data NewMaterial is Json { name: Name }
 fn add(leader: Staff<Text>, request: Request, new: NewMaterial) -> Response {
   database.write(request, leader, (state, _) => {
     if state.materials.has(new.name) { fail error.conflict("that name is in use", code: "taken") }
-    state.materials.insert(new.name, Material {})
+    stockroom.add_material(edit state, new.name)
     http.json_of(201, view(new.name, Material {}))
   })
 }
