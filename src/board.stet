@@ -85,8 +85,6 @@ fn with_trials(state: State, names: [Text], take nodes: List<Node>, orders: [Ord
   for order in orders { planned[order.node] += order.shortfall }
 
   for at, name in names {
-    invariant outcome.is_in_order(nodes)
-
     // A trial that's under way is taken to succeed.
     step = state.steps.get(name) else continue
     if step.has_succeeded() or state.runs.count_by(it => it.open, name) > 0 { continue }

@@ -115,14 +115,7 @@ fn allow_trial(edit least: List<Int>, recipe: Recipe) {
     least[at] == max((old least)[at], outcome.for_feeds(recipe.feeds, at))
   }
 
-  for done, feed in recipe.feeds {
-    invariant least.size == (old least).size
-    invariant every at in 0..least.size {
-      least[at] == max((old least)[at], outcome.for_feeds(recipe.feeds[..done], at))
-    }
-
-    least[feed.node] = max(least[feed.node], feed.trial_stock)
-  }
+  for feed in recipe.feeds { least[feed.node] = max(least[feed.node], feed.trial_stock) }
 }
 
 // Whether jobs alone would reach these amounts, with nothing bought.
@@ -131,7 +124,16 @@ pub fn can_reach(nodes: [Node], wanted: [Int]) -> Bool {
   claim if result { outcome.can_be_made(nodes, wanted) }
   claim result == outcome.makes(nodes, plan(nodes, wanted), wanted)
 
-  plan(nodes, wanted).all(order => {
+  orders = plan(nodes, wanted)
+
+  // A job that gives less than its shortfall leaves a wanted amount or a trial short.
+  prove every order in orders {
+    given(nodes, orders, order.node) >= order.shortfall
+      or outcome.stock_after(nodes, orders, order.node) < wanted[order.node]
+      or outcome.gathered(nodes, orders, order.node) < for_trials(nodes, orders, order.node)
+  }
+
+  orders.all(order => {
     nodes[order.node].recipe is some(recipe)
       and order.scale is some(scale)
       and steps.product_at(scale, recipe.estimate) >= order.shortfall
@@ -149,11 +151,7 @@ pub fn on_course(nodes: [Node], targets: [Target]) -> List<Int> {
 
   var amounts = List.filled(nodes.size, 0)
   prove outcome.makes(nodes, [], amounts)
-  for target in targets {
-    invariant outcome.can_be_made(nodes, amounts)
-
-    raise_toward(nodes, edit amounts, target)
-  }
+  for target in targets { raise_toward(nodes, edit amounts, target) }
 
   amounts
 }
