@@ -6,7 +6,14 @@
   a share for each attempt would let repeated failures use up a scarce input. All that a step has
   reserved or used counts, and the share is taken of that plus the unreserved stock. A step that has
   lost its whole share waits until the leader raises the share or more stock comes.
-- **What counts as a success?** Any report of 1 mg or more. So a very poor run lifts the trial limit.
+- **What counts as a success?** Any report of 1 mg or more. So a very poor run lifts the trial limit:
+  after 1 mg from a 10 g trial, the step may take all of a scarce input. A least yield would stop that.
+- **Should a small run count as much as a large one?** It does in the estimate. After 10 kg at 80%, one
+  1 mg run that gives nothing takes it to 53%, and the jobs grow by half. Runs could count by scale.
+- **How does a leader leave?** Nobody can dismiss one, not even another leader, so a leader who has
+  left, or whose password is known, keeps full access. A new leader could be made to outrank the old.
+- **What if a chemist forgets their password?** Nobody can reset it. The leader dismisses them, and
+  adds them under another name, since the old one stays taken.
 - **Can two steps make the same material?** Not at once. Routes that name the same intermediate
   share its step and its stock. To try another way, the leader removes the step and enters the new one.
 - **Is a wanted amount an order or a stock level?** A stock level. If product is taken out while its

@@ -47,7 +47,7 @@ Those two settings add a leader, if the name is new. It listens on `HOST` and `P
 | `POST /login`, `POST /logout` | all | `name` and `password`, to log in |
 | `PUT /me/password` | all | `old_password`, `new_password` |
 | `GET /people` | all | The names behind the ids in runs and ledgers |
-| `POST /people`, `DELETE /people/:id` | leader | A chemist's `name` and first `password` |
+| `POST /people`, `DELETE /people/:id` | leader | A chemist's `name` and first `password`. A leader can't be dismissed |
 | `POST /routes` | leader | `steps`. Entering a step again revises its expected yield |
 | `GET /routes/:product`, `GET /steps` | all | Steps, with their estimates |
 | `DELETE /steps/:product` | leader | |
@@ -87,8 +87,9 @@ Proved for every request, and checked again as each change is saved (src/rules.s
 - Only a leader changes routes, goals and trial shares, or adjusts stock.
 
 Those look at one change at a time. src/audit.stet proves that they add up: in a lab that starts empty,
-the totals are always right, only open runs hold stock, each holds all of its inputs, and a step has
-no more successes than were reported for its product. Nothing rechecks that of the rows on disk.
+the stock on hand and reserved is always right, only open runs hold stock, each holds all of its
+inputs, and a step has no more successes than were reported for its product. What a step has drawn
+toward its trial share is proved only change by change. Nothing rechecks the rows on disk.
 
 Proved of claims and reports (src/bench.stet, src/steps.stet):
 
@@ -128,6 +129,6 @@ Only tested:
 - The board as it's sent. On random routes, after each action of a random day, a plain model checks
   every figure, carries out the jobs and purchases, and then just what's on course (src/model.tests).
 - That a request passes on the amounts that were sent, and replies with what was saved.
-- That a circular route is refused, and the limit on open runs.
+- That a circular route is refused, the limit on open runs, and that any accepted name works in a path.
 - That each of the rules above refuses a bad change, which a proof of it can't show.
 - Signing in, who may send each request, and races, crashes and retries.
