@@ -1,6 +1,7 @@
 import server/scenarios { TestClient }
+import /src/amounts { Mg }
 import /src/scenes {
-  add_stock, chemist, claim_run, enter_steps, release_run, report_run, run_step, set_goal,
+  add_stock, chemist, claim_run, enter_steps, leader, release_run, report_run, run_step, set_goal,
   set_share, step_json, stocked_lab, with_server,
 }
 
@@ -17,6 +18,8 @@ fn jobs_for(client: TestClient) -> List<Text> {
 fn on_course_for(client: TestClient) -> List<Int> {
   board_for(client).goals.map(goal => goal.on_course_mg)
 }
+
+fn covered_for(client: TestClient) -> List<Mg> { board_for(client).jobs.map(job => job.covered_mg) }
 
 test "a goal puts up jobs, a claim takes its part down, and a release puts that back" {
   with_server(() => {
@@ -172,7 +175,57 @@ test "a step is on course only if the lab can make enough of a scarce input for 
     // The salt allows 32 mg of dye. That uses only 30 mg of base, but its trial takes 100 in stock.
     _ = add_stock(lee, "ore", 1)
     expect on_course_for(lee) == [32]
-    expect board_for(lee).jobs.map(job => job.covered_mg) == [200, 40]
+    expect covered_for(lee) == [200, 40]
+  })
+}
+
+// Base and dye both take gold. There's 9,500 mg of it, and dye's next trial needs 4,510 mg free.
+fn lab_short_of_gold() -> TestClient {
+  lee = leader()
+  _ = enter_steps(lee, [
+    step_json("base", [("gold", 1)], 50),
+    step_json("dye", [("base", 1), ("gold", 1)], 80),
+  ])
+
+  _ = add_stock(lee, "gold", 11_000)
+  run_step(lee, "base", 1_000, 500)
+  set_share(lee, "gold", 10)
+  run_step(lee, "dye", 1_000, 0)
+  set_goal(lee, "dye", 2_400)
+  lee
+}
+
+test "what's on course leaves a step enough for its trial, after the other covered work" {
+  with_server(() => {
+    lee = lab_short_of_gold()
+    expect on_course_for(lee) == [1_996] and covered_for(lee) == [4_990, 4_990]
+    expect jobs_for(lee) == ["base ready 6000/6000", "dye waiting 0/6000"]
+    expect board_for(lee).to_buy.is_empty()
+
+    run_step(lee, "base", 4_990, 2_495)
+    expect on_course_for(lee) == [1_996] and covered_for(lee) == [0, 4_990]
+    expect jobs_for(lee) == ["base ready 1010/1010", "dye ready 2/6000"]
+    expect claim_run(lee, "dye", 2).status() == 201
+  })
+}
+
+test "covered work makes extra for a trial only within the board's own jobs" {
+  with_server(() => {
+    lee = stocked_lab()
+    _ = enter_steps(lee, [step_json("ink", [("base", 1)], 100)])
+    _ = add_stock(lee, "base", 1)
+    run_step(lee, "ink", 1, 1)
+    set_share(lee, "base", 1)
+    set_goal(lee, "dye", 32)
+    set_goal(lee, "ink", 91)
+
+    // The board orders 120 mg of base, and dye's trial needs 100 mg of that left by the ink.
+    expect jobs_for(lee).sorted() == ["base ready 240/240", "dye waiting 0/40", "ink waiting 0/90"]
+    expect on_course_for(lee) == [32, 21] and covered_for(lee).sorted() == [20, 40, 240]
+
+    // With that much in stock there's no job for base, so none can be covered.
+    _ = add_stock(lee, "base", 120)
+    expect on_course_for(lee) == [32, 21] and covered_for(lee).sorted() == [20, 40]
   })
 }
 
