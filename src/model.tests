@@ -277,19 +277,36 @@ fn Lab.carry_out(
   ordered.filter(stuff => stock[stuff] > (amounts.get(stuff) else 0))
 }
 
-// Whether these amounts could be reached with nothing bought, and a trial allowed to each step.
-// `planned` is all that the board gathers.
-fn Lab.can_make(self, amounts: Map<Stuff, Int>, planned: Map<Stuff, Int>) -> Bool {
-  var needed = Map.of(Stuff.all, stuff => (stuff, amounts.get(stuff) else 0)), run = List<Stuff>()
+// Whether one of these jobs would be denied its trial, if there were this much of an input and all
+// of the others took theirs first.
+fn Lab.strands_trial(self, jobs: [(Stuff, Int)], input: Stuff, mg: Int) -> Bool {
+  jobs.any(((makes, _)) => {
+    others = jobs.filter(job => job.0 != makes)
+    @denies_trial(makes, input, mg - others.sum(job => @recipes[job.0].takes(job.1, input)))
+  })
+}
+
+// Whether these amounts could be reached within the board's jobs, with nothing bought and no trial
+// stranded. `planned` is all that the board gathers.
+fn Lab.can_make(
+  self,
+  amounts: Map<Stuff, Int>,
+  jobs: [(Stuff, Int)],
+  planned: Map<Stuff, Int>,
+) -> Bool {
+  var needed = Map.of(Stuff.all, stuff => (stuff, amounts.get(stuff) else 0))
+  var work = List<(Stuff, Int)>()
   for stuff in reverse Stuff.all {
-    while run.any(makes => @denies_trial(makes, stuff, needed[stuff])) { needed[stuff] += 1 }
+    if work.any(job => @denies_trial(job.0, stuff, planned[stuff])) { return false }
+    while @strands_trial(work, stuff, needed[stuff]) { needed[stuff] += 1 }
 
     missing = needed[stuff] - @free(stuff) - @in_progress(stuff)
     if missing <= 0 { continue }
-    if not @recipes.has(stuff) or @is_held(stuff, planned) { return false }
+    (_, on_board) = jobs.first_where(job => job.0 == stuff) else return false
     scale = (missing * 10_000).ceil_div(@estimate(stuff))
+    if scale > on_board { return false }
     for input in Stuff.all { needed[input] += @recipes[stuff].takes(scale, input) }
-    run.push(stuff)
+    work.push((stuff, scale))
   }
 
   true
@@ -334,18 +351,19 @@ fn Lab.check_board(self, board: Board) {
       == (@goals[product], @free(product), @in_progress(product))
     expect 0 <= goal.on_course_mg <= goal.wanted_mg
     on_course[product] = goal.on_course_mg + 1
-    expect goal.on_course_mg == goal.wanted_mg or not @can_make(on_course, planned)
+    expect goal.on_course_mg == goal.wanted_mg or not @can_make(on_course, jobs, planned)
     on_course[product] = goal.on_course_mg
   }
 
-  // The covered work allows each of its steps a trial, and makes something extra only for that.
+  // The covered work allows each of its steps a trial, whichever job goes first, and makes
+  // something extra only for that.
   covered = board.jobs
     .filter(job => job.covered_mg > 0)
     .map(job => (stuff_named(job.makes), Int(job.covered_mg)))
   stock = @gathered(Map(), covered)
-  expect not covered.any(job => @is_held(job.0, stock))
+  for stuff, mg in stock { expect not @strands_trial(covered, stuff, mg) }
   for extra in @carry_out(Map(), covered, on_course) {
-    expect covered.any(job => @denies_trial(job.0, extra, stock[extra] - 1))
+    expect @strands_trial(covered, extra, stock[extra] - 1)
   }
 }
 
@@ -398,4 +416,17 @@ test "the server agrees with the model on any route" (
   first.push(:ration(morning.share.0, morning.share.1))
   for (product, mg) in morning.goals { first.push(:want(product, mg)) }
   run_day(route, first + actions)
+}
+
+// Steps compete for scarce inputs only now and then above, so here every material is scarce.
+test "the server agrees with the model when everything is rationed" (
+  sketches: [Sketch; 6],
+  morning: Morning,
+  shares: [Tenths; 6],
+) with scenarios {
+  set_time_limit(5m)
+  var day = Stuff.all.map(stuff => Action.deliver(stuff, morning.stock[Int(stuff)]))
+  for stuff in Stuff.all { day.push(:ration(stuff, shares[Int(stuff)])) }
+  for (product, mg) in morning.goals { day.push(:want(product, mg)) }
+  run_day(Stuff.all.map(stuff => (stuff, sketches[Int(stuff)])), day)
 }
