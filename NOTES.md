@@ -18,10 +18,6 @@
   share its step and its stock. To try another way, the leader removes the step and enters the new one.
 - **Is a wanted amount an order or a stock level?** A stock level. If product is taken out while its
   goal stands, the board asks for more.
-- **Should an untried step count as on course?** It does if the lab can gather enough of each scarce
-  input for a trial of 1 mg, and that trial is taken to succeed. That's too hopeful if another job
-  uses the input up first, as an earlier step of the same route may. The step is then held, and its
-  product drops off course. The alternative is to set stock aside for each trial.
 - **Should the board order extra, just to allow a trial?** It doesn't, since that could spend a great
   deal to get around a small share. The step is shown as held.
 
@@ -36,6 +32,8 @@
 4. A run ends once, by its chemist or a leader, and never gives more product than went into it.
 5. The board asks for enough to reach each wanted amount at the estimated yields, and no more.
 6. What's shown as on course can be made, at the estimated yields, from what the lab already has.
+   That work is within the board's jobs, and leaves each of its steps enough for a trial, whichever
+   job goes first.
 7. Only a leader sets routes, goals and trial shares, or adjusts stock by hand.
 
 ## Other rules that a user would notice
@@ -56,6 +54,7 @@
 - What's on course supposes that trials will succeed, but counts nothing from a step that's held.
 - A step isn't held while it has an open run.
 - Covered work may make more of a scarce input than it uses, if a trial needs that much in stock.
+- Nothing is set aside for a trial, so a claim beyond `covered_mg` can still leave a step held.
 - The board counts each job as one run. Splitting it can lose a milligram to rounding on each part.
 - Jobs that share an input each show what they could claim of it, and the first claim gets it.
 - A job that would be over 1,000 tonnes is shown at that scale, with its full shortfall.

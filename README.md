@@ -39,6 +39,8 @@ Those two settings add a leader, if the name is new. It listens on `HOST` and `P
   and purchases have come in, and otherwise `waiting`.
 - **On course** is how much of a goal the stock, the open runs and the jobs should give, with nothing
   bought. A job's `covered_mg` is the scale that this takes, and `to_buy` is what the rest would take.
+  A step with no success and no open run counts only as far as a 1 mg trial of it would be allowed
+  after all the other covered work had taken its inputs.
 
 ## Requests
 
@@ -107,8 +109,9 @@ trial calls for (src/planner.stet):
 - A plan reaches every wanted amount, unless that would take more than the largest run. Nothing that
   it orders is left over, unless a trial calls for it. No smaller job would do, and it buys only what
   no step makes.
-- What it puts on course is within each goal, and can be made by jobs with nothing bought. Those
-  jobs gather the stock that their trials call for, though they may use it before a trial's turn.
+- What it puts on course is within each goal, and is made by the covered jobs with nothing
+  bought. None of those is over the scale that it's allowed, and each still has the stock that its
+  trial calls for when all of the others have taken their inputs.
 - Its search for one goal stops short only where the plan for one more milligram would fail. That it
   searches for every goal, oldest first, is only tested.
 - The stock that a trial calls for is the least whose share allows 1 mg more (src/stock.stet).
@@ -121,8 +124,8 @@ order of goals, and turning its answers into the board, are only tested. So is t
 board's own jobs order nothing extra for a trial.
 
 Checked as it runs: stock is never negative, no more is reserved than is on hand, no run gives more
-than its scale, the planner gets each material after its inputs, and the `covered_mg` jobs take no
-purchase.
+than its scale, the planner gets each material after its inputs, and `covered_mg` is never over
+`scale_mg`.
 
 Only tested:
 

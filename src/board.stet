@@ -50,8 +50,9 @@ pub fn draw_up(state: State) -> Board {
   wanted = names.map(name => Int(state.goals.get(name)?.wanted else 0))
   targets = goals.map(((product, goal)) => Target { node: positions[product], wanted: goal.wanted })
   orders = planner.plan(nodes, wanted)
-  limited = with_trials(state, names, nodes, orders)
-  (on_course, covered) = forecast(limited, targets)
+  limited = with_limits(state, names, nodes, orders)
+  forecast = planner.on_course(limited, targets)
+  covered = scales_of(forecast.jobs, names.size)
 
   var jobs = List<Job>(), to_buy = List<Purchase>()
   for order in reverse orders {
@@ -69,28 +70,35 @@ pub fn draw_up(state: State) -> Board {
     wanted_mg: goal.wanted,
     in_stock_mg: state.material(product).free(),
     in_progress_mg: in_progress(state, product),
-    on_course_mg: on_course[positions[product]],
+    on_course_mg: forecast.amounts[positions[product]],
   })
 
   Board { goals: progress, jobs, to_buy }
 }
 
-// The nodes, with the stock that each step's trial calls for. A step is held, and so loses its
-// recipe, if there would be less than that even once all of the orders had come in.
-fn with_trials(state: State, names: [Text], take nodes: List<Node>, orders: [Order]) -> List<Node> {
+// The nodes, with the limits on what's on course: the scale of each job on the board, and the stock
+// that each step's trial calls for. A step is held, and so loses its recipe, if there would be less
+// than that even once all of the orders had come in.
+fn with_limits(state: State, names: [Text], take nodes: List<Node>, orders: [Order]) -> List<Node> {
   proved require outcome.is_in_order(nodes)
   claim outcome.is_in_order(result)
 
   var planned = nodes.map(node => Int(node.supply))
   for order in orders { planned[order.node] += order.shortfall }
 
+  scales = scales_of(orders, nodes.size)
   for at, name in names {
-    // A trial that's under way is taken to succeed.
     step = state.steps.get(name) else continue
-    if step.has_succeeded() or state.runs.count_by(it => it.open, name) > 0 { continue }
+    var recipe = nodes[at].recipe.take() else panic("a step has a recipe")
+    recipe.max_scale = scales[at]
 
-    recipe = nodes[at].recipe.take() else panic("a step has a recipe")
-    nodes[at].recipe = with_trial(state, step, recipe, names, planned)
+    // A trial that's under way is taken to succeed.
+    is_tried = step.has_succeeded() or state.runs.count_by(it => it.open, name) > 0
+    nodes[at].recipe = if is_tried {
+      recipe
+    } else {
+      with_trial(state, step, recipe, names, planned)
+    }
   }
 
   nodes
@@ -118,17 +126,14 @@ fn with_trial(
   recipe
 }
 
-// For each node, the amount that's on course, and the scale of its job that those amounts take.
-fn forecast(nodes: [Node], targets: [Target]) -> (List<Int>, List<Mg>) {
-  proved require outcome.is_in_order(nodes)
-
-  amounts = planner.on_course(nodes, targets)
-  var scales = List<Mg>.filled(nodes.size, 0)
-  for order in planner.plan(nodes, amounts) {
-    scales[order.node] = order.scale else panic("what's on course takes no purchase")
+// The scale of each node's job, which is 0 if it has none.
+fn scales_of(orders: [Order], node_count: Size) -> List<Mg> {
+  var scales = List<Mg>.filled(node_count, 0)
+  for order in orders {
+    if order.scale is some(scale) { scales[order.node] = scale }
   }
 
-  (amounts, scales)
+  scales
 }
 
 fn node_for(state: State, name: Str, positions: Map<Text, Size>) -> Node {
@@ -161,6 +166,8 @@ fn job_for(
   covered: Mg,
   is_held: Bool,
 ) -> Job {
+  require covered <= scale
+
   // A job offers all that could be claimed of it now, and nothing that would be refused.
   claim result.claimable_mg <= scale
   claim if result.claimable_mg > 0 { bench.can_claim(state, makes, result.claimable_mg) }

@@ -36,7 +36,8 @@ pub spec fn given(nodes: [Node], orders: [Order], at: Int) -> Int {
   orders.sum(order => gives(nodes, order, at))
 }
 
-// The most of a material that any of these orders' trials calls for.
+// How much of a material has to be left after all of these orders, for each one's trial to be
+// allowed even if it comes last.
 pub spec fn for_trials(nodes: [Node], orders: [Order], at: Int) -> Int {
   claim every order in orders { for_order(nodes, order, at) <= result }
   claim result == 0 or any order in orders { for_order(nodes, order, at) == result }
@@ -47,23 +48,34 @@ pub spec fn for_trials(nodes: [Node], orders: [Order], at: Int) -> Int {
 
 pub spec fn for_order(nodes: [Node], order: Order, at: Int) -> Int {
   recipe = recipe_of(nodes, order) else return 0
-  for_feeds(recipe.feeds, at)
+  for_feeds(recipe.feeds, recipe.total_parts, order.scale else 0, at)
 }
 
-pub spec fn for_feeds(feeds: [Feed], at: Int) -> Int {
-  claim every feed in feeds {
-    if feed.node == at { feed.trial_stock <= result }
-  }
-
-  claim result == 0 or any feed in feeds { feed.node == at and feed.trial_stock == result }
+pub spec fn for_feeds(feeds: [Feed], total_parts: Int, scale: Int, at: Int) -> Int {
+  require total_parts > 0
+  claim result >= 0
+  claim every feed in feeds { for_feed(feed, total_parts, scale, at) <= result }
+  claim result == 0 or any feed in feeds { for_feed(feed, total_parts, scale, at) == result }
 
   last = feeds.last() else return 0
-  max(for_feeds(feeds[..feeds.size - 1], at), if last.node == at { last.trial_stock } else { 0 })
+  earlier = for_feeds(feeds[..feeds.size - 1], total_parts, scale, at)
+  max(earlier, for_feed(last, total_parts, scale, at))
+}
+
+// The trial's stock, less the part of it that the job itself goes on to take.
+pub spec fn for_feed(feed: Feed, total_parts: Int, scale: Int, at: Int) -> Int {
+  require total_parts > 0
+
+  if feed.node == at {
+    feed.trial_stock - (scale * feed.parts).ceil_div(total_parts)
+  } else {
+    0
+  }
 }
 
 // How much of a material there has to be, for what's wanted of it and for these orders.
 pub spec fn demand(nodes: [Node], orders: [Order], wanted: Int, at: Int) -> Int {
-  max(wanted + taken(nodes, orders, at), for_trials(nodes, orders, at))
+  taken(nodes, orders, at) + max(wanted, for_trials(nodes, orders, at))
 }
 
 // What orders should add to a material, if this much is needed: just what's missing, or as much of
@@ -101,18 +113,33 @@ pub spec fn is_last_first(orders: [Order]) -> Bool {
   every i in 0..orders.size, j in 0..i { orders[i].node < orders[j].node }
 }
 
-// These orders buy nothing, gather enough for their trials, and leave at least these amounts in
-// stock.
+// These orders buy nothing, keep within their largest scales, and leave enough in stock for their
+// trials and for these amounts.
 pub spec fn makes(nodes: [Node], orders: [Order], amounts: [Int]) -> Bool {
   amounts.size == nodes.size
     and is_last_first(orders)
-    and orders.all(order => recipe_of(nodes, order) is not none)
-    and every at in 0..nodes.size { gathered(nodes, orders, at) >= for_trials(nodes, orders, at) }
+    and orders.all(order => {
+      recipe_of(nodes, order) is some(recipe) and (order.scale else 0) <= recipe.max_scale
+    })
+    and every at in 0..nodes.size {
+      stock_after(nodes, orders, at) >= for_trials(nodes, orders, at)
+    }
     and every at in 0..nodes.size { stock_after(nodes, orders, at) >= amounts[at] }
 }
 
-pub spec fn can_be_made(nodes: [Node], amounts: [Int]) -> Bool {
-  any orders: List<Order> { makes(nodes, orders, amounts) }
+// A job still has the stock for its trial when every other job has taken its inputs first.
+pub proof fn no_trial_is_stranded(
+  nodes: [Node],
+  orders: [Order],
+  amounts: [Int],
+  turn: Int,
+  feed: Feed,
+) {
+  require makes(nodes, orders, amounts), 0 <= turn < orders.size, feed.node < nodes.size
+  require recipe_of(nodes, orders[turn]) is some(recipe) and recipe.feeds.has(feed)
+
+  spec others = orders[..turn] + orders[turn + 1..]
+  claim gathered(nodes, orders, feed.node) - taken(nodes, others, feed.node) >= feed.trial_stock
 }
 
 // If the orders are carried out from the end of the list and leave no material overdrawn, then no

@@ -7,10 +7,13 @@ import ./steps { Parts }
 
 // `supply` is what's free, plus what open runs should give. A material with no recipe is bought.
 pub data Node { supply: Size, recipe: Recipe? = none }
-pub data Recipe { estimate: Yield, feeds: List<Feed>, total_parts: Int } where total_parts > 0
 
-// There has to be `trial_stock` of the input, however little the job takes, or its step couldn't be
-// tried.
+// `max_scale` is the largest job that may count toward what's on course.
+pub data Recipe { estimate: Yield, feeds: List<Feed>, total_parts: Int, max_scale: Mg = max_mg }
+  where total_parts > 0
+
+// There has to be `trial_stock` of the input once the other jobs have taken theirs, however little
+// this job takes, or its step couldn't be tried.
 pub data Feed { node: Size, parts: Parts, trial_stock: Mg = 0 }
 
 // A material that there's too little of, and the scale of the job that makes it up, if it has a
@@ -52,29 +55,30 @@ pub fn plan(nodes: [Node], wanted: [Int]) -> List<Order> {
   }
 
   claim every order in result {
-    outcome.stock_after(nodes, result, order.node) <= wanted[order.node]
-      or outcome.gathered(nodes, result, order.node) <= for_trials(nodes, result, order.node)
+    outcome.stock_after(nodes, result, order.node)
+      <= max(wanted[order.node], for_trials(nodes, result, order.node))
   }
 
-  var needed = copy wanted, least = List.filled(nodes.size, 0), orders = List<Order>()
+  var used = List.filled(nodes.size, 0), spare = List.filled(nodes.size, 0), orders = List<Order>()
   for at, node in reverse nodes {
-    invariant needed.size == nodes.size and least.size == nodes.size
-    invariant every i in 0..nodes.size { needed[i] == wanted[i] + taken(nodes, orders, i) }
-    invariant every i in 0..nodes.size { least[i] == for_trials(nodes, orders, i) }
+    invariant used.size == nodes.size and spare.size == nodes.size
+    invariant every i in 0..nodes.size { used[i] == taken(nodes, orders, i) }
+    invariant every i in 0..nodes.size { spare[i] == for_trials(nodes, orders, i) }
     invariant every i in 0..at { given(nodes, orders, i) == 0 }
     invariant every i in at..nodes.size {
-      given(nodes, orders, i) == top_up(nodes[i], max(needed[i], least[i]))
+      given(nodes, orders, i) == top_up(nodes[i], used[i] + max(wanted[i], spare[i]))
     }
 
     invariant every order in orders {
       at <= order.node < nodes.size
         and outcome.is_lean(nodes, order)
-        and order.shortfall == max(needed[order.node], least[order.node]) - nodes[order.node].supply
+        and order.shortfall + nodes[order.node].supply
+          == used[order.node] + max(wanted[order.node], spare[order.node])
     }
 
     invariant outcome.is_last_first(orders)
 
-    shortfall = max(needed[at], least[at]) - node.supply
+    shortfall = used[at] + max(wanted[at], spare[at]) - node.supply
     if shortfall <= 0 { continue }
     recipe = node.recipe else {
       orders.push(Order { node: at, shortfall, scale: none })
@@ -84,45 +88,51 @@ pub fn plan(nodes: [Node], wanted: [Int]) -> List<Order> {
     // Low yields compound, so a long route can call for more than any run could hold. The job is
     // then the largest run, which leaves some of the shortfall.
     scale = steps.scale_for(shortfall, recipe.estimate) else max_mg
-    add_inputs(edit needed, recipe, scale)
-    allow_trial(edit least, recipe)
+    add_inputs(edit used, recipe, scale)
+    allow_trial(edit spare, recipe, scale)
     orders.push(Order { node: at, shortfall, scale })
   }
 
   orders
 }
 
-fn add_inputs(edit needed: List<Int>, recipe: Recipe, scale: PositiveMg) {
-  claim needed.size == (old needed).size
-  claim every at in 0..needed.size {
-    needed[at] == (old needed)[at] + outcome.intake(recipe, scale, at)
+fn add_inputs(edit used: List<Int>, recipe: Recipe, scale: PositiveMg) {
+  claim used.size == (old used).size
+  claim every at in 0..used.size {
+    used[at] == (old used)[at] + outcome.intake(recipe, scale, at)
   }
 
-  claim every at in 0..needed.size {
-    if every feed in recipe.feeds { feed.node != at } { needed[at] == (old needed)[at] }
+  claim every at in 0..used.size {
+    if every feed in recipe.feeds { feed.node != at } { used[at] == (old used)[at] }
   }
 
   for feed in recipe.feeds {
-    needed[feed.node] += steps.input_at(scale, feed.parts, recipe.total_parts)
+    used[feed.node] += steps.input_at(scale, feed.parts, recipe.total_parts)
   }
 }
 
-// Trials don't add up, since each step's share is taken of the same stock.
-fn allow_trial(edit least: List<Int>, recipe: Recipe) {
-  proved require least.all(mg => mg >= 0)
-  claim least.size == (old least).size
-  claim every at in 0..least.size {
-    least[at] == max((old least)[at], outcome.for_feeds(recipe.feeds, at))
+// `spare` is what has to be left once every job is done. A job's own inputs are still there when
+// it's tried, and trials don't add up, since each step's share is taken of the same stock.
+fn allow_trial(edit spare: List<Int>, recipe: Recipe, scale: PositiveMg) {
+  proved require spare.all(mg => mg >= 0)
+  claim spare.size == (old spare).size
+  claim every at in 0..spare.size {
+    spare[at]
+      == max((old spare)[at], outcome.for_feeds(recipe.feeds, recipe.total_parts, scale, at))
   }
 
-  for feed in recipe.feeds { least[feed.node] = max(least[feed.node], feed.trial_stock) }
+  for feed in recipe.feeds {
+    if feed.trial_stock == 0 { continue }  // Most are, and dividing is slow.
+    own = steps.input_at(scale, feed.parts, recipe.total_parts)
+    spare[feed.node] = max(spare[feed.node], feed.trial_stock - own)
+  }
 }
 
-// Whether jobs alone would reach these amounts, with nothing bought.
-pub fn can_reach(nodes: [Node], wanted: [Int]) -> Bool {
+// The plan for these amounts, if its jobs alone would reach them, with none over its `max_scale`.
+fn jobs_to_reach(nodes: [Node], wanted: [Int]) -> List<Order>? {
   proved require outcome.is_in_order(nodes)
-  claim if result { outcome.can_be_made(nodes, wanted) }
-  claim result == outcome.makes(nodes, plan(nodes, wanted), wanted)
+  claim if result is some(jobs) { outcome.makes(nodes, jobs, wanted) }
+  claim (result is not none) == outcome.makes(nodes, plan(nodes, wanted), wanted)
 
   orders = plan(nodes, wanted)
 
@@ -130,30 +140,35 @@ pub fn can_reach(nodes: [Node], wanted: [Int]) -> Bool {
   prove every order in orders {
     given(nodes, orders, order.node) >= order.shortfall
       or outcome.stock_after(nodes, orders, order.node) < wanted[order.node]
-      or outcome.gathered(nodes, orders, order.node) < for_trials(nodes, orders, order.node)
+      or outcome.stock_after(nodes, orders, order.node) < for_trials(nodes, orders, order.node)
   }
 
-  orders.all(order => {
+  are_enough = orders.all(order => {
     nodes[order.node].recipe is some(recipe)
       and order.scale is some(scale)
+      and scale <= recipe.max_scale
       and steps.product_at(scale, recipe.estimate) >= order.shortfall
   })
+
+  if are_enough { orders } else { none }
 }
 
 pub data Target { node: Size, wanted: Mg }
 
-// Returns an amount for each node, which is as much of its target as can be reached with nothing
-// bought. Where targets compete for a material, the earlier one is served first.
-pub fn on_course(nodes: [Node], targets: [Target]) -> List<Int> {
+// An amount for each node, and the jobs that those take.
+pub data Forecast { amounts: List<Int>, jobs: List<Order> }
+
+// As much of each target as can be reached with nothing bought. Where targets compete for a
+// material, the earlier one is served first.
+pub fn on_course(nodes: [Node], targets: [Target]) -> Forecast {
   proved require outcome.is_in_order(nodes)
-  claim outcome.can_be_made(nodes, result)
-  claim are_within(result, targets)
+  claim outcome.makes(nodes, result.jobs, result.amounts)
+  claim are_within(result.amounts, targets)
 
-  var amounts = List.filled(nodes.size, 0)
-  prove outcome.makes(nodes, [], amounts)
-  for target in targets { raise_toward(nodes, edit amounts, target) }
+  var amounts = List.filled(nodes.size, 0), jobs = List<Order>()
+  for target in targets { raise_toward(nodes, edit amounts, edit jobs, target) }
 
-  amounts
+  Forecast { amounts, jobs }
 }
 
 pub spec fn are_within(amounts: [Int], targets: [Target]) -> Bool {
@@ -164,18 +179,18 @@ pub spec fn are_within(amounts: [Int], targets: [Target]) -> Bool {
 
 // A binary search. Pushing the stock forward through the steps would be quicker, but wouldn't know
 // how to divide a material between two branches of a route that meet again.
-fn raise_toward(nodes: [Node], edit amounts: List<Int>, target: Target) {
+fn raise_toward(nodes: [Node], edit amounts: List<Int>, edit jobs: List<Order>, target: Target) {
   require target.node < amounts.size
   proved require outcome.is_in_order(nodes)
-  proved require outcome.can_be_made(nodes, amounts) and (amounts.get(target.node) else 0) >= 0
+  proved require outcome.makes(nodes, jobs, amounts) and (amounts.get(target.node) else 0) >= 0
   spec was = old amounts
-  claim outcome.can_be_made(nodes, amounts)
+  claim outcome.makes(nodes, jobs, amounts)
   claim amounts == was.with_item_at(target.node, amounts[target.node])
   claim 0 <= amounts[target.node] <= target.wanted
 
   // It stops short only where the plan for a milligram more would fail.
   claim amounts[target.node] == target.wanted
-    or not can_reach(nodes, was.with_item_at(target.node, amounts[target.node] + 1))
+    or jobs_to_reach(nodes, was.with_item_at(target.node, amounts[target.node] + 1)) is none
 
   var reached = 0, too_much = target.wanted + 1
 
@@ -185,12 +200,17 @@ fn raise_toward(nodes: [Node], edit amounts: List<Int>, target: Target) {
     invariant if reached + 1 < too_much { reached < guess < too_much }
 
     // The search keeps one amount that can be made, and one that's past the goal or out of reach.
-    invariant outcome.can_be_made(nodes, was.with_item_at(target.node, reached))
+    invariant outcome.makes(nodes, jobs, was.with_item_at(target.node, reached))
       and (too_much > target.wanted
-        or not can_reach(nodes, was.with_item_at(target.node, too_much)))
+        or jobs_to_reach(nodes, was.with_item_at(target.node, too_much)) is none)
 
     amounts[target.node] = guess
-    if can_reach(nodes, amounts) { reached = guess } else { too_much = guess }
+    if jobs_to_reach(nodes, amounts) is some(found) {
+      (reached, jobs) = (guess, found)
+    } else {
+      too_much = guess
+    }
+
     guess = (reached + too_much) / 2
   }
 

@@ -77,12 +77,12 @@ test "a short material is divided between two branches that meet again" {
     made(0, 100, [(0, 1)]),
     made(0, 100, [(1, 1), (2, 1)]),
   ]
-  expect on_course(nodes, [Target { node: 3, wanted: 200 }]) == [0, 0, 0, 100]
+  expect on_course(nodes, [Target { node: 3, wanted: 200 }]).amounts == [0, 0, 0, 100]
 }
 
 test "no more is on course than the largest run would give" {
   nodes = [Node { supply: 2 * max_mg }, made(0, 50, [(0, 1)])]
-  expect on_course(nodes, [Target { node: 1, wanted: max_mg }]) == [0, max_mg / 2]
+  expect on_course(nodes, [Target { node: 1, wanted: max_mg }]).amounts == [0, max_mg / 2]
 }
 
 fn is_made_without_buying(nodes: [Node], amounts: [Int]) -> Bool {
@@ -98,7 +98,7 @@ test "what's on course can be made, and a milligram more can't" (
   nodes = nodes_of(sketches)
   var targets = List.filled_by(nodes.size, node => Target { node, wanted: sketches[node].wanted })
   if is_reversed { targets.reverse() }
-  amounts = on_course(nodes, targets)
+  amounts = on_course(nodes, targets).amounts
   expect is_made_without_buying(nodes, amounts)
 
   var so_far = List.filled(nodes.size, 0)
