@@ -106,9 +106,10 @@ Proved of claims and reports (src/bench.stet, src/steps.stet):
 Proved of the planner, given each material's supply, recipe and estimate, and the stock that each
 trial calls for (src/planner.stet):
 
-- A plan reaches every wanted amount, unless that would take more than the largest run. Nothing that
-  it orders is left over, unless a trial calls for it. No smaller job would do, and it buys only what
-  no step makes.
+- A plan reaches every wanted amount, unless that would take more than the largest run. No smaller
+  job would do, and it buys only what no step makes.
+- The board's own jobs and purchases leave nothing over, not even for a trial. Covered work leaves
+  over only what a trial calls for.
 - What it puts on course is within each goal, and is made by the covered jobs with nothing
   bought. None of those is over the scale that it's allowed, and each still has the stock that its
   trial calls for when all of the others have taken their inputs.
@@ -120,8 +121,7 @@ trial calls for (src/planner.stet):
 
 The planner's proofs suppose that each job is done as one run, at exactly its estimate. They stop at
 the planner: working out its inputs from the stock, the open runs, the trials, the held steps and the
-order of goals, and turning its answers into the board, are only tested. So is the rule that the
-board's own jobs order nothing extra for a trial.
+order of goals, and turning its answers into the board, are only tested.
 
 Checked as it runs: stock is never negative, no more is reserved than is on hand, no run gives more
 than its scale, the planner gets each material after its inputs, and `covered_mg` is never over

@@ -49,7 +49,7 @@ pub fn draw_up(state: State) -> Board {
 
   wanted = names.map(name => Int(state.goals.get(name)?.wanted else 0))
   targets = goals.map(((product, goal)) => Target { node: positions[product], wanted: goal.wanted })
-  orders = planner.plan(nodes, wanted)
+  orders = planner.order_for_goals(nodes, wanted)
   limited = with_limits(state, names, nodes, orders)
   forecast = planner.on_course(limited, targets)
   covered = scales_of(forecast.jobs, names.size)
@@ -137,6 +137,8 @@ fn scales_of(orders: [Order], node_count: Size) -> List<Mg> {
 }
 
 fn node_for(state: State, name: Str, positions: Map<Text, Size>) -> Node {
+  claim outcome.calls_for_no_trial(result)
+
   supply = state.material(name).free() + in_progress(state, name)
   step = state.steps.get(name) else return Node { supply }
   recipe = Recipe {

@@ -73,6 +73,14 @@ pub spec fn for_feed(feed: Feed, total_parts: Int, scale: Int, at: Int) -> Int {
   }
 }
 
+pub spec fn calls_for_no_trial(node: Node) -> Bool {
+  if node.recipe is some(recipe) {
+    every feed in recipe.feeds { feed.trial_stock == 0 }
+  } else {
+    true
+  }
+}
+
 // How much of a material there has to be, for what's wanted of it and for these orders.
 pub spec fn demand(nodes: [Node], orders: [Order], wanted: Int, at: Int) -> Int {
   taken(nodes, orders, at) + max(wanted, for_trials(nodes, orders, at))

@@ -28,8 +28,23 @@ pub fn is_in_order(nodes: [Node]) -> Bool {
   }
 }
 
+// The board's own jobs and purchases. `plan` is private, so that it has no other way to get them.
+pub fn order_for_goals(nodes: [Node], wanted: [Int]) -> List<Order> {
+  require wanted.size == nodes.size and wanted.all(mg => mg >= 0)
+  proved require outcome.is_in_order(nodes)
+  proved require every node in nodes { outcome.calls_for_no_trial(node) }
+  claim result == plan(nodes, wanted)
+
+  // Nothing that's ordered is left over, for a trial or anything else.
+  claim every order in result {
+    outcome.stock_after(nodes, result, order.node) <= wanted[order.node]
+  }
+
+  plan(nodes, wanted)
+}
+
 // Returns the orders, last step first. `wanted` has an amount for each node.
-pub fn plan(nodes: [Node], wanted: [Int]) -> List<Order> {
+fn plan(nodes: [Node], wanted: [Int]) -> List<Order> {
   require wanted.size == nodes.size
   proved require outcome.is_in_order(nodes)
 

@@ -163,6 +163,21 @@ test "a step is held from the start, if its share of all that's ordered is under
   })
 }
 
+test "the board orders nothing extra to allow a trial" {
+  with_server(() => {
+    lee = leader()
+    _ = enter_steps(lee, [
+      step_json("base", [("ore", 1)], 100),
+      step_json("dye", [("base", 1)], 100),
+    ])
+    _ = add_stock(lee, "ore", 1_000)
+    set_share(lee, "base", 1)
+    set_goal(lee, "dye", 80)
+    expect jobs_for(lee) == ["base ready 80/80", "dye held 0/80"]
+    expect on_course_for(lee) == [0] and board_for(lee).to_buy.is_empty()
+  })
+}
+
 test "a step is on course only if the lab can make enough of a scarce input for its trial" {
   with_server(() => {
     lee = stocked_lab()
