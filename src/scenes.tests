@@ -54,6 +54,18 @@ pub fn stocked_lab() -> TestClient {
   lee
 }
 
+// Enters a step that makes base from ore at 80%, delivers 100 g of ore, and returns the leader.
+pub fn ore_lab() -> TestClient {
+  lee = leader()
+  enter_base_step(lee, 80)
+  expect add_stock(lee, "ore", 100_000).status() == 201
+  lee
+}
+
+pub fn enter_base_step(lee: TestClient, percent: Int) {
+  expect enter_steps(lee, [step_json("base", [("ore", 1)], percent)]).status() == 201
+}
+
 pub fn claim_run(client: TestClient, makes: Str, scale: Int) -> Reply {
   client.post("/runs", json.object().put("makes", makes).put("scale_mg", scale).finish())
 }

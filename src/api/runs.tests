@@ -1,8 +1,8 @@
 import tasks
-import server/scenarios
+import server/scenarios { TestClient }
 import /src/scenes {
   add_stock, set_share, run_step, release_run, report_run, chemist, claim_run, holding, refusal,
-  stocked_lab, with_server,
+  stocked_lab, with_server, ore_lab, enter_base_step,
 }
 
 with scenarios
@@ -140,6 +140,50 @@ test "failed trials use up the share, until the leader raises it or lifts it" {
 
     _ = lee.delete("/materials/ore/trial-share")
     expect claim_run(ann, "base", 8_500).status() == 201
+  })
+}
+
+// A field of the step that makes base, as JSON.
+fn base_step(client: TestClient, field: Str) -> Text {
+  client.get("/routes/base").json_at("steps.0.{field}")
+}
+
+test "a run that gives under a quarter of the expected yield counts, but not as a success" {
+  with_server(() => {
+    lee = ore_lab()
+    set_share(lee, "ore", 10)
+    run_step(lee, "base", 10_000, 1_999)
+    expect holding(lee, "base") == (1_999, 0)
+    expect base_step(lee, "estimated_yield_percent") == "50.00"
+    expect base_step(lee, "has_succeeded") == "false"
+    expect refusal(claim_run(lee, "base", 1)) == "409 over_trial_share"
+
+    enter_base_step(lee, 40)
+    expect base_step(lee, "has_succeeded") == "false"
+  })
+}
+
+test "a run that gives just a quarter of the expected yield is a success for good" {
+  with_server(() => {
+    lee = ore_lab()
+    set_share(lee, "ore", 10)
+    run_step(lee, "base", 10_000, 2_000)
+    expect base_step(lee, "has_succeeded") == "true"
+    expect claim_run(lee, "base", 90_000).status() == 201
+
+    enter_base_step(lee, 100)
+    expect base_step(lee, "has_succeeded") == "true"
+  })
+}
+
+test "a run is judged by the leader's figure when it's reported, and not when it's claimed" {
+  (percent, has_succeeded) = each((40, "true"), (41, "false"))
+  with_server(() => {
+    lee = ore_lab()
+    run = claim_run(lee, "base", 10_000)
+    enter_base_step(lee, percent)
+    _ = report_run(lee, run, 1_000)
+    expect base_step(lee, "has_succeeded") == has_succeeded
   })
 }
 
