@@ -54,6 +54,7 @@ data Attempt {
   scale: Int,
   reply: Reply,
   obtained: Int? = none,
+  is_success: Bool = false,
   is_step_removed: Bool = false,
 }
 
@@ -92,7 +93,7 @@ fn Lab.is_under_way(self, makes: Stuff) -> Bool {
 
 // The share of an input that a step may have.
 fn Lab.tenths_for(self, makes: Stuff, input: Stuff) -> Int {
-  has_succeeded = @attempts_at(makes).any(attempt => (attempt.obtained else 0) > 0)
+  has_succeeded = @attempts_at(makes).any(attempt => attempt.is_success)
   if has_succeeded { 10 } else { @shares.get(input) else 10 }
 }
 
@@ -162,7 +163,11 @@ fn Lab.end(edit self, ann: TestClient, pick: u8, obtained: Int?) {
 
   is_possible = mg <= @attempts[at].scale
   expect report_run(ann, @attempts[at].reply, mg).status() == if is_possible { 200 } else { 400 }
-  if is_possible { @attempts[at].obtained = mg }
+  if not is_possible { return }
+
+  Attempt { makes, scale, .. } = @attempts[at]
+  @attempts[at].obtained = mg
+  @attempts[at].is_success = mg * 400 >= scale * @recipes[makes].percent
 }
 
 fn picked<T: Copy>(items: [T], pick: u8) -> T? { items.get(Int(pick) % max(items.size, 1)) }

@@ -18,7 +18,10 @@ pub data History { runs: Size = 0, successes: Size = 0, yields: Size = 0 }
 
 pub fn Step.with_run(self, scale: PositiveMg, obtained: Mg) -> Step {
   require obtained <= scale
-  claim result.has_succeeded() == (@has_succeeded() or obtained > 0)
+
+  // A step's first success takes a quarter of what the leader expects, and is never taken back.
+  claim result.has_succeeded()
+    == (@has_succeeded() or 4 * obtained * whole >= scale * @expected_yield.units)
 
   // A run that comes up short never raises the estimate, which would shrink the jobs before it, and
   // one that does well never lowers it.
