@@ -6,8 +6,6 @@
   a share for each attempt would let repeated failures use up a scarce input. All that a step has
   reserved or used counts, and the share is taken of that plus the unreserved stock. A step that has
   lost its whole share waits until the leader raises the share or more stock comes.
-- **What counts as a success?** Any report of 1 mg or more. So a very poor run lifts the trial limit:
-  after 1 mg from a 10 g trial, the step may take all of a scarce input. A least yield would stop that.
 - **Should a small run count as much as a large one?** It does in the estimate. After 10 kg at 80%, one
   1 mg run that gives nothing takes it to 53%, and the jobs grow by half. Runs could count by scale.
 - **How does a leader leave?** Nobody can dismiss one, not even another leader, so a leader who has
@@ -26,7 +24,8 @@
 1. A step is claimed only when all its inputs are in stock and unreserved, so no milligram is
    promised to two chemists. A run holds those inputs for just as long as it's open.
 2. A step that has never succeeded gets no more than the leader's trial share of a scarce input,
-   however its claims are split. Only a reported run counts toward a success or an estimate.
+   however its claims are split. It succeeds only by a reported run that gives a quarter of the
+   expected yield, and only a reported run counts toward an estimate.
 3. Stock balances to the milligram: what's on hand is the sum of a ledger that's never rewritten,
    and is never negative. A report books what its run held and obtained, and a release books nothing.
 4. A run ends once, by its chemist or a leader, and never gives more product than went into it.
@@ -47,6 +46,7 @@
 - Inputs round up to the milligram, and expected product rounds down.
 - A report uses up all of the run's inputs, and is final. A leader corrects the stock by an
   adjustment, and resets a step's estimate, success and trials by removing it and entering it again.
+- A success that was saved by an earlier version stands, however little it gave.
 - A claim never expires, even when its chemist is dismissed. A leader can report or release it.
 - Reserved stock can't be adjusted away, and a step can't be removed while it has open runs.
 - A goal for an intermediate is wanted on top of what later steps need of it.

@@ -33,6 +33,9 @@ Those two settings add a leader, if the name is new. It listens on `HOST` and `P
 
 - A **scale** is the mass of all of a step's inputs, which is divided among them by their parts. A
   **yield** is the product's mass as a percentage of that.
+- A run is a **success** if it gives at least a quarter of what the leader's expected yield would, as
+  that stands when it's reported. A poorer run still stocks its product, and counts in the estimate
+  and against the trial share.
 - A step's **estimate** is the mean of its runs' yields, with the leader's figure as one more run.
 - A **job** is the unclaimed work on one step. It's `ready` if some can be claimed now
   (`claimable_mg`), `held` if its trial share would leave it nothing even once the open runs, jobs
@@ -84,13 +87,14 @@ Proved for every request, and checked again as each change is saved (src/rules.s
   other run they come to nothing.
 - After a claim by a step with no success on record, all that it has reserved or used of a scarce
   input is within the trial share of that plus the unreserved stock.
-- A step's record of runs, successes and yields starts empty, and gains just its reported runs.
+- A step's record of runs, successes and yields starts empty, and gains just its reported runs. One
+  is a success just if it gives a quarter of the expected yield.
 - A run ends at most once, by its chemist or a leader.
 - Only a leader changes routes, goals and trial shares, or adjusts stock.
 
 Those look at one change at a time. src/audit.stet proves that they add up: in a lab that starts empty,
 the stock on hand and reserved is always right, only open runs hold stock, each holds all of its
-inputs, and a step has no more successes than were reported for its product. What a step has drawn
+inputs, and a step has no more successes than there are runs that gave some of its product. What a step has drawn
 toward its trial share is proved only change by change. Nothing rechecks the rows on disk.
 
 Proved of claims and reports (src/bench.stet, src/steps.stet):

@@ -150,11 +150,11 @@ pub spec fn histories_match_runs(before: State, after: State) -> Bool {
 pub spec fn history_adds_up(before: State, after: State, makes: Str) -> Bool {
   now = after.steps.row(makes) else return true
   earlier = rules.earlier_history(before.steps.row(makes), now)
-  after.runs.sum_change(before.runs, run => rules.history_of(run, makes).runs)
+  after.runs.sum_change(before.runs, run => rules.history_of(run, makes, now).runs)
       == now.history.runs - earlier.runs
-    and after.runs.sum_change(before.runs, run => rules.history_of(run, makes).successes)
+    and after.runs.sum_change(before.runs, run => rules.history_of(run, makes, now).successes)
       == now.history.successes - earlier.successes
-    and after.runs.sum_change(before.runs, run => rules.history_of(run, makes).yields)
+    and after.runs.sum_change(before.runs, run => rules.history_of(run, makes, now).yields)
       == now.history.yields - earlier.yields
 }
 

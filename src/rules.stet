@@ -155,9 +155,9 @@ fn history_adds_up(before: State, after: State, makes: Str) -> Bool {
 
   now = after.steps.get(makes) else return true
   earlier = earlier_history(before.steps.get(makes), now)
-  runs = after.runs.total_change(before.runs, run => history_of(run, makes).runs)
-  successes = after.runs.total_change(before.runs, run => history_of(run, makes).successes)
-  yields = after.runs.total_change(before.runs, run => history_of(run, makes).yields)
+  runs = after.runs.total_change(before.runs, run => history_of(run, makes, now).runs)
+  successes = after.runs.total_change(before.runs, run => history_of(run, makes, now).successes)
+  yields = after.runs.total_change(before.runs, run => history_of(run, makes, now).yields)
   prove if books.history_adds_up(before, after, makes) { now.history.runs == earlier.runs + runs }
   prove if books.history_adds_up(before, after, makes) {
     now.history.successes == earlier.successes + successes
@@ -176,10 +176,11 @@ pub fn earlier_history(old_step: Step?, now: Step) -> History {
   if old_step is some(was) and is_same_step(was, now) { was.history } else { History {} }
 }
 
-// What this run adds to the history of the step that makes this material.
-pub fn history_of(run: Run, makes: Str) -> History {
+// What this run adds to the history of the step that makes this material, if it's reported now.
+pub fn history_of(run: Run, makes: Str, step: Step) -> History {
   if run.makes == makes and run.status is :reported(mg) {
-    History { runs: 1, successes: min(mg, 1), yields: mg * 10_000 / run.scale }
+    successes = if mg * 40_000 < run.scale * step.expected_yield.units { 0 } else { 1 }
+    History { runs: 1, successes, yields: mg * 10_000 / run.scale }
   } else {
     History {}
   }

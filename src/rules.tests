@@ -245,6 +245,19 @@ test "a report adds just its own result to its step's history" {
   expect broken == if history == (History { runs: 1 }) { none } else { unearned_history }
 }
 
+test "a report is a success just if it gives a quarter of the expected yield" {
+  obtained: Mg = each(1, 2)
+  successes: Size = each(0, 1)
+  var before = sample_lab(), claim_tx = tx_for("ann", 5)
+  id = bench.start_run(edit before, edit claim_tx, "dye", 16)
+  broken = broken_from(before, "ann", (lab, tx) => {
+    bench.report(edit lab, edit tx, id, obtained)
+    _ = lab.steps.update("dye", step => step.history.successes = successes)
+  })
+
+  expect broken == if (successes == 1) == (obtained == 2) { none } else { unearned_history }
+}
+
 test "a new step inherits no success" {
   expect broken_by("lee", (lab, _) => {
     lab.steps.put("ink", Step { ..dye_step(lab), history: History { runs: 1, successes: 1 } })

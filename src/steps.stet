@@ -42,9 +42,10 @@ pub fn Step.with_run(self, scale: PositiveMg, obtained: Mg) -> Step {
   spec surprise = added - @estimated_yield().units
   claim (moved - 1) * (@history.runs + 2) < surprise < (moved + 1) * (@history.runs + 2)
 
+  is_success = 4 * obtained * whole >= scale * @expected_yield.units
   history = History {
     runs: @history.runs + 1,
-    successes: @history.successes + if obtained > 0 { 1 } else { 0 },
+    successes: @history.successes + if is_success { 1 } else { 0 },
     yields: @history.yields + obtained * whole / scale,
   }
 
