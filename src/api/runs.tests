@@ -187,6 +187,22 @@ test "a run is judged by the leader's figure when it's reported, and not when it
   })
 }
 
+test "a run counts in the estimate by its scale, against the largest so far" {
+  with_server(() => {
+    lee = ore_lab()
+    for (scale, obtained, estimate) in [
+      (10_000, 8_000, "80.00"),
+      (1, 0, "80.00"),
+      (5_000, 1_500, "70.00"),
+      (20_000, 12_000, "67.15"),
+      (10_000, 9_000, "70.00"),
+    ] {
+      run_step(lee, "base", scale, obtained)
+      expect base_step(lee, "estimated_yield_percent") == estimate
+    }
+  })
+}
+
 test "chemists who claim at once have one trial share between them" {
   with_server(() => {
     lee = stocked_lab()

@@ -1,0 +1,53 @@
+// Starts the server on data that was saved before runs had weights. The journal was written by that
+// build, which was sent these requests by its leader lee, and was then started with the leader max:
+//
+// - Base is entered at 80%, gives 40 g from 50 g, and is removed and entered again.
+// - It gives 8 g from 10 g, and nothing from 1 mg. A claim of 30 g is released, and claims of 5 g
+//   and 20 g are left open.
+// - Dye is entered at 80%, with a 10% share of 100 g of salt, and gives 1 mg from 10 g.
+import json
+import server/scenarios { TestClient }
+import ./main as server
+import ./scenes { claim_run, logged_in }
+
+with scenarios
+
+const journal: [u8] = embed "upgrade.journal"
+
+// A test can't check a real password hash, so the new leader kim is the one who can log in.
+fn with_old_lab(scene: fn(TestClient)) {
+  scenarios.run(
+    server.main,
+    settings: ["LEADER_NAME=kim", "LEADER_PASSWORD=kim password"],
+    files: [("data/state.0", journal)],
+    () => scene(logged_in("kim")),
+  )
+}
+
+fn estimate_of_base(client: TestClient) -> Text {
+  client.get("/routes/base").json_at("steps.0.estimated_yield_percent")
+}
+
+// Reports the oldest run that's still open.
+fn report_next(client: TestClient, mg: Int) {
+  id = client.get("/runs/open").text_at("items.0.id")
+  expect client.post("/runs/{id}/report", json.object().put("obtained_mg", mg).finish()).status()
+    == 200
+}
+
+test "a saved success stands, however little it gave" {
+  with_old_lab(kim => { expect claim_run(kim, "dye", 90_000).status() == 201 })
+}
+
+test "saved runs keep a weight of 1, and the step's own reported ones set its largest scale" {
+  with_old_lab(kim => {
+    expect estimate_of_base(kim) == "53.34"
+
+    report_next(kim, 1_500)  // This weighs 0.5, and yields 30%.
+    expect estimate_of_base(kim) == "50.00"
+
+    scenarios.start([])
+    report_next(kim, 19_000)  // This weighs 1, and yields 95%.
+    expect estimate_of_base(kim) == "60.00"
+  })
+}
