@@ -55,6 +55,7 @@ data Attempt {
   reply: Reply,
   obtained: Int? = none,
   is_success: Bool = false,
+  weight: Int = 0,  // in ten-thousandths
   is_step_removed: Bool = false,
 }
 
@@ -168,6 +169,9 @@ fn Lab.end(edit self, ann: TestClient, pick: u8, obtained: Int?) {
   Attempt { makes, scale, .. } = @attempts[at]
   @attempts[at].obtained = mg
   @attempts[at].is_success = mg * 400 >= scale * @recipes[makes].percent
+  reported = @attempts_at(makes).filter(attempt => attempt.obtained is not none)
+  largest = reported.map(attempt => attempt.scale).max() else panic("this one is reported")
+  @attempts[at].weight = scale * 10_000 / largest
 }
 
 fn picked<T: Copy>(items: [T], pick: u8) -> T? { items.get(Int(pick) % max(items.size, 1)) }
@@ -223,9 +227,12 @@ fn stuff_named(name: Str) -> Stuff { Stuff.from_name(name) else panic("no such m
 
 // In hundredths of a percent.
 fn Lab.estimate(self, makes: Stuff) -> Int {
-  results =
-    @attempts_at(makes).filter_map(attempt => (try attempt.obtained) * 10_000 / attempt.scale)
-  (@recipes[makes].percent * 100 + results.sum()).ceil_div(results.size + 1)
+  var results: List<(Int, Int)> = [(10_000, @recipes[makes].percent * 100)]
+  for attempt in @attempts_at(makes) {
+    if attempt.obtained is some(mg) { results.push((attempt.weight, mg * 10_000 / attempt.scale)) }
+  }
+
+  results.sum(((weight, yield)) => weight * yield).ceil_div(results.sum(((weight, _)) => weight))
 }
 
 fn Lab.gives(self, makes: Stuff, scale: Int) -> Int { scale * @estimate(makes) / 10_000 }

@@ -18,6 +18,23 @@ test "each run counts the same, whatever its scale" {
   expect estimate_after(50, [(10, 0), (9_990, 4_995)]) == 33.34
 }
 
+type Scale = Int where 1 <= it <= 1_000_000
+data Outcome { scale: Scale, obtained: Mg } where obtained <= scale
+
+test "a run a hundredth the size of an earlier one moves the estimate by half a point at most" (
+  expected_yield: Yield,
+  earlier: List<Outcome>,
+  tiny: Outcome,
+) {
+  var runs = List<(PositiveMg, Mg)>()
+  runs.push((100 * tiny.scale, 50 * tiny.scale))
+  for run in earlier { runs.push((run.scale, run.obtained)) }
+  before = estimate_after(expected_yield, runs)
+
+  runs.push((tiny.scale, tiny.obtained))
+  expect (estimate_after(expected_yield, runs).units - before.units).abs() <= 50
+}
+
 test "failures never take the estimate to nothing" {
   expect estimate_after(0.01, [(5, 0), (5, 0), (5, 0)]) == 0.01
 }
