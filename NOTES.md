@@ -6,8 +6,6 @@
   a share for each attempt would let repeated failures use up a scarce input. All that a step has
   reserved or used counts, and the share is taken of that plus the unreserved stock. A step that has
   lost its whole share waits until the leader raises the share or more stock comes.
-- **Should a small run count as much as a large one?** It does in the estimate. After 10 kg at 80%, one
-  1 mg run that gives nothing takes it to 53%, and the jobs grow by half. Runs could count by scale.
 - **How does a leader leave?** Nobody can dismiss one, not even another leader, so a leader who has
   left, or whose password is known, keeps full access. A new leader could be made to outrank the old.
 - **What if a chemist forgets their password?** Nobody can reset it. The leader dismisses them, and
@@ -34,6 +32,7 @@
    That work is within the board's jobs, and leaves each of its steps enough for a trial, whichever
    job goes first.
 7. Only a leader sets routes, goals and trial shares, or adjusts stock by hand.
+8. A run below the estimate never raises it, and one above it never lowers it.
 
 ## Other rules that a user would notice
 
@@ -43,10 +42,13 @@
 - A material isn't scarce until a leader gives it a trial share. A share of 0 forbids trials, and
   lowering one doesn't take back a claim. Each untried step has its own share.
 - A step can be claimed at any scale that the stock allows, even one that the board doesn't ask for.
-- Inputs round up to the milligram, and expected product rounds down.
+- Inputs and estimates round up. Expected product, and a run's yield and weight, round down.
 - A report uses up all of the run's inputs, and is final. A leader corrects the stock by an
   adjustment, and resets a step's estimate, success and trials by removing it and entering it again.
-- A success that was saved by an earlier version stands, however little it gave.
+- A success that was saved by an earlier version stands, however little it gave. A run that was
+  reported then weighs 1, and counts toward its step's largest scale. One that was only claimed then
+  is judged and weighed like any other.
+- A run under a ten-thousandth of its step's largest scale weighs nothing, but can be a success.
 - A claim never expires, even when its chemist is dismissed. A leader can report or release it.
 - Reserved stock can't be adjusted away, and a step can't be removed while it has open runs.
 - A goal for an intermediate is wanted on top of what later steps need of it.

@@ -9,7 +9,8 @@ through uncertain yields, and orders more of the earlier steps when one comes up
     LEADER_NAME=lee LEADER_PASSWORD='a long password' tmp/main
 
 Those two settings add a leader, if the name is new. It listens on `HOST` and `PORT`
-(127.0.0.1:8080), and keeps its data in `DATA` (data/). In another shell:
+(127.0.0.1:8080), and keeps its data in `DATA` (data/). Data from before runs had weights is upgraded
+as it starts, and the earlier build can't open it after that, so back it up first. In another shell:
 
     token=$(curl -s 127.0.0.1:8080/login --json '{"name":"lee","password":"a long password"}' |
       sed 's/.*"token":"\([^"]*\)".*/\1/')
@@ -36,7 +37,9 @@ Those two settings add a leader, if the name is new. It listens on `HOST` and `P
 - A run is a **success** if it gives at least a quarter of what the leader's expected yield would, as
   that stands when it's reported. A poorer run still stocks its product, and counts in the estimate
   and against the trial share.
-- A step's **estimate** is the mean of its runs' yields, with the leader's figure as one more run.
+- A step's **estimate** is a weighted mean of its runs' yields and the leader's figure, which weighs
+  1. A run's weight is its scale over the largest that the step has reported so far, itself included,
+  to four decimal places. It's fixed when the run is reported.
 - A **job** is the unclaimed work on one step. It's `ready` if some can be claimed now
   (`claimable_mg`), `held` if its trial share would leave it nothing even once the open runs, jobs
   and purchases have come in, and otherwise `waiting`.
@@ -87,8 +90,8 @@ Proved for every request, and checked again as each change is saved (src/rules.s
   other run they come to nothing.
 - After a claim by a step with no success on record, all that it has reserved or used of a scarce
   input is within the trial share of that plus the unreserved stock.
-- A step's record of runs, successes and yields starts empty, and gains just its reported runs. One
-  is a success just if it gives a quarter of the expected yield.
+- A step's record of runs, successes, weights and yields starts empty, and gains just its reported
+  runs. One is a success just if it gives a quarter of the expected yield, and weighs as said above.
 - A run ends at most once, by its chemist or a leader.
 - Only a leader changes routes, goals and trial shares, or adjusts stock.
 
@@ -137,5 +140,6 @@ Only tested:
   every figure, carries out the jobs and purchases, and then just what's on course (src/model.tests).
 - That a request passes on the amounts that were sent, and replies with what was saved.
 - That a circular route is refused, the limit on open runs, and that any accepted name works in a path.
+- That an earlier version's data opens, and its steps get the right largest scale (src/upgrade.tests).
 - That each of the rules above refuses a bad change, which a proof of it can't show.
 - Signing in, who may send each request, and races, crashes and retries.

@@ -1,7 +1,7 @@
 // The rules of rules.stet, in forms that a proof can carry from one edit to the next. The prover
 // checks that these imply those.
 import ./amounts { whole }
-import ./rules
+import ./rules { Total }
 import ./state { State }
 import ./steps { History, Step }
 import ./stock { Cause, Fate, Portion }
@@ -150,12 +150,22 @@ pub spec fn histories_match_runs(before: State, after: State) -> Bool {
 pub spec fn history_adds_up(before: State, after: State, makes: Str) -> Bool {
   now = after.steps.row(makes) else return true
   earlier = rules.earlier_history(before.steps.row(makes), now)
-  after.runs.sum_change(before.runs, run => rules.history_of(run, makes, now).runs)
-      == now.history.runs - earlier.runs
-    and after.runs.sum_change(before.runs, run => rules.history_of(run, makes, now).successes)
-      == now.history.successes - earlier.successes
-    and after.runs.sum_change(before.runs, run => rules.history_of(run, makes, now).yields)
-      == now.history.yields - earlier.yields
+  every total: Total { total_adds_up(before, after, makes, earlier, now, total) }
+}
+
+pub spec fn total_adds_up(
+  before: State,
+  after: State,
+  makes: Str,
+  earlier: History,
+  now: Step,
+  total: Total,
+) -> Bool {
+  (total is :largest_scale and earlier.lacks_largest_scale())
+    or after.runs.sum_change(
+      before.runs,
+      run => total.added_by(run, makes, now.expected_yield, earlier.largest_scale),
+    ) == total.of(now.history) - total.of(earlier)
 }
 
 pub spec fn on_hand(state: State, name: Str) -> Int { state.materials.row(name)?.on_hand else 0 }

@@ -8,6 +8,7 @@ import server/auth
 import server/config
 import server/http
 import server/members
+import server/rules
 import server/saved_state
 import ./api/accounts
 import ./api/goals
@@ -15,6 +16,7 @@ import ./api/materials
 import ./api/routes
 import ./api/runs
 import ./state { database, leader_role }
+import ./upgrade
 
 fn add_routes(edit router: http.Router<Text>) {
   accounts.add_routes(edit router)
@@ -39,6 +41,7 @@ pub fn main() {
   // Check the settings first, since opening the data may upgrade it, and that can't be undone.
   http_config.validate(host)
   with saved_state.Store = database.open() {
+    database.change(rules.no_caller(), (state, _) => upgrade.fill_in_largest_scales(edit state))
     members.add_admin_from_env("LEADER_NAME", "LEADER_PASSWORD", database, role: leader_role)
     cores.each(config.core_count(port), _ => {
       http.serve(

@@ -1,7 +1,7 @@
 // What `State.rules` asks of every change, whichever route made it. These call none of the code
 // that makes the changes, so that one slip can't be in both.
 import server/saved_state { Tx }
-import ./amounts { MgChange, PositiveMg }
+import ./amounts { Mg, MgChange, PositiveMg, Yield }
 import ./books
 import ./runs { Run, Status }
 import ./state { leader_role, State }
@@ -155,34 +155,54 @@ fn history_adds_up(before: State, after: State, makes: Str) -> Bool {
 
   now = after.steps.get(makes) else return true
   earlier = earlier_history(before.steps.get(makes), now)
-  runs = after.runs.total_change(before.runs, run => history_of(run, makes, now).runs)
-  successes = after.runs.total_change(before.runs, run => history_of(run, makes, now).successes)
-  yields = after.runs.total_change(before.runs, run => history_of(run, makes, now).yields)
-  prove if books.history_adds_up(before, after, makes) { now.history.runs == earlier.runs + runs }
-  prove if books.history_adds_up(before, after, makes) {
-    now.history.successes == earlier.successes + successes
-  }
+  Total.all.all(total => total_adds_up(before, after, makes, earlier, now, total))
+}
 
-  prove if books.history_adds_up(before, after, makes) {
-    now.history.yields == earlier.yields + yields
-  }
+fn total_adds_up(
+  before: State,
+  after: State,
+  makes: Str,
+  earlier: History,
+  now: Step,
+  total: Total,
+) -> Bool {
+  claim if books.total_adds_up(before, after, makes, earlier, now, total) { result }
 
-  now.history.runs == earlier.runs + runs
-    and now.history.successes == earlier.successes + successes
-    and now.history.yields == earlier.yields + yields
+  (total is :largest_scale and earlier.lacks_largest_scale())
+    or after.runs.total_change(
+      before.runs,
+      run => total.added_by(run, makes, now.expected_yield, earlier.largest_scale),
+    ) == total.of(now.history) - total.of(earlier)
 }
 
 pub fn earlier_history(old_step: Step?, now: Step) -> History {
   if old_step is some(was) and is_same_step(was, now) { was.history } else { History {} }
 }
 
-// What this run adds to the history of the step that makes this material, if it's reported now.
-pub fn history_of(run: Run, makes: Str, step: Step) -> History {
-  if run.makes == makes and run.status is :reported(mg) {
-    successes = if mg * 40_000 < run.scale * step.expected_yield.units { 0 } else { 1 }
-    History { runs: 1, successes, yields: mg * 10_000 / run.scale }
-  } else {
-    History {}
+pub type Total = runs | successes | weight | weighted_yields | largest_scale
+
+pub fn Total.of(self, history: History) -> Size {
+  match self {
+    :runs => history.runs
+    :successes => history.successes
+    :weight => history.weight
+    :weighted_yields => history.weighted_yields
+    :largest_scale => history.largest_scale
+  }
+}
+
+// What this run adds to the history of the step that makes this material, if it's reported while
+// the step has this `expected` yield and this `largest` scale.
+pub fn Total.added_by(self, run: Run, makes: Str, expected: Yield, largest: Mg) -> Int {
+  if run.makes != makes { return 0 }
+  :reported(mg) = run.status else return 0
+  weight = run.scale * 10_000 / max(largest, run.scale)
+  match self {
+    :runs => 1
+    :successes => if mg * 40_000 < run.scale * expected.units { 0 } else { 1 }
+    :weight => weight
+    :weighted_yields => weight * (mg * 10_000 / run.scale)
+    :largest_scale => max(run.scale - largest, 0)
   }
 }
 

@@ -229,12 +229,16 @@ test "nobody can give a step a success that wasn't reported" {
 }
 
 test "a report adds just its own result to its step's history" {
+  earned = History { runs: 1, weight: 10_000, largest_scale: 5 }
   history = each(
     History {},
-    History { runs: 2 },
-    History { runs: 1, successes: 1 },
-    History { runs: 1, yields: 1 },
-    History { runs: 1 },
+    History { ..earned, runs: 2 },
+    History { ..earned, successes: 1 },
+    History { ..earned, weight: 9_999 },
+    History { ..earned, weighted_yields: 1 },
+    History { ..earned, largest_scale: 4 },
+    History { ..earned, largest_scale: 6 },
+    earned,
   )
 
   broken = broken_by("ann", (lab, tx) => {
@@ -242,7 +246,7 @@ test "a report adds just its own result to its step's history" {
     _ = lab.steps.update("dye", step => step.history = history)
   })
 
-  expect broken == if history == (History { runs: 1 }) { none } else { unearned_history }
+  expect broken == if history == earned { none } else { unearned_history }
 }
 
 test "a report is a success just if it gives a quarter of the expected yield" {

@@ -1,4 +1,5 @@
 // A step turns its inputs into one product.
+import server/store
 import ./amounts { max_mg, Mg, Percent, PositiveMg, whole, Yield }
 import ./names { Name }
 
@@ -11,10 +12,40 @@ pub type Inputs = Map<Name, Parts> where 1 <= it.size <= max_inputs
 // `id` tells a step from an earlier one that made the same product.
 pub data Step { id: Text, inputs: Inputs, expected_yield: Yield, history: History = History {} }
 
-// The totals of a step's reported runs, including those that failed. `yields` is the sum of their
-// yields, in a Percent's units.
-pub data History { runs: Size = 0, successes: Size = 0, yields: Size = 0 }
-  where successes <= runs and yields <= runs * whole
+// Weights have four decimal places, so this is a weight of 1.
+pub const full_weight = 10_000
+
+// The totals of a step's reported runs, including those that failed. `weighted_yields` is the sum
+// of each one's weight times its yield, in a Percent's units.
+pub data History {
+  runs: Size = 0,
+  successes: Size = 0,
+  weight: Size = 0,
+  weighted_yields: Size = 0,
+  largest_scale: Mg = 0,
+} where successes <= runs and weighted_yields <= weight * whole
+
+pub History is store.Row {
+  version = 2
+
+  // A row doesn't know its runs' scales, so upgrade.stet fills in the largest as the server starts.
+  fn upgrade(take old: HistoryV1) -> History {
+    History {
+      runs: old.runs,
+      successes: old.successes,
+      weight: old.runs * full_weight,
+      weighted_yields: old.yields * full_weight,
+    }
+  }
+}
+
+// As it was saved when every run weighed 1. Runs are kept in memory, so no step had nearly so many.
+data HistoryV1 { runs: Size = 0, successes: Size = 0, yields: Size = 0 }
+  where successes <= runs and yields <= runs * whole and runs <= 700_000_000
+
+pub HistoryV1 is store.Row
+
+pub fn History.lacks_largest_scale(self) -> Bool { @runs > 0 and @largest_scale == 0 }
 
 pub fn Step.with_run(self, scale: PositiveMg, obtained: Mg) -> Step {
   require obtained <= scale
@@ -31,22 +62,32 @@ pub fn Step.with_run(self, scale: PositiveMg, obtained: Mg) -> Step {
     result.estimated_yield() >= @estimated_yield()
   }
 
-  // The run counts once, and its yield is rounded down to a Percent's unit.
-  spec added = result.history.yields - @history.yields
+  // The run counts once. Its weight is its part of the largest scale so far, and both that and its
+  // yield are rounded down.
+  spec largest = result.history.largest_scale
+  spec added = result.history.weight - @history.weight
+  spec its_yield = obtained * whole / scale
   claim result.history.runs == @history.runs + 1
-  claim added * scale <= obtained * whole < (added + 1) * scale
+  claim largest == max(@history.largest_scale, scale)
+  claim added * largest <= scale * full_weight < (added + 1) * largest
+  claim result.history.weighted_yields == @history.weighted_yields + added * its_yield
   claim identical(result, Step { ..self, history: result.history })
 
   // The estimate moves by its fair part of the run's surprise, give or take the rounding.
   spec moved = result.estimated_yield().units - @estimated_yield().units
-  spec surprise = added - @estimated_yield().units
-  claim (moved - 1) * (@history.runs + 2) < surprise < (moved + 1) * (@history.runs + 2)
+  spec surprise = its_yield - @estimated_yield().units
+  spec total = full_weight + result.history.weight
+  claim (moved - 1) * total < added * surprise < (moved + 1) * total
 
   is_success = 4 * obtained * whole >= scale * @expected_yield.units
+  largest_scale = max(@history.largest_scale, scale)
+  weight = scale * full_weight / largest_scale
   history = History {
     runs: @history.runs + 1,
     successes: @history.successes + if is_success { 1 } else { 0 },
-    yields: @history.yields + obtained * whole / scale,
+    weight: @history.weight + weight,
+    weighted_yields: @history.weighted_yields + weight * (obtained * whole / scale),
+    largest_scale,
   }
 
   Step { ..self, history }
@@ -54,15 +95,16 @@ pub fn Step.with_run(self, scale: PositiveMg, obtained: Mg) -> Step {
 
 pub fn Step.has_succeeded(self) -> Bool { @history.successes > 0 }
 
-// The yield to plan by: the mean of the runs' yields, with the leader's figure as one more run.
-// It's rounded up, so that it never reaches 0 and a plan always exists.
+// The yield to plan by: the weighted mean of the runs' yields and the leader's figure, which weighs
+// 1. It's rounded up, so that it never reaches 0 and a plan always exists.
 pub fn Step.estimated_yield(self) -> Yield {
-  claim if @history.runs == 0 { result == @expected_yield }
-  claim (result.units - 1) * (@history.runs + 1)
-    < @expected_yield.units + @history.yields
-    <= result.units * (@history.runs + 1)
+  claim if @history.weight == 0 { result == @expected_yield }
+  claim (result.units - 1) * (full_weight + @history.weight)
+    < full_weight * @expected_yield.units + @history.weighted_yields
+    <= result.units * (full_weight + @history.weight)
 
-  Percent.units((@expected_yield.units + @history.yields).ceil_div(@history.runs + 1))
+  sum = full_weight * @expected_yield.units + @history.weighted_yields
+  Percent.units(sum.ceil_div(full_weight + @history.weight))
 }
 
 pub fn Step.total_parts(self) -> Int {

@@ -14,8 +14,14 @@ test "the estimate moves from the leader's figure toward the results" {
   expect estimate_after(80, [(100, 100)]) == 90
 }
 
-test "each run counts the same, whatever its scale" {
+test "a run's weight is fixed when it's reported" {
   expect estimate_after(50, [(10, 0), (9_990, 4_995)]) == 33.34
+  expect estimate_after(50, [(9_990, 4_995), (10, 0)]) == 49.98
+}
+
+test "a run too small to weigh anything leaves the estimate as it was" {
+  expect estimate_after(0.02, [(10_001, 0), (1, 1)]) == 0.01
+  expect estimate_after(0.02, [(10_000, 0), (1, 1)]) == 0.02
 }
 
 type Scale = Int where 1 <= it <= 1_000_000
@@ -40,5 +46,5 @@ test "failures never take the estimate to nothing" {
 }
 
 test "a small failure after a large success lowers the estimate" {
-  expect estimate_after(20, [(10_000, 8_000), (1, 0)]) < estimate_after(20, [(10_000, 8_000)])
+  expect estimate_after(20, [(10_000, 8_000), (5, 0)]) < estimate_after(20, [(10_000, 8_000)])
 }
