@@ -1,6 +1,6 @@
 // Helpers for the tests that run the real server on a simulated network, disk and clock.
 import json
-import server/scenarios { Reply, TestClient, anonymous, as_user }
+import server/scenarios { Reply, TestClient, anonymous, as_user, start }
 import ./main as server
 
 pub fn with_server(scene: fn()) {
@@ -16,6 +16,24 @@ pub fn logged_in(name: Str) -> TestClient {
 }
 
 pub fn leader() -> TestClient { logged_in("lee") }
+
+// Starts the server again on the same data, with this leader in the settings.
+pub fn restart_with_leader(name: Str) {
+  start(["LEADER_NAME={name}", "LEADER_PASSWORD={name} password"])
+}
+
+pub fn id_of(client: TestClient, name: Str) -> Text {
+  people = client.get("/people")
+  for at in 0..people.int_at("people.size") {
+    if people.text_at("people.{at}.name") == name { return people.text_at("people.{at}.id") }
+  }
+
+  panic("nobody has that name")
+}
+
+pub fn set_password(client: TestClient, id: Str, password: Str) -> Reply {
+  client.put("/people/{id}/password", json.object().put("password", password).finish())
+}
 
 pub fn chemist(name: Str) -> TestClient {
   expect leader().post("/people", credentials(name)).status() == 201

@@ -1,5 +1,5 @@
-// Starts the server on data that was saved before runs had weights. The journal was written by that
-// build, which was sent these requests by its leader lee, and was then started with the leader max:
+// Starts the server on data that was saved before runs had weights or leaders had ranks. That build
+// wrote the journal, for these requests by its leader lee, and then a start with the leader max:
 //
 // - Base is entered at 80%, gives 40 g from 50 g, and is removed and entered again.
 // - It gives 8 g from 10 g, and nothing from 1 mg. A claim of 30 g is released, and claims of 5 g
@@ -8,7 +8,7 @@
 import json
 import server/scenarios { TestClient }
 import ./main as server
-import ./scenes { claim_run, logged_in }
+import ./scenes { claim_run, id_of, logged_in, set_password }
 
 with scenarios
 
@@ -49,5 +49,25 @@ test "saved runs keep a weight of 1, and the step's own reported ones set its la
     scenarios.start([])
     report_next(kim, 19_000)  // This weighs 1, and yields 95%.
     expect estimate_of_base(kim) == "60.00"
+  })
+}
+
+test "saved leaders can't dismiss each other or a new one, who can dismiss them" {
+  with_old_lab(kim => {
+    for name in ["lee", "max"] {
+      expect set_password(kim, id_of(kim, name), "{name} password").status() == 204
+    }
+
+    for name in ["lee", "max"] {
+      saved = logged_in(name)
+      for other in ["lee", "max", "kim"] {
+        expect saved.delete("/people/{id_of(kim, other)}").status() == 403
+        expect set_password(saved, id_of(kim, other), "another long password").status() == 403
+      }
+    }
+
+    lee = logged_in("lee")
+    expect kim.delete("/people/{id_of(kim, "lee")}").status() == 204
+    expect lee.get("/people").status() == 401
   })
 }

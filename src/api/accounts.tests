@@ -1,5 +1,8 @@
-import server/scenarios { anonymous }
-import /src/scenes { chemist, credentials, leader, logged_in, with_server }
+import server/scenarios { anonymous, as_user }
+import /src/scenes {
+  chemist, claim_run, credentials, enter_dye_route, id_of, leader, logged_in, refusal, report_run,
+  restart_with_leader, set_password, stocked_lab, with_server,
+}
 
 with scenarios
 
@@ -29,5 +32,62 @@ test "a chemist replaces the password that the leader gave them" {
     expect chemist("ann").put("/me/password", change).status() == 200
     expect anonymous().post("/login", credentials("ann")).status() == 401
     expect anonymous().post("/login", `{"name":"ann","password":"all her own"}`).status() == 200
+  })
+}
+
+test "a new leader dismisses an earlier one for good, and not the other way round" {
+  with_server(() => {
+    lee = leader()
+    restart_with_leader("kim")
+    kim = logged_in("kim")
+    (lee_id, kim_id) = (id_of(kim, "lee"), id_of(kim, "kim"))
+    expect lee.delete("/people/{kim_id}").status() == 403
+    expect kim.delete("/people/{kim_id}").status() == 403
+    expect kim.delete("/people/{lee_id}").status() == 204
+    expect lee.get("/people").status() == 401
+
+    restart_with_leader("lee")
+    expect anonymous().post("/login", credentials("lee")).status() == 403
+    enter_dye_route(kim)
+    people = kim.get("/people")
+    expect people.int_at("people.size") == 2
+    for at in 0..2 { expect people.json_at("people.{at}.is_leader") == "true" }
+  })
+}
+
+test "a leader sets a chemist's forgotten password, and she keeps her id and her runs" {
+  with_server(() => {
+    (lee, ann, bob) = (stocked_lab(), chemist("ann"), chemist("bob"))
+    (id, elsewhere, run) = (id_of(lee, "ann"), logged_in("ann"), claim_run(ann, "base", 1_000))
+    expect set_password(bob, id, "another long password").status() == 403
+    expect refusal(set_password(lee, id, "x")) == "400 bad_password"
+    expect ann.get("/people").status() == 200
+
+    expect set_password(lee, id, "another long password").status() == 204
+    expect ann.get("/people").status() == 401 and elsewhere.get("/people").status() == 401
+    expect anonymous().post("/login", credentials("ann")).status() == 401
+
+    login = anonymous().post("/login", `{"name":"ann","password":"another long password"}`)
+    expect login.text_at("id") == id
+    expect report_run(as_user("ann").with_login(login), run, 400).status() == 200
+  })
+}
+
+test "someone who's dismissed stays dismissed when their password is set" {
+  with_server(() => {
+    (lee, _) = (leader(), chemist("ann"))
+    id = id_of(lee, "ann")
+    expect lee.delete("/people/{id}").status() == 204
+    expect set_password(lee, id, "ann password").status() == 204
+    expect refusal(anonymous().post("/login", credentials("ann"))) == "403 shut_out"
+  })
+}
+
+test "a password for someone unknown or out of reach is refused as such, even if it's a bad one" {
+  password = each("x", "another long password")
+  with_server(() => {
+    lee = leader()
+    expect refusal(set_password(lee, "nobody", password)) == "404 not_found"
+    expect set_password(lee, id_of(lee, "lee"), password).status() == 403
   })
 }
