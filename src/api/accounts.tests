@@ -1,4 +1,4 @@
-import server/scenarios { anonymous, as_user }
+import server/scenarios { TestClient, anonymous, as_user }
 import /src/scenes {
   chemist, claim_run, credentials, enter_dye_route, id_of, leader, logged_in, refusal, report_run,
   restart_with_leader, set_password, stocked_lab, with_server,
@@ -89,5 +89,79 @@ test "a password for someone unknown or out of reach is refused as such, even if
     lee = leader()
     expect refusal(set_password(lee, "nobody", password)) == "404 not_found"
     expect set_password(lee, id_of(lee, "lee"), password).status() == 403
+  })
+}
+
+type Who = lee | kim | max | ann
+type Event = start_with(Who) | add(Who, Who) | dismiss(Who, Who) | reset(Who, Who)
+type Events = List<Event> where it.size <= 16
+
+// People are listed in the order that they came.
+data Person { who: Who, id: Text, client: TestClient, is_leader: Bool, is_dismissed: Bool = false }
+
+fn arrival(who: Who, is_leader: Bool) -> Person {
+  client = logged_in(who.name)
+  Person { who, id: id_of(client, who.name), client, is_leader }
+}
+
+fn status_for(people: [Person], actor: Size, target: Size) -> Int {
+  if people[actor].is_dismissed { return 401 }
+  if people[actor].is_leader and (target < actor or not people[target].is_leader) {
+    204
+  } else {
+    403
+  }
+}
+
+fn play(edit people: List<Person>, event: Event) {
+  match event {
+    :start_with(who) => {
+      restart_with_leader(who.name)
+      if people.all(person => person.who != who) { people.push(arrival(who, true)) }
+    }
+    :add(by, who) => {
+      actor = people.first_where(person => person.who == by) else return
+      if actor.client.post("/people", credentials(who.name)).status() == 201 {
+        people.push(arrival(who, false))
+      }
+    }
+    :dismiss(by, who) | :reset(by, who) => {
+      actor = people.find_where(person => person.who == by) else return
+      target = people.find_where(person => person.who == who) else return
+      (client, id, status) =
+        (people[actor].client, people[target].id, status_for(people, actor, target))
+      reply = if event is :dismiss(_, _) {
+        client.delete("/people/{id}")
+      } else {
+        set_password(client, id, "{who.name} password")
+      }
+
+      expect reply.status() == status
+      if status != 204 { return }
+
+      expect people[target].client.get("/people").status() == 401
+      if event is :dismiss(_, _) { people[target].is_dismissed = true }
+      if not people[target].is_dismissed { people[target].client = logged_in(who.name) }
+    }
+  }
+}
+
+test "a leader manages just the chemists and the earlier leaders, whoever comes and goes" (
+  events: Events,
+) {
+  set_time_limit(5m)
+  with_server(() => {
+    var people: List<Person> = [arrival(:lee, true)]
+    for event in events {
+      play(edit people, event)
+      for person in people {
+        expect person.client.get("/people").status() == if person.is_dismissed { 401 } else { 200 }
+      }
+    }
+
+    for person in people {
+      expect anonymous().post("/login", credentials(person.who.name)).status()
+        == if person.is_dismissed { 403 } else { 200 }
+    }
   })
 }
