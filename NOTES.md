@@ -6,10 +6,6 @@
   a share for each attempt would let repeated failures use up a scarce input. All that a step has
   reserved or used counts, and the share is taken of that plus the unreserved stock. A step that has
   lost its whole share waits until the leader raises the share or more stock comes.
-- **How does a leader leave?** Nobody can dismiss one, not even another leader, so a leader who has
-  left, or whose password is known, keeps full access. A new leader could be made to outrank the old.
-- **What if a chemist forgets their password?** Nobody can reset it. The leader dismisses them, and
-  adds them under another name, since the old one stays taken.
 - **Can two steps make the same material?** Not at once. Routes that name the same intermediate
   share its step and its stock. To try another way, the leader removes the step and enters the new one.
 - **Is a wanted amount an order or a stock level?** A stock level. If product is taken out while its
@@ -33,11 +29,18 @@
    job goes first.
 7. Only a leader sets routes, goals and trial shares, or adjusts stock by hand.
 8. A run below the estimate never raises it, and one above it never lowers it.
+9. Only a leader dismisses someone or sets their password, and only for a chemist or an earlier
+   leader. Someone who's dismissed stays dismissed.
 
 ## Other rules that a user would notice
 
 - One server is one lab, and everyone in it sees everything. A leader can claim steps too, under the
   same limits.
+- Leaders who were saved by an earlier version are equals, so none can dismiss another. Nobody can
+  dismiss the newest leader, or set their password, until the settings add another under a new name.
+- A leader who sets someone's password can sign in as them, until that person changes it.
+- A login's `role` is 0 for a chemist and 1 or more for a leader. Each new leader's is the highest.
+- Setting a password gets its 403 or 404 even if the password is a bad one.
 - Names are matched exactly, including case. One that couldn't be sent in a path is refused.
 - A material isn't scarce until a leader gives it a trial share. A share of 0 forbids trials, and
   lowering one doesn't take back a claim. Each untried step has its own share.

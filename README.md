@@ -8,9 +8,10 @@ through uncertain yields, and orders more of the earlier steps when one comes up
     stet build
     LEADER_NAME=lee LEADER_PASSWORD='a long password' tmp/main
 
-Those two settings add a leader, if the name is new. It listens on `HOST` and `PORT`
-(127.0.0.1:8080), and keeps its data in `DATA` (data/). Data from before runs had weights is upgraded
-as it starts, and the earlier build can't open it after that, so back it up first. In another shell:
+Those two settings add a leader, if the name is new, who may dismiss any earlier one. It listens on
+`HOST` and `PORT` (127.0.0.1:8080), and keeps its data in `DATA` (data/). Data from before runs had
+weights is upgraded as it starts, and the earlier build can't open it after that, so back it up
+first. In another shell:
 
     token=$(curl -s 127.0.0.1:8080/login --json '{"name":"lee","password":"a long password"}' |
       sed 's/.*"token":"\([^"]*\)".*/\1/')
@@ -55,7 +56,9 @@ as it starts, and the earlier build can't open it after that, so back it up firs
 | `POST /login`, `POST /logout` | all | `name` and `password`, to log in |
 | `PUT /me/password` | all | `old_password`, `new_password` |
 | `GET /people` | all | The names behind the ids in runs and ledgers |
-| `POST /people`, `DELETE /people/:id` | leader | A chemist's `name` and first `password`. A leader can't be dismissed |
+| `POST /people` | leader | A chemist's `name` and first `password` |
+| `DELETE /people/:id` | leader | Dismisses a chemist, or a leader who was there before the caller |
+| `PUT /people/:id/password` | leader | `password`, for someone whom the caller may dismiss. It signs them out everywhere |
 | `POST /routes` | leader | `steps`. Entering a step again revises its expected yield |
 | `GET /routes/:product`, `GET /steps` | all | Steps, with their estimates |
 | `DELETE /steps/:product` | leader | |
@@ -142,4 +145,5 @@ Only tested:
 - That a circular route is refused, the limit on open runs, and that any accepted name works in a path.
 - That an earlier version's data opens, and its steps get the right largest scale (src/upgrade.tests).
 - That each of the rules above refuses a bad change, which a proof of it can't show.
-- Signing in, who may send each request, and races, crashes and retries.
+- Signing in, who may send each request, who may dismiss whom or set their password, and races,
+  crashes and retries.

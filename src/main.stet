@@ -42,7 +42,8 @@ pub fn main() {
   http_config.validate(host)
   with saved_state.Store = database.open() {
     database.change(rules.no_caller(), (state, _) => upgrade.fill_in_largest_scales(edit state))
-    members.add_admin_from_env("LEADER_NAME", "LEADER_PASSWORD", database, role: leader_role)
+    role = accounts.next_leader_role()
+    members.add_admin_from_env("LEADER_NAME", "LEADER_PASSWORD", database, role)
     cores.each(config.core_count(port), _ => {
       http.serve(
         host,

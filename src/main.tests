@@ -5,7 +5,7 @@ import server/request_search
 import server/scenarios { TestClient }
 import ./scenes {
   add_stock, set_goal, set_share, release_run, report_run, claim_run, chemist, credentials,
-  enter_steps, step_json, leader, logged_in, with_server,
+  enter_steps, step_json, leader, logged_in, set_password, with_server,
 }
 
 // Sends each route one request that works, for the tests below to vary.
@@ -16,6 +16,7 @@ fn set_up(name: Str) -> Customer {
 
   (lee, worker) = (leader(), logged_in(name))
   id = lee.post("/people", credentials("{name}-gone")).text_at("id")
+  _ = set_password(lee, id, "{name}-gone password")
   dismissed = logged_in("{name}-gone")
   _ = lee.delete("/people/{id}")
 

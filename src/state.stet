@@ -10,7 +10,7 @@ import ./runs { Run }
 import ./steps { Step }
 import ./stock { Entry, Material, Portion }
 
-// A chemist's role is 0.
+// A chemist's role is 0, and a leader's is this or higher.
 pub const leader_role = 1
 
 pub data EntryIndexes { material: store.Index<Text> }

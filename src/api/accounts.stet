@@ -7,6 +7,13 @@ import server/members { Member }
 import server/verbs { Verbs }
 import /src/state { database, leader_role }
 
+// The role for a leader whom the settings add now. It's above everyone else's, since a leader may
+// dismiss, or set a password for, just those with a lower one.
+pub fn next_leader_role() -> Int {
+  highest = database.members().list().items.map(member => member.role).max() else return leader_role
+  highest + 1
+}
+
 pub fn add_routes(edit router: http.Router<Text>) {
   router.write("POST /logout", log_out)
   router.read("GET /people", list)
@@ -16,6 +23,7 @@ pub fn add_routes(edit router: http.Router<Text>) {
   router.with(members.slow, group => {
     group.write("POST /login", log_in)
     group.write("POST /people", add_chemist)
+    group.write("PUT /people/:id/password", reset_password)
     group.write("PUT /me/password", change_password)
   })
 }
@@ -59,6 +67,26 @@ fn dismiss(leader: Staff<Text>, request: Request, id: Str) -> Response {
   database.write(request, leader, (_, tx) => {
     _ = error.found(tx.members.get(id))
     members.disable(edit tx, id, members.as_staff(leader), database)
+    http.empty(204)
+  })
+}
+
+data NewPassword is Json { password: Text }
+
+fn reset_password(
+  leader: Staff<Text>,
+  request: Request,
+  id: Str,
+  sent: http.Later<NewPassword>,
+) -> Response {
+  // `as_staff` would refuse this too, but only after a bad password had been given its 400.
+  if error.found(database.members().get(id)).role >= leader.role {
+    fail error.forbidden("that's only for a chemist or an earlier leader", code: "outranked")
+  }
+
+  password = members.hash_password(sent.read().password, database)
+  database.write(request, leader, (_, tx) => {
+    members.set_password(edit tx, id, password, members.as_staff(leader), database)
     http.empty(204)
   })
 }

@@ -1,3 +1,4 @@
+import tasks
 import server/scenarios { TestClient, anonymous, as_user }
 import /src/scenes {
   chemist, claim_run, credentials, enter_dye_route, id_of, leader, logged_in, refusal, report_run,
@@ -163,5 +164,34 @@ test "a leader manages just the chemists and the earlier leaders, whoever comes 
       expect anonymous().post("/login", credentials(person.who.name)).status()
         == if person.is_dismissed { 403 } else { 200 }
     }
+  })
+}
+
+test "a password that's set after many wrong guesses works at once" {
+  with_server(() => {
+    (lee, _) = (leader(), chemist("ann"))
+    for _ in 0..12 {
+      _ = anonymous().post("/login", `{"name":"ann","password":"a wrong guess"}`)
+    }
+
+    expect set_password(lee, id_of(lee, "ann"), "ann password").status() == 204
+    expect anonymous().post("/login", credentials("ann")).status() == 200
+  })
+}
+
+test "when a dismissal races with a new password, the person ends up shut out" {
+  with_server(() => {
+    (lee, _) = (leader(), chemist("ann"))
+    id = id_of(lee, "ann")
+    statuses = simulate(only: [], () => tasks.map_index(2, i => {
+      if i == 0 {
+        lee.delete("/people/{id}").status()
+      } else {
+        set_password(lee, id, "ann password").status()
+      }
+    }))
+
+    expect statuses == [204, 204]
+    expect refusal(anonymous().post("/login", credentials("ann"))) == "403 shut_out"
   })
 }
