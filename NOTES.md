@@ -2,16 +2,7 @@
 
 ## Open questions for the owner
 
-- **Is the trial share for each attempt, or for all of them together?** It's for all together, since
-  a share for each attempt would let repeated failures use up a scarce input. All that a step has
-  reserved or used counts, and the share is taken of that plus the unreserved stock. A step that has
-  lost its whole share waits until the leader raises the share or more stock comes.
-- **Can two steps make the same material?** Not at once. Routes that name the same intermediate
-  share its step and its stock. To try another way, the leader removes the step and enters the new one.
-- **Is a wanted amount an order or a stock level?** A stock level. If product is taken out while its
-  goal stands, the board asks for more.
-- **Should the board order extra, just to allow a trial?** It doesn't, since that could spend a great
-  deal to get around a small share. The step is shown as held.
+None.
 
 ## Rules that must always hold
 
@@ -23,7 +14,8 @@
 3. Stock balances to the milligram: what's on hand is the sum of a ledger that's never rewritten,
    and is never negative. A report books what its run held and obtained, and a release books nothing.
 4. A run ends once, by its chemist or a leader, and never gives more product than went into it.
-5. The board asks for enough to reach each wanted amount at the estimated yields, and no more.
+5. The board asks for enough to reach each wanted amount at the estimated yields, and no more,
+   not even to allow a trial.
 6. What's shown as on course can be made, at the estimated yields, from what the lab already has.
    That work is within the board's jobs, and leaves each of its steps enough for a trial, whichever
    job goes first.
@@ -44,6 +36,11 @@
 - Names are matched exactly, including case. One that couldn't be sent in a path is refused.
 - A material isn't scarce until a leader gives it a trial share. A share of 0 forbids trials, and
   lowering one doesn't take back a claim. Each untried step has its own share.
+- A trial share is for all of a step's attempts together. All that the step has reserved or used
+  counts, and the share is taken of that plus the unreserved stock.
+- One step makes a material. Routes that name the same intermediate share its step and its stock. To
+  try another way, the leader removes the step and enters the new one.
+- A goal is a stock level. If product is taken out while its goal stands, the board asks for more.
 - A step can be claimed at any scale that the stock allows, even one that the board doesn't ask for.
 - Inputs and estimates round up. Expected product, and a run's yield and weight, round down.
 - A report uses up all of the run's inputs, and is final. A leader corrects the stock by an
