@@ -8,7 +8,6 @@ import server/auth
 import server/config
 import server/http
 import server/members
-import server/rules
 import server/saved_state
 import ./api/accounts
 import ./api/goals
@@ -41,7 +40,7 @@ pub fn main() {
   // Check the settings first, since opening the data may upgrade it, and that can't be undone.
   http_config.validate(host)
   with saved_state.Store = database.open() {
-    database.change(rules.no_caller(), (state, _) => upgrade.fill_in_largest_scales(edit state))
+    upgrade.finish()
     role = accounts.next_leader_role()
     members.add_admin_from_env("LEADER_NAME", "LEADER_PASSWORD", database, role)
     cores.each(config.core_count(port), _ => {

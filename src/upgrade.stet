@@ -1,15 +1,22 @@
 // Completes what an earlier version saved.
+import server/rules
 import ./amounts { Mg }
-import ./state { State }
+import ./state { database, State }
 import ./steps { History, Step }
 
-// Gives each step that lacks one the largest scale of its reported runs.
-pub fn fill_in_largest_scales(edit state: State) {
-  claim only_fills_in(old state, state)
-
+// Gives each step that lacks one the largest scale of its reported runs. Call it before serving.
+pub fn finish() {
+  state = database.state()
   if not state.steps.all().values().any(step => step.history.lacks_largest_scale()) { return }
 
+  // This reads every run, which could take longer than a change should.
   largest = largest_scales(state)
+  database.change(rules.no_caller(), (draft, _) => fill_in(edit draft, largest))
+}
+
+fn fill_in(edit state: State, largest: Map<Text, Mg>) {
+  claim only_fills_in(old state, state)
+
   for makes in state.steps.all().keys() {
     invariant only_fills_in(old state, state)
 
