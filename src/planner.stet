@@ -103,16 +103,18 @@ fn plan(nodes: [Node], wanted: [Int]) -> List<Order> {
     // Low yields compound, so a long route can call for more than any run could hold. The job is
     // then the largest run, which leaves some of the shortfall.
     scale = steps.scale_for(shortfall, recipe.estimate) else max_mg
-    add_inputs(edit used, recipe, scale)
-    allow_trial(edit spare, recipe, scale)
+    add_inputs(edit used, edit spare, recipe, scale)
     orders.push(Order { node: at, shortfall, scale })
   }
 
   orders
 }
 
-fn add_inputs(edit used: List<Int>, recipe: Recipe, scale: PositiveMg) {
-  claim used.size == (old used).size
+// `spare` is what has to be left once every job is done. A job's own inputs are still there when
+// it's tried, and trials don't add up, since each step's share is taken of the same stock.
+fn add_inputs(edit used: List<Int>, edit spare: List<Int>, recipe: Recipe, scale: PositiveMg) {
+  proved require spare.all(mg => mg >= 0)
+  claim used.size == (old used).size and spare.size == (old spare).size
   claim every at in 0..used.size {
     used[at] == (old used)[at] + outcome.intake(recipe, scale, at)
   }
@@ -121,25 +123,15 @@ fn add_inputs(edit used: List<Int>, recipe: Recipe, scale: PositiveMg) {
     if every feed in recipe.feeds { feed.node != at } { used[at] == (old used)[at] }
   }
 
-  for feed in recipe.feeds {
-    used[feed.node] += steps.input_at(scale, feed.parts, recipe.total_parts)
-  }
-}
-
-// `spare` is what has to be left once every job is done. A job's own inputs are still there when
-// it's tried, and trials don't add up, since each step's share is taken of the same stock.
-fn allow_trial(edit spare: List<Int>, recipe: Recipe, scale: PositiveMg) {
-  proved require spare.all(mg => mg >= 0)
-  claim spare.size == (old spare).size
   claim every at in 0..spare.size {
     spare[at]
       == max((old spare)[at], outcome.for_feeds(recipe.feeds, recipe.total_parts, scale, at))
   }
 
   for feed in recipe.feeds {
-    if feed.trial_stock == 0 { continue }  // Most are, and dividing is slow.
-    own = steps.input_at(scale, feed.parts, recipe.total_parts)
-    spare[feed.node] = max(spare[feed.node], feed.trial_stock - own)
+    mg = steps.input_at(scale, feed.parts, recipe.total_parts)
+    used[feed.node] += mg
+    spare[feed.node] = max(spare[feed.node], feed.trial_stock - mg)
   }
 }
 
