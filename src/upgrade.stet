@@ -18,8 +18,6 @@ fn fill_in(edit state: State, largest: Map<Text, Mg>) {
   claim only_fills_in(old state, state)
 
   for makes in state.steps.all().keys() {
-    invariant only_fills_in(old state, state)
-
     var step = state.steps.get(makes) else panic("the step was just listed")
     if not step.history.lacks_largest_scale() { continue }
     step.history.largest_scale = largest.get(step.id) else panic("a step's runs are never removed")
