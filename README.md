@@ -100,8 +100,9 @@ Proved for every request, and checked again as each change is saved (src/rules.s
 
 Those look at one change at a time. src/audit.stet proves that they add up: in a lab that starts empty,
 the stock on hand and reserved is always right, only open runs hold stock, each holds all of its
-inputs, and a step has no more successes than there are runs that gave some of its product. What a step has drawn
-toward its trial share is proved only change by change. Nothing rechecks the rows on disk.
+inputs, and a step has no more successes than there are runs that gave some of its product. What a
+step has drawn toward its trial share, and that a success gave a quarter, are proved only change by
+change. Nothing rechecks the rows on disk.
 
 Proved of claims and reports (src/bench.stet, src/steps.stet):
 
@@ -113,13 +114,13 @@ Proved of claims and reports (src/bench.stet, src/steps.stet):
 - The estimate is the mean described above, to within 0.01 of a point. A run below it never raises it,
   and one above it never lowers it.
 
-Proved of the planner, given each material's supply, recipe and estimate, and the stock that each
-trial calls for (src/planner.stet):
+Proved of the planner, given each material's supply, recipe and estimate, the stock that each trial
+calls for, and the scale that each covered job is allowed (src/planner.stet):
 
 - A plan reaches every wanted amount, unless that would take more than the largest run. No smaller
   job would do, and it buys only what no step makes.
-- The board's own jobs and purchases leave nothing over, not even for a trial. Covered work leaves
-  over only what a trial calls for.
+- The board's own jobs and purchases leave nothing over, not even for a trial. That covered work
+  leaves over only what a trial calls for is only tested.
 - What it puts on course is within each goal, and is made by the covered jobs with nothing
   bought. None of those is over the scale that it's allowed, and each still has the stock that its
   trial calls for when all of the others have taken their inputs.

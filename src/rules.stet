@@ -158,6 +158,7 @@ fn history_adds_up(before: State, after: State, makes: Str) -> Bool {
   Total.all.all(total => total_adds_up(before, after, makes, earlier, now, total))
 }
 
+// A step that an earlier version saved may be given its largest scale, once, with no report.
 fn total_adds_up(
   before: State,
   after: State,

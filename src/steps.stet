@@ -13,7 +13,7 @@ pub type Inputs = Map<Name, Parts> where 1 <= it.size <= max_inputs
 pub data Step { id: Text, inputs: Inputs, expected_yield: Yield, history: History = History {} }
 
 // Weights have four decimal places, so this is a weight of 1.
-pub const full_weight = 10_000
+const full_weight = 10_000
 
 // The totals of a step's reported runs, including those that failed. `weighted_yields` is the sum
 // of each one's weight times its yield, in a Percent's units.
