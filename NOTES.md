@@ -14,15 +14,17 @@ None.
 3. Stock balances to the milligram: what's on hand is the sum of a ledger that's never rewritten,
    and is never negative. A report books what its run held and obtained, and a release books nothing.
 4. A run ends once, by its chemist or a leader, and never gives more product than went into it.
-5. The board asks for enough to reach each wanted amount at the estimated yields, and no more,
-   not even to allow a trial.
+5. The board asks for enough to reach each wanted amount at the estimated yields, and for no more
+   than the wanted amounts and their margins call for, not even to allow a trial.
 6. What's shown as on course can be made, at the estimated yields, from what the lab already has.
    That work is within the board's jobs, and leaves each of its steps enough for a trial, whichever
    job goes first.
-7. Only a leader sets routes, goals and trial shares, or adjusts stock by hand.
+7. Only a leader sets routes, goals, margins and trial shares, or adjusts stock by hand.
 8. A run below the estimate never raises it, and one above it never lowers it.
 9. Only a leader dismisses someone or sets their password, and only for a chemist or an earlier
    leader. Someone who's dismissed stays dismissed.
+10. A margin never adds a job or a purchase, shrinks one, or changes what's on course.
+11. When every goal is wholly on course, claiming the whole of any job leaves them all so.
 
 ## Other rules that a user would notice
 
@@ -53,6 +55,12 @@ None.
 - Reserved stock can't be adjusted away, and a step can't be removed while it has open runs.
 - A goal for an intermediate is wanted on top of what later steps need of it.
 - Where goals compete for stock, the oldest counts as on course first. Revising a goal keeps its place.
+- A `margin_percent` of null gets 400. To take a margin away, send 0.
+- Where margins compete for stock, the job that's listed first gets it, whichever goal is older.
+- A later job may grow into the margin of a goal for one of its inputs, unless that's being bought.
+- `planned_margin_mg` supposes that every job is done, even one that's held.
+- A job's `scale_mg` is the largest that its spare inputs allow, even if a milligram less would give
+  as much. Where rounding leaves room, it grows a little with nothing spare.
 - What's on course supposes that trials will succeed, but counts nothing from a step that's held.
 - A step isn't held while it has an open run.
 - Covered work may make more of a scarce input than it uses, if a trial needs that much in stock.
