@@ -55,7 +55,8 @@ None.
 - Reserved stock can't be adjusted away, and a step can't be removed while it has open runs.
 - A goal for an intermediate is wanted on top of what later steps need of it.
 - Where goals compete for stock, the oldest counts as on course first. Revising a goal keeps its place.
-- A `margin_percent` of null gets 400. To take a margin away, send 0.
+- A `margin_percent` of null gets 400, so send 0 to take a margin away. Like any percentage, it may
+  be sent in quotes.
 - Where margins compete for stock, the job that's listed first gets it, whichever goal is older.
 - A later job may grow into the margin of a goal for one of its inputs, unless that's being bought.
 - `planned_margin_mg` supposes that every job is done, even one that's held.

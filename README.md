@@ -66,7 +66,7 @@ first. In another shell:
 | `GET /materials`, `/materials/:name`, `/materials/:name/ledger` | all | Stock, and how it came about |
 | `POST /materials/:name/ledger` | leader | `change_mg`, which may be negative, and an optional `note` |
 | `PUT`, `DELETE /materials/:name/trial-share` | leader | `percent`, which makes the material scarce |
-| `PUT`, `DELETE /goals/:product` | leader | `wanted_mg` |
+| `PUT`, `DELETE /goals/:product` | leader | `wanted_mg`, and an optional `margin_percent`. Left out, that stays as it was, or is 0 for a new goal |
 | `GET /board` | all | `goals`, `jobs` and `to_buy` |
 | `POST /runs` | all | `makes` and `scale_mg`, to claim a step |
 | `POST /runs/:id/report` | its chemist, leader | `obtained_mg`, which is 0 for a failure |

@@ -14,3 +14,6 @@ pub const whole = 10_000  // 100%, in a Percent's units
 pub type Yield = Percent where 0 < it <= 100
 
 pub type Share = Percent where 0 <= it <= 100
+
+// How much more than a goal to plan for, in case of poor yields.
+pub type Margin = Percent where 0 <= it <= 100

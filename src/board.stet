@@ -1,7 +1,7 @@
 // The job board. It's worked out afresh from the stock, the open runs and the estimates each time
 // that it's read, so jobs grow, shrink and vanish with no stored plan to fall behind.
 import json { Json }
-import ./amounts { Mg, PositiveMg, Yield }
+import ./amounts { Margin, Mg, PositiveMg, Yield }
 import ./bench
 import ./outcome
 import ./planner { Feed, Node, Order, Recipe, Target }
@@ -15,6 +15,7 @@ pub data Board is Json { goals: List<Progress>, jobs: List<Job>, to_buy: List<Pu
 pub data Progress {
   product: Text,
   wanted_mg: Mg,
+  margin_percent: Margin,
   in_stock_mg: Mg,
   in_progress_mg: Int,  // what the open runs of the last step should give
   on_course_mg: Int,    // how much of the goal should be reached with nothing bought
@@ -68,6 +69,7 @@ pub fn draw_up(state: State) -> Board {
   progress = goals.map(((product, goal)) => Progress {
     product,
     wanted_mg: goal.wanted,
+    margin_percent: goal.margin,
     in_stock_mg: state.material(product).free(),
     in_progress_mg: in_progress(state, product),
     on_course_mg: forecast.amounts[positions[product]],

@@ -4,8 +4,8 @@ import server/access_test { Customer }
 import server/request_search
 import server/scenarios { TestClient }
 import ./scenes {
-  add_stock, set_goal, set_share, release_run, report_run, claim_run, chemist, credentials,
-  enter_steps, step_json, leader, logged_in, set_password, with_server,
+  add_stock, set_goal, set_margin, set_share, release_run, report_run, claim_run, chemist,
+  credentials, enter_steps, step_json, leader, logged_in, set_password, with_server,
 }
 
 // Sends each route one request that works, for the tests below to vary.
@@ -41,7 +41,7 @@ fn do_lab_work(name: Str, lee: TestClient, worker: TestClient) {
   _ = lee.delete("/steps/{name}-ink")
   set_goal(lee, salt, 1)
   _ = lee.delete("/goals/{salt}")
-  set_goal(lee, dye, 4)
+  set_margin(lee, dye, 4, 50)
   _ = release_run(worker, claim_run(worker, dye, 2))
   _ = report_run(worker, claim_run(worker, dye, 2), 0)
   _ = claim_run(worker, dye, 2)

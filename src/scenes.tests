@@ -116,3 +116,12 @@ pub fn set_share(client: TestClient, material: Str, percent: Int) {
 pub fn set_goal(client: TestClient, product: Str, mg: Int) {
   expect client.put("/goals/{product}", json.object().put("wanted_mg", mg).finish()).status() == 204
 }
+
+// `percent` is sent as it's written, so it needn't be a number.
+pub fn send_margin(client: TestClient, product: Str, mg: Int, percent: Str) -> Reply {
+  client.put("/goals/{product}", "\{\"wanted_mg\":{mg},\"margin_percent\":{percent}}")
+}
+
+pub fn set_margin(client: TestClient, product: Str, mg: Int, percent: Int) {
+  expect send_margin(client, product, mg, "{percent}").status() == 204
+}

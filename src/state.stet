@@ -1,7 +1,7 @@
 // The stored data, and the rules that every change to it has to pass.
 import server/saved_state { Tx }
 import server/store
-import ./amounts { Mg, PositiveMg }
+import ./amounts { Margin, Mg, PositiveMg }
 import ./audit
 import ./bench
 import ./books
@@ -30,7 +30,7 @@ pub RunIndexes is store.Indexes<Text, Run> {
 
 // How much of a product the leader wants to have in stock. Ids rise, so they put goals in order of
 // age.
-pub data Goal { id: Text, wanted: PositiveMg }
+pub data Goal { id: Text, wanted: PositiveMg, margin: Margin = 0 }
 
 pub data State {
   materials: store.Table<Text, Material> = store.Table(),  // by name

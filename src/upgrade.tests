@@ -8,21 +8,23 @@
 import json
 import server/scenarios { TestClient }
 import ./main as server
-import ./scenes { claim_run, id_of, logged_in, set_password }
+import ./scenes { claim_run, id_of, logged_in, set_margin, set_password }
 
 with scenarios
 
 const journal: [u8] = embed "upgrade.journal"
 
 // A test can't check a real password hash, so the new leader kim is the one who can log in.
-fn with_old_lab(scene: fn(TestClient)) {
+fn with_saved(saved: [u8], scene: fn(TestClient)) {
   scenarios.run(
     server.main,
     settings: ["LEADER_NAME=kim", "LEADER_PASSWORD=kim password"],
-    files: [("data/state.0", journal)],
+    files: [("data/state.0", saved)],
     () => scene(logged_in("kim")),
   )
 }
+
+fn with_old_lab(scene: fn(TestClient)) { with_saved(journal, scene) }
 
 fn estimate_of_base(client: TestClient) -> Text {
   client.get("/routes/base").json_at("steps.0.estimated_yield_percent")
@@ -69,5 +71,21 @@ test "saved leaders can't dismiss each other or a new one, who can dismiss them"
     lee = logged_in("lee")
     expect kim.delete("/people/{id_of(kim, "lee")}").status() == 204
     expect lee.get("/people").status() == 401
+  })
+}
+
+// The build before margins wrote this. Base is made from ore at 50%, there's 10 g of ore, and 800
+// mg of base is wanted.
+const goal_journal: [u8] = embed "upgrade_goal.journal"
+
+test "a saved goal has no margin until it's given one" {
+  with_saved(goal_journal, kim => {
+    board = kim.get("/board")
+    expect board.json_at("goals.0.margin_percent") == "0.00"
+    expect board.int_at("goals.0.wanted_mg") == 800 and board.int_at("jobs.0.scale_mg") == 1_600
+
+    set_margin(kim, "base", 800, 25)
+    scenarios.start([])
+    expect kim.get("/board").json_at("goals.0.margin_percent") == "25.00"
   })
 }

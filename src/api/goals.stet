@@ -3,7 +3,7 @@ import error
 import json { Json }
 import server/http { Request, Response, SignedIn, Staff }
 import server/verbs { Verbs }
-import /src/amounts { PositiveMg }
+import /src/amounts { Margin, PositiveMg }
 import /src/board { Board }
 import /src/names { Name }
 import /src/state { database, Goal }
@@ -18,13 +18,15 @@ pub fn add_routes(edit router: http.Router<Text>) {
   router.with(http.Options { cpu: 10s }, group => group.read("GET /board", show_board))
 }
 
-data Wanted is Json { wanted_mg: PositiveMg }
+data Wanted { wanted_mg: PositiveMg, margin_percent: Margin? = none }
+Wanted is Json { null_is_none = false }
 
 fn set(leader: Staff<Text>, request: Request, product: Name, sent: Wanted) -> Response {
   database.write(request, leader, (state, tx) => {
     _ = error.found(state.materials.get(product))
-    id = state.goals.get(product)?.id else tx.new_id()
-    state.goals.put(product, Goal { id, wanted: sent.wanted_mg })
+    standing = state.goals.get(product) else Goal { id: tx.new_id(), wanted: sent.wanted_mg }
+    margin = sent.margin_percent else standing.margin
+    state.goals.put(product, Goal { ..standing, wanted: sent.wanted_mg, margin })
     if state.goals.size() > max_goals {
       fail error.conflict("a lab has at most {max_goals} goals", code: "too_many_goals")
     }

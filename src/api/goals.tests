@@ -1,8 +1,8 @@
-import server/scenarios { TestClient }
+import server/scenarios { TestClient, start }
 import /src/amounts { Mg }
 import /src/scenes {
-  add_stock, chemist, claim_run, enter_steps, leader, release_run, report_run, run_step, set_goal,
-  set_share, step_json, stocked_lab, with_server,
+  add_stock, chemist, claim_run, enter_steps, leader, release_run, report_run, run_step,
+  send_margin, set_goal, set_margin, set_share, step_json, stocked_lab, with_server,
 }
 
 with scenarios
@@ -269,5 +269,47 @@ test "the older goal is served first, even once it's revised" {
     set_goal(lee, "base", 5_000)
     set_goal(lee, "dye", 3_200)
     expect on_course_for(lee) == [3_200, 2_000]
+  })
+}
+
+// The stocked lab, in which 800 mg of dye is wanted with a margin of 40%.
+fn lab_with_margin() -> TestClient {
+  lee = stocked_lab()
+  set_margin(lee, "dye", 800, 40)
+  lee
+}
+
+fn percent_for(client: TestClient) -> Text {
+  client.get("/board").json_at("goals.0.margin_percent")
+}
+
+test "a margin is from 0 to 100 with two decimal places, and only a leader sets it" {
+  with_server(() => {
+    lee = lab_with_margin()
+    before = lee.get("/board").body
+    for percent in ["-1", "-0.01", "100.01", "33.333", "null", "true", `"ten"`, `"101"`] {
+      expect send_margin(lee, "dye", 900, percent).status() == 400
+    }
+
+    expect send_margin(chemist("ann"), "dye", 900, "10").status() == 403
+    expect lee.get("/board").body == before
+
+    for percent in ["100.00", "33.33", "0.01", "0.00"] {
+      expect send_margin(lee, "dye", 900, percent).status() == 204
+      expect percent_for(lee) == percent
+    }
+  })
+}
+
+test "a margin that's left out stays for a standing goal, and is 0 for a new one" {
+  with_server(() => {
+    lee = lab_with_margin()
+    set_goal(lee, "dye", 801)
+    start([])
+    expect percent_for(lee) == "40.00"
+
+    expect lee.delete("/goals/dye").status() == 204
+    set_goal(lee, "dye", 801)
+    expect percent_for(lee) == "0.00"
   })
 }
