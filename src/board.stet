@@ -3,6 +3,7 @@
 import json { Json }
 import ./amounts { Margin, Mg, PositiveMg, Yield }
 import ./bench
+import ./margins
 import ./outcome
 import ./planner { Feed, Node, Order, Recipe, Target }
 import ./route_book
@@ -26,7 +27,9 @@ pub data Job {
   makes: Text,
   shortfall_mg: Int,
   estimated_yield_percent: Yield,
+  least_scale_mg: Mg,  // what the wanted amounts need
   scale_mg: Mg,
+  full_scale_mg: Mg,  // what they and their margins call for
   inputs_mg: Map<Text, Mg>,
   claimable_mg: Mg,  // how much of the scale can be claimed now
   covered_mg: Mg,    // how much of the scale goes toward what's on course
@@ -55,12 +58,20 @@ pub fn draw_up(state: State) -> Board {
   forecast = planner.on_course(limited, targets)
   covered = scales_of(forecast.jobs, names.size)
 
+  var aims = copy wanted
+  for (product, goal) in goals {
+    aims[positions[product]] += margins.margin_mg(goal.wanted, goal.margin)
+  }
+
+  is_held = limited.map(node => node.recipe is none)
+  full = scales_of(margins.at_full_scale(nodes, orders, aims, is_held), names.size)
+
   var jobs = List<Job>(), to_buy = List<Purchase>()
   for order in reverse orders {
-    name = names[order.node]
-    if order.scale is some(scale) {
-      is_held = limited[order.node].recipe is none
-      jobs.push(job_for(state, name, order.shortfall, scale, covered[order.node], is_held))
+    (at, name) = (order.node, names[order.node])
+    if order.scale is some(least) {
+      scales = Scales { covered: covered[at], least, full: full[at] }
+      jobs.push(job_for(state, name, order.shortfall, scales, is_held[at]))
     } else {
       to_buy.push(Purchase { material: name, mg: order.shortfall })
     }
@@ -162,25 +173,18 @@ fn in_progress(state: State, name: Str) -> Int {
     .sum(run => steps.product_at(run.scale, estimate))
 }
 
-fn job_for(
-  state: State,
-  makes: Str,
-  shortfall: Int,
-  scale: PositiveMg,
-  covered: Mg,
-  is_held: Bool,
-) -> Job {
-  require covered <= scale
+data Scales { covered: Mg, least: PositiveMg, full: Mg } where covered <= least <= full
 
+fn job_for(state: State, makes: Str, shortfall: Int, scales: Scales, is_held: Bool) -> Job {
   // A job offers all that could be claimed of it now, and nothing that would be refused.
-  claim result.claimable_mg <= scale
+  claim result.claimable_mg <= result.scale_mg
   claim if result.claimable_mg > 0 { bench.can_claim(state, makes, result.claimable_mg) }
-  claim if result.claimable_mg < scale {
+  claim if result.claimable_mg < result.scale_mg {
     not bench.can_claim(state, makes, result.claimable_mg + 1)
   }
 
   step = state.steps.get(makes) else panic("only a step has a job")
-  total_parts = step.total_parts()
+  (scale, total_parts) = (scales.least, step.total_parts())
   var inputs_mg = Map<Text, Mg>(), claimable: Mg = scale
   for input, parts in step.inputs {
     invariant claimable <= scale
@@ -200,10 +204,12 @@ fn job_for(
     makes,
     shortfall_mg: shortfall,
     estimated_yield_percent: step.estimated_yield(),
+    least_scale_mg: scales.least,
     scale_mg: scale,
+    full_scale_mg: scales.full,
     inputs_mg,
     claimable_mg: claimable,
-    covered_mg: covered,
+    covered_mg: scales.covered,
     status: if claimable > 0 { :ready } else if is_held { :held } else { :waiting },
   }
 }

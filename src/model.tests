@@ -5,7 +5,7 @@ import server/scenarios { Reply, TestClient, kill, start }
 import ./board { Board, Job }
 import ./scenes {
   add_stock, chemist, claim_run, enter_steps, holding, leader, release_run, report_run, set_goal,
-  set_share, step_json, with_server,
+  set_margin, set_share, step_json, with_server,
 }
 
 // A step's inputs come before its product here, so no route is circular.
@@ -16,6 +16,7 @@ type Wanted = Int where 1 <= it <= 120
 type Tenths = Int where 0 <= it <= 10
 type Parts = Int where 0 <= it <= 3
 type Percent = Int where 30 <= it <= 100
+type Margin = Int where 0 <= it <= 100
 
 // `parts` has a proportion for each material, and those that come before the product are its
 // inputs.
@@ -27,6 +28,7 @@ type Action =
   | take_out(Stuff, Amount)
   | ration(Stuff, Tenths)
   | want(Stuff, Wanted)
+  | want_with_margin(Stuff, Wanted, Margin)
   | drop_goal(Stuff)
   | enter(Stuff, Sketch)
   | revise(u8, Percent)
@@ -65,7 +67,8 @@ data Lab {
   moves: List<(Stuff, Int)> = [],
   shares: Map<Stuff, Int> = Map(),
   attempts: List<Attempt> = [],
-  goals: Map<Stuff, Int> = Map(),  // oldest first
+  goals: Map<Stuff, Int> = Map(),    // oldest first
+  margins: Map<Stuff, Int> = Map(),  // in percent
 }
 
 fn taken_by(attempts: [Attempt], stuff: Stuff) -> Int {
@@ -188,9 +191,15 @@ fn Lab.act(edit self, lee: TestClient, ann: TestClient, action: Action) {
       set_goal(lee, stuff.name, mg)
       @goals[stuff] = mg
     }
+    :want_with_margin(stuff, mg, percent) => {
+      set_margin(lee, stuff.name, mg, percent)
+      @goals[stuff] = mg
+      @margins[stuff] = percent
+    }
     :drop_goal(stuff) => {
       expect lee.delete("/goals/{stuff.name}").status() == if @goals.has(stuff) { 204 } else { 404 }
       @goals.retain((product, _) => product != stuff)
+      _ = @margins.swap_remove(stuff)
     }
     :enter(makes, sketch) => @enter(lee, makes, sketch)
     :revise(pick, percent) => if picked(@recipes.keys(), pick) is some(makes) {
@@ -324,11 +333,37 @@ fn Lab.can_make(
   true
 }
 
+fn Lab.wanted(self, stuff: Stuff) -> Int { @goals.get(stuff) else 0 }
+
+fn Lab.margin(self, stuff: Stuff) -> Int {
+  (@wanted(stuff) * (@margins.get(stuff) else 0) + 99) / 100
+}
+
+fn Lab.taken_by_jobs(self, jobs: [(Stuff, Int)], stuff: Stuff) -> Int {
+  jobs.sum(job => @recipes[job.0].takes(job.1, stuff))
+}
+
+// Each job's full scale is the least that gives the wanted amount, its margin, and what the later
+// jobs take at theirs.
+fn Lab.check_full_scales(self, jobs: [Job]) {
+  full = jobs.map(job => (stuff_named(job.makes), Int(job.full_scale_mg)))
+  for at, (makes, scale) in full {
+    if jobs[at].status is :held {
+      expect scale == jobs[at].least_scale_mg
+      continue
+    }
+
+    needed = @wanted(makes) + @margin(makes) + @taken_by_jobs(full, makes)
+    missing = needed - @free(makes) - @in_progress(makes)
+    expect @gives(makes, scale - 1) < missing <= @gives(makes, scale)
+  }
+}
+
 fn Lab.check_job(self, job: Job, planned: Map<Stuff, Int>) {
   makes = stuff_named(job.makes)
   recipe = @recipes[makes]
   expect job.estimated_yield_percent.units == @estimate(makes)
-  expect job.shortfall_mg == @gives(makes, job.scale_mg)
+  expect job.shortfall_mg == @gives(makes, job.least_scale_mg)
   expect job.inputs_mg.size == recipe.parts.size
   for input, _ in recipe.parts {
     expect job.inputs_mg[input.name] == recipe.takes(job.scale_mg, input)
@@ -341,18 +376,19 @@ fn Lab.check_job(self, job: Job, planned: Map<Stuff, Int>) {
 
   is_held = @is_held(makes, planned)
   expect (job.status is :ready) == (offered > 0) and (job.status is :held) == is_held
-  expect job.covered_mg <= if is_held { 0 } else { job.scale_mg }
+  expect job.covered_mg <= if is_held { 0 } else { job.least_scale_mg }
 }
 
 fn Lab.check_board(self, board: Board) {
   expect Set.of(board.jobs.map(job => job.makes)).size == board.jobs.size
   purchases = Map.of(board.to_buy, purchase => (stuff_named(purchase.material), purchase.mg))
   expect purchases.size == board.to_buy.size
-  jobs = board.jobs.map(job => (stuff_named(job.makes), Int(job.scale_mg)))
+  jobs = board.jobs.map(job => (stuff_named(job.makes), Int(job.least_scale_mg)))
   expect @carry_out(purchases, jobs, @goals).is_empty()
 
   planned = @gathered(purchases, jobs)
   for job in board.jobs { @check_job(job, planned) }
+  @check_full_scales(board.jobs)
 
   // Each goal in its turn gets all that the older ones leave, and not a milligram more.
   expect board.goals.map(goal => stuff_named(goal.product)) == @goals.keys()
@@ -361,6 +397,7 @@ fn Lab.check_board(self, board: Board) {
     product = stuff_named(goal.product)
     expect (Int(goal.wanted_mg), Int(goal.in_stock_mg), goal.in_progress_mg)
       == (@goals[product], @free(product), @in_progress(product))
+    expect goal.margin_percent.units == (@margins.get(product) else 0) * 100
     expect 0 <= goal.on_course_mg <= goal.wanted_mg
     on_course[product] = goal.on_course_mg + 1
     expect goal.on_course_mg == goal.wanted_mg or not @can_make(on_course, jobs, planned)
@@ -441,4 +478,17 @@ test "the server agrees with the model when everything is rationed" (
   for stuff in Stuff.all { day.push(:ration(stuff, shares[Int(stuff)])) }
   for (product, mg) in morning.goals { day.push(:want(product, mg)) }
   run_day(Stuff.all.map(stuff => (stuff, sketches[Int(stuff)])), day)
+}
+
+test "the server agrees with the model when goals have margins" (
+  sketches: [Sketch; 6],
+  morning: Morning,
+  margins: [Margin; 3],
+  actions: Actions,
+) with scenarios {
+  set_time_limit(5m)
+  var first = Stuff.all.map(stuff => Action.deliver(stuff, morning.stock[Int(stuff)]))
+  for at, (product, mg) in morning.goals { first.push(:want_with_margin(product, mg, margins[at])) }
+  first.push(:ration(morning.share.0, morning.share.1))
+  run_day(Stuff.all.map(stuff => (stuff, sketches[Int(stuff)])), first + actions)
 }

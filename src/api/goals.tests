@@ -313,3 +313,27 @@ test "a margin that's left out stays for a standing goal, and is 0 for a new one
     expect percent_for(lee) == "0.00"
   })
 }
+
+// Each job's product and least, own and full scales.
+fn scales_for(client: TestClient) -> List<Text> {
+  board_for(client).jobs
+    .map(job => "{job.makes} {job.least_scale_mg}/{job.scale_mg}/{job.full_scale_mg}")
+}
+
+test "a full scale works back from the wanted amount and its margin" {
+  with_server(() => {
+    lee = lab_with_margin()
+    expect board_for(lee).jobs.map(job => (job.least_scale_mg, job.full_scale_mg))
+      == [(1_500, 2_100), (1_000, 1_400)]
+  })
+}
+
+test "a held job stays at its least scale, and asks nothing more of those that feed it" {
+  with_server(() => {
+    lee = lab_with_margin()
+    set_share(lee, "salt", 0)
+    expect scales_for(lee) == ["base 1500/1500/1500", "dye 1000/1000/1000"]
+    expect jobs_for(lee) == ["base ready 1500/1500", "dye held 0/1000"]
+    expect on_course_for(lee) == [0]
+  })
+}
