@@ -31,15 +31,16 @@ pub data Job {
   scale_mg: Mg,
   full_scale_mg: Mg,  // what they and their margins call for
   inputs_mg: Map<Text, Mg>,
-  claimable_mg: Mg,  // how much of the scale can be claimed now
-  covered_mg: Mg,    // how much of the scale goes toward what's on course
+  margin_lacks_mg: Map<Text, Int>,  // how much more of each input the full scale would take
+  claimable_mg: Mg,                 // how much of the scale can be claimed now
+  covered_mg: Mg,                   // how much of the scale goes toward what's on course
   status: Readiness,
 }
 
 // A job waits for its inputs, and is held if its trial share of all that's coming is too small.
 pub type Readiness = ready | waiting | held
 
-pub data Purchase { material: Text, mg: Int }
+pub data Purchase { material: Text, least_mg: Int, mg: Int }
 
 pub fn draw_up(state: State) -> Board {
   goals = state.goals.all().to_list().sorted_by(((_, goal)) => goal.id)
@@ -66,14 +67,19 @@ pub fn draw_up(state: State) -> Board {
   is_held = limited.map(node => node.recipe is none)
   full = scales_of(margins.at_full_scale(nodes, orders, aims, is_held), names.size)
 
+  // A held job has no trial to allow for, but it still takes its inputs.
+  with_trials = List.filled_by(names.size, at => if is_held[at] { nodes[at] } else { limited[at] })
+  growth = margins.grow(with_trials, orders, full, wanted, aims)
+
   var jobs = List<Job>(), to_buy = List<Purchase>()
-  for order in reverse orders {
-    (at, name) = (order.node, names[order.node])
-    if order.scale is some(least) {
-      scales = Scales { covered: covered[at], least, full: full[at] }
-      jobs.push(job_for(state, name, order.shortfall, scales, is_held[at]))
+  for turn, order in reverse orders {
+    (at, name, grown) = (order.node, names[order.node], growth.orders[turn])
+    if order.scale is some(least) and grown.scale is some(scale) {
+      scales = Scales { covered: covered[at], least, grown: scale, full: full[at] }
+      lacks = Map.of(growth.lacks[at], lack => (names[lack.node], lack.mg))
+      jobs.push(job_for(state, name, order.shortfall, scales, lacks, is_held[at]))
     } else {
-      to_buy.push(Purchase { material: name, mg: order.shortfall })
+      to_buy.push(Purchase { material: name, least_mg: order.shortfall, mg: grown.shortfall })
     }
   }
 
@@ -173,9 +179,17 @@ fn in_progress(state: State, name: Str) -> Int {
     .sum(run => steps.product_at(run.scale, estimate))
 }
 
-data Scales { covered: Mg, least: PositiveMg, full: Mg } where covered <= least <= full
+data Scales { covered: Mg, least: Mg, grown: PositiveMg, full: Mg }
+  where covered <= least <= grown <= full
 
-fn job_for(state: State, makes: Str, shortfall: Int, scales: Scales, is_held: Bool) -> Job {
+fn job_for(
+  state: State,
+  makes: Str,
+  shortfall: Int,
+  scales: Scales,
+  take lacks: Map<Text, Int>,
+  is_held: Bool,
+) -> Job {
   // A job offers all that could be claimed of it now, and nothing that would be refused.
   claim result.claimable_mg <= result.scale_mg
   claim if result.claimable_mg > 0 { bench.can_claim(state, makes, result.claimable_mg) }
@@ -184,7 +198,7 @@ fn job_for(state: State, makes: Str, shortfall: Int, scales: Scales, is_held: Bo
   }
 
   step = state.steps.get(makes) else panic("only a step has a job")
-  (scale, total_parts) = (scales.least, step.total_parts())
+  (scale, total_parts) = (scales.grown, step.total_parts())
   var inputs_mg = Map<Text, Mg>(), claimable: Mg = scale
   for input, parts in step.inputs {
     invariant claimable <= scale
@@ -208,6 +222,7 @@ fn job_for(state: State, makes: Str, shortfall: Int, scales: Scales, is_held: Bo
     scale_mg: scale,
     full_scale_mg: scales.full,
     inputs_mg,
+    margin_lacks_mg: lacks,
     claimable_mg: claimable,
     covered_mg: scales.covered,
     status: if claimable > 0 { :ready } else if is_held { :held } else { :waiting },

@@ -359,6 +359,50 @@ fn Lab.check_full_scales(self, jobs: [Job]) {
   }
 }
 
+// What's spare of a material for the job at `turn`, with the jobs at these scales.
+fn Lab.spare(self, board: Board, jobs: [(Stuff, Int)], turn: Int, stuff: Stuff) -> Int {
+  stock = @gathered(Map(), jobs)[stuff]
+  var spare = max(stock - @taken_by_jobs(jobs, stuff) - @wanted(stuff), 0)
+  for at, (makes, _) in jobs {
+    if at == turn or board.jobs[at].status is :held { continue }
+    left = stock - @taken_by_jobs(jobs.filter(job => job.0 != makes), stuff)
+    while spare > 0 and @denies_trial(makes, stuff, left - spare) { spare -= 1 }
+  }
+
+  spare
+}
+
+// Grows each job in its turn, and then buys what the grown jobs lack.
+fn Lab.check_growth(self, board: Board, purchases: Map<Stuff, Int>) {
+  var jobs = board.jobs.map(job => (stuff_named(job.makes), Int(job.least_scale_mg)))
+  for turn, job in board.jobs {
+    (makes, least) = jobs[turn]
+    recipe = @recipes[makes]
+    var lacks = Map<Text, Int>(), is_at_limit = job.scale_mg == job.full_scale_mg
+    for input, _ in recipe.parts {
+      if purchases.has(input) { continue }
+      usable = recipe.takes(least, input) + @spare(board, jobs, turn, input)
+      expect recipe.takes(job.scale_mg, input) <= usable
+      if recipe.takes(job.scale_mg + 1, input) > usable { is_at_limit = true }
+      lacking = recipe.takes(job.full_scale_mg, input) - usable
+      if lacking > 0 { lacks[input.name] = lacking }
+    }
+
+    expect least <= job.scale_mg <= job.full_scale_mg and is_at_limit
+    expect job.margin_lacks_mg == lacks
+    jobs[turn] = (makes, job.scale_mg)
+  }
+
+  bought = Map.of(board.to_buy, purchase => (stuff_named(purchase.material), purchase.mg))
+  for stuff, mg in @gathered(bought, jobs) {
+    left = mg - @taken_by_jobs(jobs, stuff)
+    expect left >= @wanted(stuff)
+    if bought.has(stuff) {
+      expect bought[stuff] >= purchases[stuff] and left == @wanted(stuff) + @margin(stuff)
+    }
+  }
+}
+
 fn Lab.check_job(self, job: Job, planned: Map<Stuff, Int>) {
   makes = stuff_named(job.makes)
   recipe = @recipes[makes]
@@ -381,7 +425,7 @@ fn Lab.check_job(self, job: Job, planned: Map<Stuff, Int>) {
 
 fn Lab.check_board(self, board: Board) {
   expect Set.of(board.jobs.map(job => job.makes)).size == board.jobs.size
-  purchases = Map.of(board.to_buy, purchase => (stuff_named(purchase.material), purchase.mg))
+  purchases = Map.of(board.to_buy, purchase => (stuff_named(purchase.material), purchase.least_mg))
   expect purchases.size == board.to_buy.size
   jobs = board.jobs.map(job => (stuff_named(job.makes), Int(job.least_scale_mg)))
   expect @carry_out(purchases, jobs, @goals).is_empty()
@@ -389,6 +433,7 @@ fn Lab.check_board(self, board: Board) {
   planned = @gathered(purchases, jobs)
   for job in board.jobs { @check_job(job, planned) }
   @check_full_scales(board.jobs)
+  @check_growth(board, purchases)
 
   // Each goal in its turn gets all that the older ones leave, and not a milligram more.
   expect board.goals.map(goal => stuff_named(goal.product)) == @goals.keys()

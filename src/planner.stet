@@ -112,7 +112,7 @@ fn plan(nodes: [Node], wanted: [Int]) -> List<Order> {
 
 // `spare` is what has to be left once every job is done. A job's own inputs are still there when
 // it's tried, and trials don't add up, since each step's share is taken of the same stock.
-fn add_inputs(edit used: List<Int>, edit spare: List<Int>, recipe: Recipe, scale: PositiveMg) {
+pub fn add_inputs(edit used: List<Int>, edit spare: List<Int>, recipe: Recipe, scale: PositiveMg) {
   proved require spare.all(mg => mg >= 0)
   claim used.size == (old used).size and spare.size == (old spare).size
   claim every at in 0..used.size {

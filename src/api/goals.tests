@@ -74,7 +74,7 @@ test "goals that share an intermediate add up, and what no step makes is to be b
     set_goal(lee, "ink", 5_000)
     expect jobs_for(lee).sorted()
       == ["base ready 10000/11200", "dye ready 200/1000", "ink ready 150/5000"]
-    expect lee.get("/board").json_at("to_buy") == `[{"material":"ore","mg":1200}]`
+    expect lee.get("/board").json_at("to_buy") == `[{"material":"ore","least_mg":1200,"mg":1200}]`
   })
 }
 
@@ -307,10 +307,12 @@ test "a margin that's left out stays for a standing goal, and is 0 for a new one
     set_goal(lee, "dye", 801)
     start([])
     expect percent_for(lee) == "40.00"
+    expect scales_for(lee) == ["base 1504/2106/2106", "dye 1002/1403/1403"]
 
     expect lee.delete("/goals/dye").status() == 204
     set_goal(lee, "dye", 801)
     expect percent_for(lee) == "0.00"
+    expect scales_for(lee) == ["base 1504/1504/1504", "dye 1002/1002/1002"]
   })
 }
 
@@ -320,11 +322,112 @@ fn scales_for(client: TestClient) -> List<Text> {
     .map(job => "{job.makes} {job.least_scale_mg}/{job.scale_mg}/{job.full_scale_mg}")
 }
 
-test "a full scale works back from the wanted amount and its margin" {
+fn lacks_for(client: TestClient) -> List<Text> {
+  board_for(client).jobs.map(job => json.encode(job.margin_lacks_mg))
+}
+
+fn to_buy_for(client: TestClient) -> Text { client.get("/board").json_at("to_buy") }
+
+test "jobs grow to their full scales where there's stock to spare" {
   with_server(() => {
     lee = lab_with_margin()
-    expect board_for(lee).jobs.map(job => (job.least_scale_mg, job.full_scale_mg))
-      == [(1_500, 2_100), (1_000, 1_400)]
+    expect scales_for(lee) == ["base 1500/2100/2100", "dye 1000/1400/1400"]
+    expect jobs_for(lee) == ["base ready 2100/2100", "dye waiting 0/1400"]
+    expect board_for(lee).jobs[0].shortfall_mg == 750 and covered_for(lee) == [1_500, 1_000]
+    expect lee.get("/board").json_at("jobs.1.inputs_mg") == `{"base":1050,"salt":350}`
+    expect lacks_for(lee) == [`{}`, `{}`]
+    expect on_course_for(lee) == [800] and to_buy_for(lee) == "[]"
+  })
+}
+
+test "a poor run that the margin absorbs sends nobody back" {
+  with_server(() => {
+    lee = lab_with_margin()
+    run_step(lee, "base", 2_100, 840)
+    expect scales_for(lee) == ["dye 1000/1120/1400"] and jobs_for(lee) == ["dye ready 1120/1120"]
+    expect lacks_for(lee) == [`{"base":210}`]
+
+    run_step(lee, "dye", 1_120, 850)
+    expect jobs_for(lee).is_empty()
+  })
+}
+
+test "a run that would miss the goal brings its job back, with the whole margin" {
+  with_server(() => {
+    lee = lab_with_margin()
+    run_step(lee, "base", 2_100, 630)
+    expect scales_for(lee) == ["base 300/1050/1050", "dye 1000/1400/1400"]
+    expect jobs_for(lee) == ["base ready 1050/1050", "dye ready 840/1400"]
+    expect board_for(lee).jobs[0].shortfall_mg == 120
+  })
+}
+
+test "a margin adds no purchase, but enlarges one that's needed anyway" {
+  with_server(() => {
+    lee = lab_with_margin()
+    _ = add_stock(lee, "salt", -725)
+    expect scales_for(lee) == ["base 1500/2100/2100", "dye 1000/1100/1400"]
+    expect lacks_for(lee) == [`{}`, `{"salt":75}`] and to_buy_for(lee) == "[]"
+
+    _ = add_stock(lee, "salt", -75)
+    expect scales_for(lee) == ["base 1500/2100/2100", "dye 1000/1400/1400"]
+    expect to_buy_for(lee) == `[{"material":"salt","least_mg":50,"mg":150}]`
+    expect lacks_for(lee) == [`{}`, `{}`] and on_course_for(lee) == [640]
+
+    set_margin(lee, "salt", 100, 10)
+    expect to_buy_for(lee) == `[{"material":"salt","least_mg":150,"mg":260}]`
+  })
+}
+
+test "a margin takes nothing that another goal needs" {
+  with_server(() => {
+    lee = lab_with_margin()
+    _ = add_stock(lee, "ore", -7_200)
+    _ = enter_steps(lee, [step_json("ink", [("ore", 1)], 100)])
+    set_goal(lee, "ink", 1_000)
+    expect scales_for(lee) == ["base 1500/1800/2100", "dye 1000/1200/1400", "ink 1000/1000/1000"]
+    expect lacks_for(lee) == [`{"ore":300}`, `{"base":150}`, `{}`] and to_buy_for(lee) == "[]"
+
+    expect claim_run(lee, "base", 1_800).status() == 201
+    expect on_course_for(lee) == [800, 1_000]
+  })
+}
+
+test "a margin takes nothing that another job's trial needs" {
+  with_server(() => {
+    lee = lab_short_of_gold()
+    set_margin(lee, "dye", 1_600, 50)
+    expect scales_for(lee) == ["base 4000/4990/6000", "dye 4000/4990/6000"]
+    expect lacks_for(lee) == [`{"gold":1010}`, `{"base":505}`] and on_course_for(lee) == [1_600]
+
+    expect claim_run(lee, "base", 4_990).status() == 201
+    expect on_course_for(lee) == [1_600]
+  })
+}
+
+test "where a trial is short already, only its own job may take more of that input" {
+  with_server(() => {
+    lee = lab_short_of_gold()
+    set_margin(lee, "dye", 2_400, 10)
+    expect scales_for(lee) == ["base 6000/6000/6600", "dye 6000/6000/6600"]
+    expect lacks_for(lee) == [`{"gold":600}`, `{"base":300}`]
+  })
+}
+
+test "a full scale stops at the largest run" {
+  with_server(() => {
+    lee = stocked_lab()
+    set_margin(lee, "base", 400_000_000_000, 100)
+    expect scales_for(lee) == ["base 800000000000/1000000000000/1000000000000"]
+
+    // Base can't keep up with the dye's least scale, so none of it is spare.
+    expect lee.delete("/goals/base").status() == 204
+    set_margin(lee, "dye", 600_000_000_000, 100)
+    expect scales_for(lee) == [
+      "base 1000000000000/1000000000000/1000000000000",
+      "dye 750000000000/750000000000/1000000000000",
+    ]
+    expect lacks_for(lee) == [`{}`, `{"base":187500000000}`]
   })
 }
 
