@@ -18,8 +18,9 @@ pub data Progress {
   wanted_mg: Mg,
   margin_percent: Margin,
   in_stock_mg: Mg,
-  in_progress_mg: Int,  // what the open runs of the last step should give
-  on_course_mg: Int,    // how much of the goal should be reached with nothing bought
+  in_progress_mg: Int,    // what the open runs of the last step should give
+  on_course_mg: Int,      // how much of the goal should be reached with nothing bought
+  planned_margin_mg: Mg,  // how much of the margin would be left once all of the work was done
 }
 
 // The work on one step that nobody has claimed yet.
@@ -83,13 +84,18 @@ pub fn draw_up(state: State) -> Board {
     }
   }
 
-  progress = goals.map(((product, goal)) => Progress {
-    product,
-    wanted_mg: goal.wanted,
-    margin_percent: goal.margin,
-    in_stock_mg: state.material(product).free(),
-    in_progress_mg: in_progress(state, product),
-    on_course_mg: forecast.amounts[positions[product]],
+  left = margins.balance(nodes, growth.orders).left
+  progress = goals.map(((product, goal)) => {
+    at = positions[product]
+    Progress {
+      product,
+      wanted_mg: goal.wanted,
+      margin_percent: goal.margin,
+      in_stock_mg: state.material(product).free(),
+      in_progress_mg: in_progress(state, product),
+      on_course_mg: forecast.amounts[at],
+      planned_margin_mg: left[at].clamp(wanted[at], aims[at]) - wanted[at],
+    }
   })
 
   Board { goals: progress, jobs, to_buy }

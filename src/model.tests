@@ -400,6 +400,10 @@ fn Lab.check_growth(self, board: Board, purchases: Map<Stuff, Int>) {
     if bought.has(stuff) {
       expect bought[stuff] >= purchases[stuff] and left == @wanted(stuff) + @margin(stuff)
     }
+
+    if board.goals.first_where(goal => goal.product == stuff.name) is some(goal) {
+      expect goal.planned_margin_mg == min(left - @wanted(stuff), @margin(stuff))
+    }
   }
 }
 
