@@ -9,7 +9,7 @@ data Session is Json { token: Text }
 data Step { makes: Text, inputs: Map<Text, Int>, expected_yield_percent: F64 }
 data Route is Json { steps: List<Step> }
 data Run is Json { id: Text }
-data Job { makes: Text }
+data Job { makes: Text, least_scale_mg: Int, scale_mg: Int, full_scale_mg: Int }
 data Board is Json { jobs: List<Job> }
 
 const leader_name: Literal = "lee"
@@ -45,6 +45,12 @@ fn longest_route() -> Route {
   Route { steps }
 }
 
+fn set_goals(api: web.Client, goal: Str) {
+  for at in 901..=1_000 {
+    _ = api.request("/goals/m{at}", web.Request { method: "PUT", body: :json(goal) })
+  }
+}
+
 fn read_board(api: web.Client) -> List<u8> {
   began = Clock.monotonic()
   board = api.get("/board").body
@@ -65,12 +71,14 @@ fn main() {
     _ = api.post("/materials/{name}/ledger", :json(`{"change_mg":1000000000000}`))
   }
 
-  for at in 901..=1_000 {
-    _ = api.request("/goals/m{at}", web.Request {
-      method: "PUT",
-      body: :json(`{"wanted_mg":1000000000000}`),
-    })
+  // These goals leave every job room to grow.
+  set_goals(api, `{"wanted_mg":100000,"margin_percent":100}`)
+  jobs = json.decode<Board>(read_board(api)).jobs
+  if jobs.count(job => job.least_scale_mg < job.scale_mg == job.full_scale_mg) != 1_000 {
+    panic("a job hasn't grown")
   }
+
+  set_goals(api, `{"wanted_mg":1000000000000}`)
 
   // The first step comes up short, so it has a job again, like all the rest.
   run = api.post_json<Run>("/runs", `{"makes":"m1","scale_mg":1000000000000}`)
