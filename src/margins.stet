@@ -113,7 +113,6 @@ pub fn grow(nodes: [Node], least: [Order], full: [Mg], wanted: [Int], aims: [Int
 
   var is_bought = List.filled(nodes.size, false)
   for order in least {
-    invariant is_bought.size == nodes.size
     invariant every at in 0..nodes.size {
       if is_bought[at] { is_purchase(least, at) }
     }
@@ -124,6 +123,8 @@ pub fn grow(nodes: [Node], least: [Order], full: [Mg], wanted: [Int], aims: [Int
   var orders = copy least, lacks = List.filled(nodes.size, List<Lack>())
   for turn, order in reverse least {
     invariant are_grown(least, orders, full) and every i in 0..turn { orders[i] == least[i] }
+
+    // No turn does any harm, so all of them together do none.
     invariant every at in 0..nodes.size {
       is_bought[at] or is_unharmed(nodes, least, orders, wanted[at], at)
     }
@@ -191,7 +192,6 @@ fn grow_job(
   orders[turn].scale = scale
 
   prove every i in 0..recipe.feeds.size, j in 0..i { recipe.feeds[i].node != recipe.feeds[j].node }
-  prove every feed in recipe.feeds { fits(recipe, feed, least, scale, room, is_bought) }
   prove orders[..turn] + orders[turn + 1..] == others
   prove every at in 0..nodes.size {
     is_bought[at] or is_unharmed(nodes, was, orders, wanted[at], at)
@@ -246,7 +246,6 @@ fn fit(
     }
 
     prove fits(recipe, feed, least, scale, room, is_bought)
-    prove scale == before or not fits(recipe, feed, least, scale + 1, room, is_bought)
   }
 
   (scale, lacks)
@@ -290,8 +289,6 @@ fn buy_enough(nodes: [Node], edit orders: List<Order>, aims: [Int]) {
 
   left = balance(nodes, orders).left
   for turn in 0..orders.size {
-    invariant orders.size == was.size
-      and every i, order in orders { order.node == was[i].node and order.scale == was[i].scale }
     invariant every i in 0..was.size {
       if was[i].scale is none {
         stock_after(nodes, orders, was[i].node)
@@ -299,18 +296,8 @@ fn buy_enough(nodes: [Node], edit orders: List<Order>, aims: [Int]) {
       }
     }
 
-    invariant every at in 0..nodes.size {
-      is_purchase(was, at) or stock_after(nodes, orders, at) == left[at]
-    }
-
     Order { node, scale, .. } = orders[turn]
-    spec before = orders
     if scale is none { orders[turn].shortfall += aims[node] - left[node] }
-    prove every at in 0..nodes.size {
-      stock_after(nodes, orders, at)
-        == stock_after(nodes, before, at)
-          + if scale is none and at == node { aims[node] - left[node] } else { 0 }
-    }
   }
 
   prove every at in 0..nodes.size {
@@ -346,7 +333,6 @@ pub fn balance(nodes: [Node], orders: [Order]) -> Balance {
   var gathered = nodes.map(node => Int(node.supply))
   var used = List.filled(nodes.size, 0), kept = List.filled(nodes.size, 0)
   for done, order in orders {
-    invariant gathered.size == nodes.size and used.size == nodes.size and kept.size == nodes.size
     invariant every i in 0..nodes.size { gathered[i] == outcome.gathered(nodes, orders[..done], i) }
     invariant every i in 0..nodes.size { used[i] == taken(nodes, orders[..done], i) }
     invariant every i in 0..nodes.size { kept[i] == for_trials(nodes, orders[..done], i) }

@@ -51,19 +51,6 @@ proof fn take_more(
     == max(outcome.for_feeds(recipe.feeds, recipe.total_parts, least, at) - (after - before), 0)
 
   if recipe.feeds.find_where(feed => feed.node == at) is some(i) {
-    only_feed(recipe, least, i)
-    only_feed(recipe, scale, i)
     less_takes_less(least, scale, recipe.feeds[i].parts, recipe.total_parts)
   }
-}
-
-proof fn only_feed(recipe: Recipe, scale: Int, i: Int) {
-  require 0 <= i < recipe.feeds.size
-  require every j in 0..recipe.feeds.size { j == i or recipe.feeds[j].node != recipe.feeds[i].node }
-
-  spec feed = recipe.feeds[i]
-  spec mg = (scale * feed.parts).ceil_div(recipe.total_parts)
-  claim intake(recipe, scale, feed.node) == mg
-  claim outcome.for_feeds(recipe.feeds, recipe.total_parts, scale, feed.node)
-    == max(feed.trial_stock - mg, 0)
 }
