@@ -68,4 +68,5 @@ None.
 - Nothing is set aside for a trial, so a claim beyond `covered_mg` can still leave a step held.
 - The board counts each job as one run. Splitting it can lose a milligram to rounding on each part.
 - Jobs that share an input each show what they could claim of it, and the first claim gets it.
+- A wanted amount and its margin may come to more than the 1,000 tonnes that a stock can hold.
 - A job that would be over 1,000 tonnes is shown at that scale, with its full shortfall.

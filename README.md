@@ -9,9 +9,9 @@ through uncertain yields, and orders more of the earlier steps when one comes up
     LEADER_NAME=lee LEADER_PASSWORD='a long password' tmp/main
 
 Those two settings add a leader, if the name is new, who may dismiss any earlier one. It listens on
-`HOST` and `PORT` (127.0.0.1:8080), and keeps its data in `DATA` (data/). Data from before runs had
-weights is upgraded as it starts, and the earlier build can't open it after that, so back it up
-first. In another shell:
+`HOST` and `PORT` (127.0.0.1:8080), and keeps its data in `DATA` (data/). It opens an earlier
+build's data, but that build may not be able to open it afterward, so back it up first. In another
+shell:
 
     token=$(curl -s 127.0.0.1:8080/login --json '{"name":"lee","password":"a long password"}' |
       sed 's/.*"token":"\([^"]*\)".*/\1/')
@@ -43,11 +43,22 @@ first. In another shell:
   to four decimal places. It's fixed when the run is reported.
 - A **job** is the unclaimed work on one step. It's `ready` if some can be claimed now
   (`claimable_mg`), `held` if its trial share would leave it nothing even once the open runs, jobs
-  and purchases have come in, and otherwise `waiting`.
+  and purchases have come in at their least, and otherwise `waiting`.
 - **On course** is how much of a goal the stock, the open runs and the jobs should give, with nothing
   bought. A job's `covered_mg` is the scale that this takes, and `to_buy` is what the rest would take.
   A step with no success and no open run counts only as far as a 1 mg trial of it would be allowed
   after all the other covered work had taken its inputs.
+- A goal's **margin** is `margin_percent` of `wanted_mg`, rounded up. It reserves nothing. The wanted
+  amounts alone settle which jobs and purchases there are, their `least_scale_mg` and `least_mg`, each
+  `status`, `shortfall_mg` and `covered_mg`, and what's on course.
+- A job's `full_scale_mg` works back from the wanted amounts plus their margins, through just the steps
+  that have jobs. A held job's is its least. In the board's order, each job's `scale_mg` then grows
+  toward that as far as its extra inputs are spare, and `margin_lacks_mg` has what each was short by.
+- What's **spare** of a material is what the stock, the open runs and the jobs so far would leave of
+  it, beyond its own `wanted_mg` and what another job's 1 mg trial needs. One that has a purchase never
+  limits a job. The purchase's `mg` grows to cover the jobs, and any goal for it with its margin.
+- `planned_margin_mg` is how much of a goal's margin would be left once the open runs, jobs and
+  purchases were done.
 
 ## Requests
 
@@ -119,8 +130,8 @@ calls for, and the scale that each covered job is allowed (src/planner.stet):
 
 - A plan reaches every wanted amount, unless that would take more than the largest run. No smaller
   job would do, and it buys only what no step makes.
-- The board's own jobs and purchases leave nothing over, not even for a trial. That covered work
-  leaves over only what a trial calls for is only tested.
+- At their least, the board's own jobs and purchases leave nothing over, not even for a trial. That
+  covered work leaves over only what a trial calls for is only tested.
 - What it puts on course is within each goal, and is made by the covered jobs with nothing
   bought. None of those is over the scale that it's allowed, and each still has the stock that its
   trial calls for when all of the others have taken their inputs.
@@ -130,21 +141,37 @@ calls for, and the scale that each covered job is allowed (src/planner.stet):
 - If such jobs leave nothing overdrawn, then done in order, each has its inputs when its turn comes.
 - On the board, `claimable_mg` is exactly as much of the job as the stock and the shares allow.
 
-The planner's proofs suppose that each job is done as one run, at exactly its estimate. They stop at
-the planner: working out its inputs from the stock, the open runs, the trials, the held steps and the
-order of goals, and turning its answers into the board, are only tested.
+Proved of margins, given that plan, the wanted amounts and their margins, and which steps are held
+(src/margins.stet):
+
+- A full scale is the least that gives its material's wanted amount and margin, and what the later
+  jobs take at theirs, or else is the largest run. A held job's is its least.
+- Growing keeps the same jobs and purchases, and each job between its least and full scales.
+- Of a material that isn't bought, the grown jobs leave as much of the wanted amount as the least ones
+  did. If those left every trial its stock of it, so do these.
+- A purchase leaves just the wanted amount and its margin.
+- The scale that's chosen for a job is the largest that there's room for, and it lacks something just
+  if it's short of full. That every job gets its turn, in the board's order, and the amounts that it
+  lacks, are only tested.
+
+These proofs and the planner's suppose that each job is done as one run, at exactly its estimate.
+Working out their inputs from the stock, the open runs, the trials, the held steps and the goals, and
+turning their answers into the board, are only tested.
 
 Checked as it runs: stock is never negative, no more is reserved than is on hand, no run gives more
-than its scale, the planner gets each material after its inputs, and `covered_mg` is never over
-`scale_mg`.
+than its scale, the planner gets each material after its inputs, `covered_mg` is never over
+`least_scale_mg`, and no job or purchase is under its least.
 
 Only tested:
 
 - The board as it's sent. On random routes, after each action of a random day, a plain model checks
   every figure, carries out the jobs and purchases, and then just what's on course (src/model.tests).
+- That a margin changes nothing that's needed or on course, and that when every goal is wholly on
+  course, claiming the whole of a job leaves them so (src/model.tests).
 - That a request passes on the amounts that were sent, and replies with what was saved.
 - That a circular route is refused, the limit on open runs, and that any accepted name works in a path.
-- That an earlier version's data opens, and its steps get the right largest scale (src/upgrade.tests).
+- That an earlier version's data opens, its steps get the right largest scale, and its goals have no
+  margin (src/upgrade.tests).
 - That each of the rules above refuses a bad change, which a proof of it can't show.
 - Signing in, who may send each request, who may dismiss whom or set their password, and races,
   crashes and retries.

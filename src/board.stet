@@ -41,7 +41,7 @@ pub data Job {
 // A job waits for its inputs, and is held if its trial share of all that's coming is too small.
 pub type Readiness = ready | waiting | held
 
-pub data Purchase { material: Text, least_mg: Int, mg: Int }
+pub data Purchase { material: Text, least_mg: Int, mg: Int } where least_mg <= mg
 
 pub fn draw_up(state: State) -> Board {
   goals = state.goals.all().to_list().sorted_by(((_, goal)) => goal.id)
@@ -101,7 +101,7 @@ pub fn draw_up(state: State) -> Board {
   Board { goals: progress, jobs, to_buy }
 }
 
-// The nodes, with the limits on what's on course: the scale of each job on the board, and the stock
+// The nodes, with the limits on what's on course: the least scale of each job, and the stock
 // that each step's trial calls for. A step is held, and so loses its recipe, if there would be less
 // than that even once all of the orders had come in.
 fn with_limits(state: State, names: [Text], take nodes: List<Node>, orders: [Order]) -> List<Node> {

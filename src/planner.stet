@@ -28,7 +28,8 @@ pub fn is_in_order(nodes: [Node]) -> Bool {
   }
 }
 
-// The board's own jobs and purchases. `plan` is private, so the board can't get around this.
+// The board's own jobs and purchases, at their least. `plan` is private, so the board can't get
+// around this.
 pub fn order_for_goals(nodes: [Node], wanted: [Int]) -> List<Order> {
   require wanted.size == nodes.size and wanted.all(mg => mg >= 0)
   proved require outcome.is_in_order(nodes)
