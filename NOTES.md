@@ -2,7 +2,11 @@
 
 ## Open questions for the owner
 
-None.
+- What should a correction do if it takes back product that has since been reserved, used or adjusted
+  away? Rules 1 and 3 forbid the whole difference, so for now it gets 409 `not_in_stock`. It works
+  once the claim is released, or a leader has put that much back by an adjustment.
+- Should a correction that takes away a step's only success also take back its open claims, if they're
+  over the trial share? For now they stand, as when a share is lowered, and count against the share.
 
 ## Rules that must always hold
 
@@ -10,9 +14,11 @@ None.
    promised to two chemists. A run holds those inputs for just as long as it's open.
 2. A step that has never succeeded gets no more than the leader's trial share of a scarce input,
    however its claims are split. It succeeds only by a reported run that gives a quarter of the
-   expected yield, and only a reported run counts toward an estimate.
+   expected yield, and only a reported run counts toward an estimate. A success that's corrected
+   away no longer counts for the next claim.
 3. Stock balances to the milligram: what's on hand is the sum of a ledger that's never rewritten,
-   and is never negative. A report books what its run held and obtained, and a release books nothing.
+   and is never negative. A report books what its run held and obtained, a correction books the
+   difference in its product, and a release books nothing.
 4. A run ends once, by its chemist or a leader, and never gives more product than went into it.
 5. The board asks for enough to reach each wanted amount at the estimated yields, and for no more
    than the wanted amounts and their margins call for, not even to allow a trial.
@@ -25,6 +31,8 @@ None.
    leader. Someone who's dismissed stays dismissed.
 10. A margin never adds a job or a purchase, shrinks one, or changes what's on course.
 11. When every goal is wholly on course, claiming the whole of any job leaves them all so.
+12. A corrected run counts toward its step just as if the new amount had been reported at first.
+13. Only a run's chemist or a leader corrects it.
 
 ## Other rules that a user would notice
 
@@ -45,9 +53,14 @@ None.
 - A goal is a stock level. If product is taken out while its goal stands, the board asks for more.
 - A step can be claimed at any scale that the stock allows, even one that the board doesn't ask for.
 - Inputs and estimates round up. Expected product, and a run's yield and weight, round down.
-- A report uses up all of the run's inputs, and is final. A leader corrects the stock by an
-  adjustment, and resets a step's estimate, success and trials by removing it and entering it again.
-- A success that was saved by an earlier version stands, however little it gave. A run that was
+- A report uses up all of the run's inputs, and only its amount can be corrected. A leader resets a
+  step's estimate, success and trials by removing it and entering it again.
+- A correction's line in the ledger has the cause `made`, the run, and whoever sent it. It may be
+  negative. One that would take a stock over 1,000 tonnes gets 409.
+- A correction that isn't a mass gets 400 first. Then come 404, 403, 409 for the run, 400 for an amount
+  over its scale, and 409 for the stock. So a run from before corrections gets 409 even for the amount
+  that it has.
+- A success that was saved before runs had weights stands, however little it gave. A run that was
   reported then weighs 1, and counts toward its step's largest scale. One that was only claimed then
   is judged and weighed like any other.
 - A run under a ten-thousandth of its step's largest scale weighs nothing, but can be a success.
