@@ -134,13 +134,13 @@ pub fn report(edit state: State, edit tx: Tx, id: Str, obtained: Mg) {
     fail error.bad_request("this run can't give more than {run.scale} mg", code: "over_scale")
   }
 
-  state.runs.put(id, Run { ..run, status: :reported(obtained) })
+  step = state.steps.get(run.makes) else panic("a step isn't removed while it has open runs")
+  state.runs.put(id, Run { ..run, status: :reported(obtained), terms: step.terms_for(run.scale) })
   stockroom.settle(edit state, edit tx, id, were_used: true)
   if obtained > 0 {
     stockroom.book(edit state, edit tx, run.makes, obtained, :made(id))
   }
 
-  step = state.steps.get(run.makes) else panic("a step isn't removed while it has open runs")
   state.steps.put(run.makes, step.with_run(run.scale, obtained))
 }
 

@@ -164,7 +164,7 @@ pub spec fn total_adds_up(
   (total is :largest_scale and earlier.lacks_largest_scale())
     or after.runs.sum_change(
       before.runs,
-      run => total.added_by(run, makes, now.expected_yield, earlier.largest_scale),
+      run => total.added_by(run, makes, now.id, earlier.largest_scale),
     ) == total.of(now.history) - total.of(earlier)
 }
 

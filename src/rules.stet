@@ -1,7 +1,7 @@
 // What `State.rules` asks of every change, whichever route made it. These call none of the code
 // that makes the changes, so that one slip can't be in both.
 import server/saved_state { Tx }
-import ./amounts { Mg, MgChange, PositiveMg, Yield }
+import ./amounts { Mg, MgChange, PositiveMg }
 import ./books
 import ./runs { Run, Status }
 import ./state { leader_role, State }
@@ -139,6 +139,21 @@ pub fn steps_outlast_runs(before: State, after: State) -> Bool {
   })
 }
 
+// A run gets its terms from its step as it's reported, and at no other time do they change.
+pub fn terms_are_fixed_by_reports(before: State, after: State) -> Bool {
+  after.runs.all_changes(before.runs, (_, old_run, new_run) => {
+    now = new_run else return false
+    was = old_run else return now.terms is none
+    if was.status is not :open or now.status is not :reported(_) { return now.terms == was.terms }
+
+    terms = now.terms else return false
+    step = before.steps.get(now.makes) else return false
+    terms.step_id == step.id
+      and terms.expected_yield == step.expected_yield
+      and terms.weight == now.scale * 10_000 / max(step.history.largest_scale, now.scale)
+  })
+}
+
 // The trial rule and the estimates both trust a step's history.
 pub fn histories_follow_reports(before: State, after: State) -> Bool {
   claim if books.histories_match_runs(before, after) { result }
@@ -172,7 +187,7 @@ fn total_adds_up(
   (total is :largest_scale and earlier.lacks_largest_scale())
     or after.runs.total_change(
       before.runs,
-      run => total.added_by(run, makes, now.expected_yield, earlier.largest_scale),
+      run => total.added_by(run, makes, now.id, earlier.largest_scale),
     ) == total.of(now.history) - total.of(earlier)
 }
 
@@ -192,17 +207,17 @@ pub fn Total.of(self, history: History) -> Size {
   }
 }
 
-// What this run adds to the history of the step that makes this material, if it's reported while
-// the step has this `expected` yield and this `largest` scale.
-pub fn Total.added_by(self, run: Run, makes: Str, expected: Yield, largest: Mg) -> Int {
-  if run.makes != makes { return 0 }
+// What this run adds to the history of this step, which makes this material and has had this
+// `largest` scale. A run with no terms was counted by an earlier version, and never changes.
+pub fn Total.added_by(self, run: Run, makes: Str, step_id: Str, largest: Mg) -> Int {
   :reported(mg) = run.status else return 0
-  weight = run.scale * 10_000 / max(largest, run.scale)
+  terms = run.terms else return 0
+  if run.makes != makes or terms.step_id != step_id { return 0 }
   match self {
     :runs => 1
-    :successes => if mg * 40_000 < run.scale * expected.units { 0 } else { 1 }
-    :weight => weight
-    :weighted_yields => weight * (mg * 10_000 / run.scale)
+    :successes => if mg * 40_000 < run.scale * terms.expected_yield.units { 0 } else { 1 }
+    :weight => terms.weight
+    :weighted_yields => terms.weight * (mg * 10_000 / run.scale)
     :largest_scale => max(run.scale - largest, 0)
   }
 }
@@ -251,7 +266,7 @@ pub fn runs_end_once(before: State, after: State, tx: Tx) -> Bool {
     now = new_run else return false
     was = old_run else return now.status is :open and now.chemist == tx.user_id
     was.status is :open
-      and was == Run { ..now, status: :open }
+      and was == Run { ..now, status: :open, terms: was.terms }
       and (was.chemist == tx.user_id or tx.role >= leader_role)
   })
 }

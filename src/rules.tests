@@ -5,7 +5,7 @@ import server/saved_state { Tx }
 import ./amounts { Mg, PositiveMg, Share }
 import ./bench
 import ./route_book
-import ./steps { Inputs, Step }
+import ./steps { Inputs, Step, Terms }
 import ./state { Goal, leader_role }
 import ./stock { Material, Portion }
 import ./stockroom
@@ -218,6 +218,38 @@ test "a trial can't pass its share by enlarging a portion" {
     grow_portion(edit lab)
     _ = lab.materials.update("salt", salt => salt.trial_share = 9.99)
   }) == "trials keep to their share"
+}
+
+fn set_terms(edit lab: State, terms: Terms?) {
+  _ = lab.runs.update(first_run(lab), run => run.terms = terms)
+}
+
+const wrong_terms = "a run's terms are those of its first report"
+
+test "a report keeps its step, its weight and the expected yield" {
+  due = Terms { step_id: dye_step(sample_lab()).id, weight: 10_000, expected_yield: 50 }
+  terms: Terms? = each(
+    none,
+    Terms { ..due, step_id: "another" },
+    Terms { ..due, weight: 9_999 },
+    Terms { ..due, expected_yield: 49 },
+    due,
+  )
+
+  broken = broken_by("ann", (lab, tx) => {
+    bench.report(edit lab, edit tx, first_run(lab), 0)
+    set_terms(edit lab, terms)
+  })
+
+  expect broken == if terms == due { none } else { wrong_terms }
+}
+
+test "a run that's open or released gets no terms" {
+  is_released = each(true, false)
+  expect broken_by("ann", (lab, tx) => {
+    if is_released { bench.release(edit lab, edit tx, first_run(lab)) }
+    set_terms(edit lab, dye_step(lab).terms_for(5))
+  }) == wrong_terms
 }
 
 const unearned_history = "a step's history is that of its reported runs"

@@ -120,6 +120,12 @@ pub State is saved_state.Stored {
       tx.keeps_rule("a step outlasts its open runs", rules.steps_outlast_runs(before, after))
     proved require outlast
 
+    are_fixed = tx.keeps_rule(
+      "a run's terms are those of its first report",
+      rules.terms_are_fixed_by_reports(before, after),
+    )
+    proved require are_fixed
+
     are_earned = tx.keeps_rule(
       "a step's history is that of its reported runs",
       rules.histories_follow_reports(before, after),

@@ -47,6 +47,28 @@ pub HistoryV1 is store.Row
 
 pub fn History.lacks_largest_scale(self) -> Bool { @runs > 0 and @largest_scale == 0 }
 
+// How a run counts toward its step. These are fixed when it's first reported.
+pub data Terms { step_id: Text, weight: Weight, expected_yield: Yield }
+
+pub type Weight = Int where 0 <= it <= full_weight
+
+// The terms for a run that's reported now.
+pub fn Step.terms_for(self, scale: PositiveMg) -> Terms {
+  weight = scale * full_weight / max(@history.largest_scale, scale)
+  Terms { step_id: @id, weight, expected_yield: @expected_yield }
+}
+
+// 1 if the run is a success, and otherwise 0.
+fn Terms.successes(self, scale: PositiveMg, obtained: Mg) -> Size {
+  if 4 * obtained * whole >= scale * @expected_yield.units { 1 } else { 0 }
+}
+
+fn Terms.weighted_yield(self, scale: PositiveMg, obtained: Mg) -> Size {
+  require obtained <= scale
+
+  @weight * (obtained * whole / scale)
+}
+
 pub fn Step.with_run(self, scale: PositiveMg, obtained: Mg) -> Step {
   require obtained <= scale
 
@@ -79,15 +101,13 @@ pub fn Step.with_run(self, scale: PositiveMg, obtained: Mg) -> Step {
   spec total = full_weight + result.history.weight
   claim (moved - 1) * total < added * surprise < (moved + 1) * total
 
-  is_success = 4 * obtained * whole >= scale * @expected_yield.units
-  largest_scale = max(@history.largest_scale, scale)
-  weight = scale * full_weight / largest_scale
+  terms = @terms_for(scale)
   history = History {
     runs: @history.runs + 1,
-    successes: @history.successes + if is_success { 1 } else { 0 },
-    weight: @history.weight + weight,
-    weighted_yields: @history.weighted_yields + weight * (obtained * whole / scale),
-    largest_scale,
+    successes: @history.successes + terms.successes(scale, obtained),
+    weight: @history.weight + terms.weight,
+    weighted_yields: @history.weighted_yields + terms.weighted_yield(scale, obtained),
+    largest_scale: max(@history.largest_scale, scale),
   }
 
   Step { ..self, history }
