@@ -1,4 +1,4 @@
-// A run's life: it's claimed, and then reported or released.
+// A run's life: it's claimed, and then reported or released. A report can be corrected.
 import error
 import server/saved_state { Tx }
 import ./amounts { max_mg, Mg, PositiveMg, whole }
@@ -130,9 +130,7 @@ pub fn report(edit state: State, edit tx: Tx, id: Str, obtained: Mg) {
   claim if succeeds { books.ledger_matches_runs(old state, state) }
 
   run = run_to_end(state, tx, id)
-  if obtained > run.scale {
-    fail error.bad_request("this run can't give more than {run.scale} mg", code: "over_scale")
-  }
+  check_scale(run, obtained)
 
   step = state.steps.get(run.makes) else panic("a step isn't removed while it has open runs")
   state.runs.put(id, Run { ..run, status: :reported(obtained), terms: step.terms_for(run.scale) })
@@ -142,6 +140,30 @@ pub fn report(edit state: State, edit tx: Tx, id: Str, obtained: Mg) {
   }
 
   state.steps.put(run.makes, step.with_run(run.scale, obtained))
+}
+
+// Changes what a reported run gave, in the stock and in its step's history.
+pub fn correct(edit state: State, edit tx: Tx, id: Str, obtained: Mg) {
+  run = own_run(state, tx, id)
+  :reported(was) =
+    run.status else fail error.conflict("this run hasn't been reported", code: "not_reported")
+  terms = run.terms
+    else fail error.conflict("this run's weight wasn't kept", code: "reported_before_corrections")
+  check_scale(run, obtained)
+  if obtained == was { return }
+
+  // This refuses to take back product that has since been reserved, used or taken out.
+  stockroom.book(edit state, edit tx, run.makes, obtained - was, :made(id))
+  state.runs.put(id, Run { ..run, status: :reported(obtained) })
+  if state.steps.get(run.makes) is some(step) and step.id == terms.step_id {
+    state.steps.put(run.makes, step.with_correction(terms, run.scale, was, obtained))
+  }
+}
+
+fn check_scale(run: Run, obtained: Mg) {
+  if obtained > run.scale {
+    fail error.bad_request("this run can't give more than {run.scale} mg", code: "over_scale")
+  }
 }
 
 // Gives up a run whose inputs haven't been touched.
@@ -166,13 +188,18 @@ pub spec fn may_end(state: State, tx: Tx, id: Str) -> Bool {
     and (run.chemist == tx.user_id or tx.role >= leader_role)
 }
 
-// A leader may end anyone's run, or a chemist who left would hold its inputs forever.
-fn run_to_end(state: State, tx: Tx, id: Str) -> Run {
+// A leader may act on anyone's run, or a chemist who left would hold its inputs forever.
+fn own_run(state: State, tx: Tx, id: Str) -> Run {
   run = error.found(state.runs.get(id))
   if run.chemist != tx.user_id and tx.role < leader_role {
     fail error.forbidden("this is someone else's run", code: "not_yours")
   }
 
+  run
+}
+
+fn run_to_end(state: State, tx: Tx, id: Str) -> Run {
+  run = own_run(state, tx, id)
   if run.status is not :open {
     fail error.conflict("this run has ended", code: "already_ended")
   }

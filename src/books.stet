@@ -129,7 +129,9 @@ pub spec fn follows_run(before: State, after: State, key: (Text, Text)) -> Bool 
 
 pub spec fn holds_inputs(before: State, after: State, id: Text) -> Bool {
   run = after.runs.row(id) else return false
-  if before.runs.row(id) is not none { return share_fate(after, id, rules.fate_for(run.status)) }
+  if before.runs.row(id) is some(was) {
+    return rules.is_correction(was, run) or share_fate(after, id, rules.fate_for(run.status))
+  }
 
   step = after.steps.row(run.makes) else return false
   every input, _ in step.inputs { after.portions.row((id, input)) is not none }

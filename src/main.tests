@@ -5,7 +5,7 @@ import server/request_search
 import server/scenarios { TestClient }
 import ./scenes {
   add_stock, set_goal, set_margin, set_share, release_run, report_run, claim_run, chemist,
-  credentials, enter_steps, step_json, leader, logged_in, set_password, with_server,
+  credentials, enter_steps, step_json, leader, logged_in, set_password, with_server, correct_run,
 }
 
 // Sends each route one request that works, for the tests below to vary.
@@ -43,7 +43,7 @@ fn do_lab_work(name: Str, lee: TestClient, worker: TestClient) {
   _ = lee.delete("/goals/{salt}")
   set_margin(lee, dye, 4, 50)
   _ = release_run(worker, claim_run(worker, dye, 2))
-  _ = report_run(worker, claim_run(worker, dye, 2), 0)
+  _ = correct_run(worker, report_run(worker, claim_run(worker, dye, 2), 0), 1)
   _ = claim_run(worker, dye, 2)
 }
 

@@ -123,8 +123,9 @@ fn holds_inputs(before: State, after: State, id: Str) -> Bool {
   claim if books.holds_inputs(before, after, id) { result }
 
   run = after.runs.get(id) else return false
-  if before.runs.has(id) {
-    return after.portions.all().under(id).values().all(it => it.fate == fate_for(run.status))
+  if before.runs.get(id) is some(was) {
+    return is_correction(was, run)
+      or after.portions.all().under(id).values().all(it => it.fate == fate_for(run.status))
   }
 
   step = after.steps.get(run.makes) else return false
@@ -164,7 +165,7 @@ pub fn histories_follow_reports(before: State, after: State) -> Bool {
     })
 }
 
-// A step starts with no history, and gains just that of its runs which are reported.
+// A step starts with no history, and follows just its own runs as they're reported and corrected.
 fn history_adds_up(before: State, after: State, makes: Str) -> Bool {
   claim if books.history_adds_up(before, after, makes) { result }
 
@@ -261,14 +262,19 @@ pub fn is_within_share(material: Material, drawn: Int) -> Bool {
   i128(drawn) * 10_000 <= (i128(drawn) + material.on_hand - material.reserved) * share.units
 }
 
+// Once a run has ended, all that can change is the amount that was reported.
 pub fn runs_end_once(before: State, after: State, tx: Tx) -> Bool {
   after.runs.all_changes(before.runs, (_, old_run, new_run) => {
     now = new_run else return false
     was = old_run else return now.status is :open and now.chemist == tx.user_id
-    was.status is :open
-      and was == Run { ..now, status: :open, terms: was.terms }
+    (was.status is :open or is_correction(was, now))
+      and was == Run { ..now, status: was.status, terms: was.terms }
       and (was.chemist == tx.user_id or tx.role >= leader_role)
   })
+}
+
+pub fn is_correction(was: Run, now: Run) -> Bool {
+  was.status is :reported(_) and now.status is :reported(_) and was.terms is not none
 }
 
 pub fn needs_no_leader(before: State, after: State) -> Bool {

@@ -118,6 +118,8 @@ test "a run can't hold stock that isn't set aside" {
     == "every portion is backed by stock"
 }
 
+const wrongly_changed = "a run ends once, and only its chemist or a leader changes it"
+
 test "only its chemist or a leader ends a run" {
   person = each("ann", "lee", "bo")
   broken = broken_by(person, (lab, tx) => {
@@ -125,7 +127,7 @@ test "only its chemist or a leader ends a run" {
     stockroom.settle(edit lab, edit tx, first_run(lab), were_used: false)
   })
 
-  expect broken == if person == "bo" { "a run ends once, by its chemist or a leader" } else { none }
+  expect broken == if person == "bo" { wrongly_changed } else { none }
 }
 
 test "a run can't be removed, resized or opened in another's name" {
@@ -134,15 +136,45 @@ test "a run can't be removed, resized or opened in another's name" {
     "remove" => lab.runs.remove(first_run(lab))
     "resize" => { _ = lab.runs.update(first_run(lab), run => run.scale = 6) }
     else => lab.runs.insert("r", new_run(1))
-  }) == "a run ends once, by its chemist or a leader"
+  }) == wrongly_changed
 }
 
-test "a run that has ended can't be reopened or reported again" {
-  var before = sample_lab(), tx = tx_for("ann", 5)
-  bench.report(edit before, edit tx, first_run(before), 3)
+// Ann's run has given 3 mg.
+fn reported_lab() -> State {
+  var lab = sample_lab(), tx = tx_for("ann", 5)
+  bench.report(edit lab, edit tx, first_run(lab), 3)
+  lab
+}
+
+test "a reported run can't be reopened, released or given a new amount and nothing else" {
   status: Status = each(:open, :released, :reported(4))
-  expect broken_from(before, "lee", (lab, _) => set_status(edit lab, status))
-    == "a run ends once, by its chemist or a leader"
+  expect broken_from(reported_lab(), "lee", (lab, _) => set_status(edit lab, status))
+    == if status is :reported(_) { unearned_history } else { wrongly_changed }
+}
+
+test "a run that's released, or was reported with no terms, can't be given an amount" {
+  var before = reported_lab()
+  if each(true, false) { set_status(edit before, :released) } else { set_terms(edit before, none) }
+  expect broken_from(before, "lee", (lab, _) => set_status(edit lab, :reported(4)))
+    == wrongly_changed
+}
+
+test "only its chemist or a leader corrects a run" {
+  person = each("ann", "lee", "bo")
+  broken = broken_from(reported_lab(), person, (lab, _) => {
+    var as_ann = tx_for("ann", 9)
+    bench.correct(edit lab, edit as_ann, first_run(lab), 4)
+  })
+
+  expect broken == if person == "bo" { wrongly_changed } else { none }
+}
+
+test "a correction books just its difference" {
+  (material, change) = (each("salt", "dye"), each(-1, 1))
+  expect broken_from(reported_lab(), "ann", (lab, tx) => {
+    bench.correct(edit lab, edit tx, first_run(lab), 4)
+    stockroom.book(edit lab, edit tx, material, change, :made(first_run(lab)))
+  }) == wrongly_booked
 }
 
 test "a run can't end and still hold stock" {
@@ -252,6 +284,13 @@ test "a run that's open or released gets no terms" {
   }) == wrong_terms
 }
 
+test "a correction can't change a run's terms" {
+  expect broken_from(reported_lab(), "ann", (lab, tx) => {
+    bench.correct(edit lab, edit tx, first_run(lab), 4)
+    set_terms(edit lab, Terms { ..dye_step(lab).terms_for(5), expected_yield: 49 })
+  }) == wrong_terms
+}
+
 const unearned_history = "a step's history is that of its reported runs"
 
 test "nobody can give a step a success that wasn't reported" {
@@ -292,6 +331,35 @@ test "a report is a success just if it gives a quarter of the expected yield" {
   })
 
   expect broken == if (successes == 1) == (obtained == 2) { none } else { unearned_history }
+}
+
+test "a correction replaces just its own result in its step's history" {
+  earned = History { runs: 1, weight: 10_000, largest_scale: 5 }
+  history = each(
+    dye_step(reported_lab()).history,
+    History { ..earned, runs: 2 },
+    History { ..earned, successes: 1 },
+    History { ..earned, weight: 20_000 },
+    History { ..earned, weighted_yields: 1 },
+    History { ..earned, largest_scale: 6 },
+    earned,
+  )
+
+  broken = broken_from(reported_lab(), "ann", (lab, tx) => {
+    bench.correct(edit lab, edit tx, first_run(lab), 0)
+    _ = lab.steps.update("dye", step => step.history = history)
+  })
+
+  expect broken == if history == earned { none } else { unearned_history }
+}
+
+test "a correction doesn't count toward a step that took the place of the run's" {
+  var before = reported_lab()
+  _ = before.steps.update("dye", step => step.id = "another")
+  expect broken_from(before, "ann", (lab, tx) => {
+    bench.correct(edit lab, edit tx, first_run(lab), 4)
+    _ = lab.steps.update("dye", step => step.history.weighted_yields += 10_000 * 2_000)
+  }) == unearned_history
 }
 
 test "a new step inherits no success" {

@@ -99,6 +99,10 @@ pub fn report_run(client: TestClient, run: Reply, mg: Int) -> Reply {
   client.post("/runs/{run.text_at("id")}/report", json.object().put("obtained_mg", mg).finish())
 }
 
+pub fn correct_run(client: TestClient, run: Reply, mg: Int) -> Reply {
+  client.post("/runs/{run.text_at("id")}/correct", json.object().put("obtained_mg", mg).finish())
+}
+
 pub fn release_run(client: TestClient, run: Reply) -> Reply {
   client.post("/runs/{run.text_at("id")}/release", "")
 }

@@ -102,7 +102,7 @@ pub State is saved_state.Stored {
     proved require are_small
 
     end_once = tx.keeps_rule(
-      "a run ends once, by its chemist or a leader",
+      "a run ends once, and only its chemist or a leader changes it",
       rules.runs_end_once(before, after, tx),
     )
     proved require end_once

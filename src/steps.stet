@@ -72,7 +72,7 @@ fn Terms.weighted_yield(self, scale: PositiveMg, obtained: Mg) -> Size {
 pub fn Step.with_run(self, scale: PositiveMg, obtained: Mg) -> Step {
   require obtained <= scale
 
-  // A step's first success takes a quarter of what the leader expects, and is never taken back.
+  // A step's first success takes a quarter of what the leader expects, and no later run undoes it.
   claim result.has_succeeded()
     == (@has_succeeded() or 4 * obtained * whole >= scale * @expected_yield.units)
 
@@ -108,6 +108,21 @@ pub fn Step.with_run(self, scale: PositiveMg, obtained: Mg) -> Step {
     weight: @history.weight + terms.weight,
     weighted_yields: @history.weighted_yields + terms.weighted_yield(scale, obtained),
     largest_scale: max(@history.largest_scale, scale),
+  }
+
+  Step { ..self, history }
+}
+
+// Counts a run that was reported on these terms as giving `obtained`, in place of `was`.
+pub fn Step.with_correction(self, terms: Terms, scale: PositiveMg, was: Mg, obtained: Mg) -> Step {
+  require was <= scale, obtained <= scale
+
+  history = History {
+    ..@history,
+    successes: @history.successes - terms.successes(scale, was) + terms.successes(scale, obtained),
+    weighted_yields: @history.weighted_yields
+      - terms.weighted_yield(scale, was)
+      + terms.weighted_yield(scale, obtained),
   }
 
   Step { ..self, history }

@@ -16,6 +16,7 @@ pub fn add_routes(edit router: http.Router<Text>) {
   router.read("GET /runs/open", list_open)
   router.read("GET /runs/:id", show)
   router.write("POST /runs/:id/report", report)
+  router.write("POST /runs/:id/correct", correct)
   router.write("POST /runs/:id/release", release)
 }
 
@@ -66,6 +67,13 @@ data Report is Json { obtained_mg: Mg }
 fn report(caller: SignedIn<Text>, request: Request, id: Str, sent: Report) -> Response {
   database.write(request, caller, (state, tx) => {
     bench.report(edit state, edit tx, id, sent.obtained_mg)
+    http.json_of(200, find(state, id))
+  })
+}
+
+fn correct(caller: SignedIn<Text>, request: Request, id: Str, sent: Report) -> Response {
+  database.write(request, caller, (state, tx) => {
+    bench.correct(edit state, edit tx, id, sent.obtained_mg)
     http.json_of(200, find(state, id))
   })
 }

@@ -1,8 +1,8 @@
 import tasks
-import server/scenarios { TestClient }
+import server/scenarios { Reply, TestClient, kill, start }
 import /src/scenes {
   add_stock, set_share, run_step, release_run, report_run, chemist, claim_run, holding, refusal,
-  stocked_lab, with_server, ore_lab, enter_base_step,
+  stocked_lab, with_server, ore_lab, enter_base_step, correct_run, leader, set_goal, id_of,
 }
 
 with scenarios
@@ -210,5 +210,157 @@ test "chemists who claim at once have one trial share between them" {
     people = ["ann", "bo", "cy"].map(name => chemist(name))
     replies = simulate(only: [], () => tasks.map_index(3, i => claim_run(people[i], "base", 500)))
     expect replies.map(reply => reply.status()).sorted() == [201, 201, 409]
+  })
+}
+
+// Base is made from ore at 70%, there's 100 g of ore, and 14 g of base is wanted. The scene gets
+// the leader and a chemist.
+fn with_base_goal(scene: fn(TestClient, TestClient)) {
+  with_server(() => {
+    lee = leader()
+    enter_base_step(lee, 70)
+    expect add_stock(lee, "ore", 100_000).status() == 201
+    set_goal(lee, "base", 14_000)
+    scene(lee, chemist("ann"))
+  })
+}
+
+fn run_base(client: TestClient, scale: Int, obtained: Int) -> Reply {
+  run = report_run(client, claim_run(client, "base", scale), obtained)
+  expect run.status() == 200
+  run
+}
+
+// The step's estimate, its count of runs, and whether it has succeeded.
+fn base_record(client: TestClient) -> Text {
+  ["estimated_yield_percent", "runs_reported", "has_succeeded"]
+    .map(field => base_step(client, field))
+    .join(" ")
+}
+
+fn base_job(client: TestClient, field: Str) -> Int { client.get("/board").int_at("jobs.0.{field}") }
+
+// All that a correction could change.
+fn snapshot(client: TestClient) -> List<Text> {
+  ["/runs", "/steps", "/board", "/materials", "/materials/base/ledger"].map(
+    path => Text(client.get(path).body)
+  )
+}
+
+test "a correction mends the stock, the estimate and the job, and can be sent again" {
+  with_base_goal((lee, ann) => {
+    run = run_base(ann, 10_000, 7)
+    expect base_record(ann) == "35.04 1 false" and base_job(ann, "scale_mg") == 39_935
+
+    reply = correct_run(ann, run, 7_000)
+    expect reply.status() == 200
+    expect reply.text_at("status") == "reported" and reply.int_at("obtained_mg") == 7_000
+    expect holding(ann, "base") == (7_000, 0) and holding(ann, "ore") == (90_000, 0)
+    expect base_record(ann) == "70.00 1 true" and base_job(ann, "scale_mg") == 10_000
+
+    corrected = snapshot(ann)
+    kill()
+    start([])
+    expect snapshot(ann) == corrected
+    expect correct_run(ann, run, 7_000).status() == 200 and snapshot(ann) == corrected
+
+    expect correct_run(lee, run, 6_000).status() == 200
+    expect holding(ann, "base") == (6_000, 0)
+    expect base_record(ann) == "65.00 1 true" and base_job(ann, "scale_mg") == 12_308
+    shown = ann.get("/runs/{run.text_at("id")}")
+    expect shown.int_at("obtained_mg") == 6_000 and shown.text_at("chemist") == id_of(ann, "ann")
+
+    ledger = ann.get("/materials/base/ledger")
+    expect ledger.int_at("items.size") == 3 and ledger.int_at("items.2.change_mg") == -1_000
+    expect ledger.text_at("items.2.cause") == "made"
+    expect ledger.text_at("items.2.run") == run.text_at("id")
+    expect ledger.text_at("items.2.author") == id_of(ann, "lee")
+  })
+}
+
+test "a corrected run keeps its weight" {
+  with_base_goal((_, ann) => {
+    first = run_base(ann, 1_000, 100)
+    _ = run_base(ann, 10_000, 7_000)
+    third = run_base(ann, 1_000, 100)
+    expect base_record(ann) == "48.71 3 true"
+    expect correct_run(ann, first, 700).status() == 200 and base_record(ann) == "68.07 3 true"
+    expect correct_run(ann, third, 700).status() == 200 and base_record(ann) == "70.00 3 true"
+    expect holding(ann, "base") == (8_400, 0)
+  })
+}
+
+test "a step whose success is corrected away is back on its trial share" {
+  with_base_goal((lee, ann) => {
+    set_share(lee, "ore", 10)
+    run = run_base(ann, 5_000, 3_500)
+    expect base_job(ann, "claimable_mg") == 15_000
+
+    expect correct_run(ann, run, 350).status() == 200 and base_record(ann) == "38.50 1 false"
+    expect base_job(ann, "scale_mg") == 35_455 and base_job(ann, "claimable_mg") == 5_000
+    expect refusal(claim_run(ann, "base", 5_001)) == "409 over_trial_share"
+  })
+}
+
+test "a correction is judged by the expected yield that stood at the first report" {
+  with_base_goal((lee, ann) => {
+    run = run_base(ann, 10_000, 7)
+    enter_base_step(lee, 20)
+    expect correct_run(ann, run, 1_749).status() == 200 and base_record(ann) == "18.75 1 false"
+    expect correct_run(ann, run, 1_750).status() == 200 and base_record(ann) == "18.75 1 true"
+  })
+}
+
+test "once a run's step is removed, a correction changes only the run and the stock" {
+  with_base_goal((lee, ann) => {
+    run = run_base(ann, 10_000, 7)
+    expect lee.delete("/steps/base").status() == 204
+    expect correct_run(ann, run, 4_000).status() == 200 and holding(ann, "base") == (4_000, 0)
+
+    enter_base_step(lee, 70)
+    expect correct_run(ann, run, 5_000).status() == 200 and holding(ann, "base") == (5_000, 0)
+    expect base_record(ann) == "70.00 0 false"
+  })
+}
+
+test "a refused correction changes nothing" {
+  with_base_goal((_, ann) => {
+    (bo, run) = (chemist("bo"), run_base(ann, 10_000, 7))
+    open = claim_run(ann, "base", 1_000)
+    released = release_run(ann, claim_run(ann, "base", 1_000))
+    before = snapshot(ann)
+
+    for mg in [7, 7_000] { expect refusal(correct_run(bo, run, mg)) == "403 not_yours" }
+    expect refusal(correct_run(ann, run, 10_001)) == "400 over_scale"
+    for body in [`{"obtained_mg":-1}`, `{"obtained_mg":1.5}`, `{"obtained_mg":null}`, `{}`] {
+      expect ann.post("/runs/{run.text_at("id")}/correct", body).status() == 400
+    }
+
+    expect refusal(report_run(ann, run, 7_000)) == "409 already_ended"
+    expect ann.post("/runs/unknown/correct", `{"obtained_mg":7}`).status() == 404
+    expect refusal(correct_run(ann, open, 7)) == "409 not_reported"
+    expect refusal(correct_run(ann, released, 7)) == "409 not_reported"
+    expect snapshot(ann) == before and holding(ann, "base") == (7, 0)
+  })
+}
+
+test "a correction can't take back product that's reserved, used or taken out" {
+  way = each("reserved", "used", "taken out")
+  with_server(() => {
+    (lee, ann) = (stocked_lab(), chemist("ann"))
+    run = run_base(ann, 2_000, 1_000)
+    match way {
+      "reserved" => expect claim_run(ann, "dye", 1_000).status() == 201
+      "used" => run_step(ann, "dye", 1_000, 800)
+      else => expect add_stock(lee, "base", -750).status() == 201
+    }
+
+    before = snapshot(ann)
+    expect refusal(correct_run(ann, run, 749)) == "409 not_in_stock" and snapshot(ann) == before
+    expect correct_run(ann, run, 750).status() == 200
+    expect ann.get("/materials/base").int_at("free_mg") == 0
+
+    _ = add_stock(lee, "base", 750)
+    expect correct_run(ann, run, 0).status() == 200
   })
 }
