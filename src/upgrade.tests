@@ -8,7 +8,9 @@
 import json
 import server/scenarios { TestClient }
 import ./main as server
-import ./scenes { claim_run, id_of, logged_in, set_margin, set_password }
+import ./scenes {
+  claim_run, correct_run, holding, id_of, logged_in, refusal, report_run, set_margin, set_password,
+}
 
 with scenarios
 
@@ -87,5 +89,26 @@ test "a saved goal has no margin until it's given one" {
     set_margin(kim, "base", 800, 25)
     scenarios.start([])
     expect kim.get("/board").json_at("goals.0.margin_percent") == "25.00"
+  })
+}
+
+// The build before corrections wrote this. Base is made from ore at 70%, there's 100 g of ore, and
+// 14 g of base is wanted. The chemist ann reported 7 mg from 10 g, and has claimed 10 g more.
+const report_journal: [u8] = embed "upgrade_report.journal"
+
+test "a saved report can't be corrected, but a saved claim's can" {
+  with_saved(report_journal, kim => {
+    expect set_password(kim, id_of(kim, "ann"), "ann password").status() == 204
+    ann = logged_in("ann")
+    newest_first = ann.get("/runs")
+    first = ann.get("/runs/{newest_first.text_at("items.1.id")}")
+    second = ann.get("/runs/{newest_first.text_at("items.0.id")}")
+    for mg in [7, 7_000] {
+      expect refusal(correct_run(ann, first, mg)) == "409 reported_before_corrections"
+    }
+
+    expect report_run(ann, second, 700).status() == 200
+    expect correct_run(ann, second, 7_000).status() == 200
+    expect holding(ann, "base") == (7_007, 0) and estimate_of_base(ann) == "46.69"
   })
 }

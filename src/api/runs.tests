@@ -364,3 +364,74 @@ test "a correction can't take back product that's reserved, used or taken out" {
     expect correct_run(ann, run, 0).status() == 200
   })
 }
+
+test "a correction leaves adjustments as they are, and can't overfill the stock" {
+  with_base_goal((lee, ann) => {
+    run = run_base(ann, 10_000, 7)
+    _ = add_stock(lee, "base", 6_993)
+    expect correct_run(ann, run, 7_000).status() == 200 and holding(ann, "base") == (13_993, 0)
+
+    _ = add_stock(lee, "base", 1_000_000_000_000 - 13_994)
+    before = snapshot(ann)
+    expect refusal(correct_run(ann, run, 7_002)) == "409 stock_too_large"
+    expect snapshot(ann) == before and correct_run(ann, run, 7_001).status() == 200
+  })
+}
+
+test "a claim outlasts the success that allowed it, and then counts against the trial share" {
+  with_base_goal((lee, ann) => {
+    set_share(lee, "ore", 10)
+    run = run_base(ann, 5_000, 3_500)
+    large = claim_run(ann, "base", 15_000)
+    expect correct_run(ann, run, 350).status() == 200 and holding(ann, "ore") == (95_000, 15_000)
+    expect refusal(claim_run(ann, "base", 1)) == "409 over_trial_share"
+
+    // A step keeps the success of another run.
+    expect report_run(ann, large, 10_500).status() == 200
+    for mg in [3_500, 0] { expect correct_run(ann, run, mg).status() == 200 }
+    expect base_step(ann, "has_succeeded") == "true"
+  })
+}
+
+test "when corrections race, the stock and the estimate follow the last" {
+  with_base_goal((lee, ann) => {
+    run = run_base(ann, 10_000, 7)
+    statuses = simulate(only: [], () => tasks.map_index(3, i => {
+      correct_run(if i == 0 { lee } else { ann }, run, 5_000 + 1_000 * i).status()
+    }))
+
+    mg = ann.get("/runs").int_at("items.0.obtained_mg")
+    expect statuses == [200, 200, 200] and mg is 5_000 | 6_000 | 7_000
+    expect holding(ann, "base") == (mg, 0) and base_record(ann) == "{35 + mg / 200}.00 1 true"
+  })
+}
+
+test "when a correction races with a claim for its product, only one gets it" {
+  with_server(() => {
+    (lee, ann) = (stocked_lab(), chemist("ann"))
+    run = run_base(ann, 2_000, 1_000)
+    statuses = simulate(only: [], () => tasks.map_index(2, i => {
+      if i == 0 {
+        correct_run(ann, run, 100).status()
+      } else {
+        claim_run(lee, "dye", 1_000).status()
+      }
+    }))
+
+    outcome = (statuses[0], statuses[1], holding(ann, "base"))
+    expect outcome == (200, 409, (100, 0)) or outcome == (409, 201, (1_000, 750))
+  })
+}
+
+test "whatever fails, an acknowledged correction is kept, and a retry books nothing twice" {
+  with_base_goal((_, ann) => {
+    run = run_base(ann, 10_000, 7)
+    was_acknowledged = simulate(() => correct_run(ann, run, 7_000).end is :status(200))
+
+    outcome = "{holding(ann, "base").0} {base_record(ann)}"
+    expect outcome == "7000 70.00 1 true" or (outcome == "7 35.04 1 false" and not was_acknowledged)
+
+    expect correct_run(ann, run, 7_000).status() == 200
+    expect holding(ann, "base") == (7_000, 0) and base_record(ann) == "70.00 1 true"
+  })
+}
