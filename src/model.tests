@@ -4,14 +4,15 @@ import json
 import server/scenarios { Reply, TestClient, kill, start }
 import ./board { Board, Job }
 import ./scenes {
-  add_stock, chemist, claim_run, enter_steps, holding, leader, release_run, report_run, run_step,
-  set_goal, set_margin, set_share, step_json, with_server,
+  add_stock, chemist, claim_run, correct_run, enter_steps, holding, leader, release_run, report_run,
+  run_step, set_goal, set_margin, set_share, step_json, with_server,
 }
 
 // A step's inputs come before its product here, so no route is circular.
 type Stuff = ore | salt | base | dye | acid | ink
 
 type Amount = Int where 1 <= it <= 40
+type Obtained = Int where 0 <= it <= 40
 type Wanted = Int where 1 <= it <= 120
 type Tenths = Int where 0 <= it <= 10
 type Parts = Int where 0 <= it <= 3
@@ -22,7 +23,7 @@ type Margin = Int where 0 <= it <= 100
 // inputs.
 data Sketch { parts: [Parts; 5], percent: Percent }
 
-// A `u8` picks one of the lab's steps, or one of its open attempts.
+// A `u8` picks one of the lab's steps, or one of its open or reported attempts.
 type Action =
   | deliver(Stuff, Amount)
   | take_out(Stuff, Amount)
@@ -38,6 +39,7 @@ type Action =
   | succeed(u8, Amount)
   | lose(u8)
   | give_up(u8)
+  | correct(u8, Obtained)
   | crash
 
 type Actions = List<Action> where it.size <= 24
@@ -56,9 +58,13 @@ data Attempt {
   scale: Int,
   reply: Reply,
   obtained: Int? = none,
-  is_success: Bool = false,
+  percent_when_reported: Int = 0,
   weight: Int = 0,  // in ten-thousandths
   is_step_removed: Bool = false,
+}
+
+fn Attempt.is_success(self) -> Bool {
+  @obtained is some(mg) and mg * 400 >= @scale * @percent_when_reported
 }
 
 // Nothing is totaled ahead. A released attempt is just forgotten.
@@ -97,7 +103,7 @@ fn Lab.is_under_way(self, makes: Stuff) -> Bool {
 
 // The share of an input that a step may have.
 fn Lab.tenths_for(self, makes: Stuff, input: Stuff) -> Int {
-  has_succeeded = @attempts_at(makes).any(attempt => attempt.is_success)
+  has_succeeded = @attempts_at(makes).any(attempt => attempt.is_success())
   if has_succeeded { 10 } else { @shares.get(input) else 10 }
 }
 
@@ -171,10 +177,22 @@ fn Lab.end(edit self, ann: TestClient, pick: u8, obtained: Int?) {
 
   Attempt { makes, scale, .. } = @attempts[at]
   @attempts[at].obtained = mg
-  @attempts[at].is_success = mg * 400 >= scale * @recipes[makes].percent
+  @attempts[at].percent_when_reported = @recipes[makes].percent
   reported = @attempts_at(makes).filter(attempt => attempt.obtained is not none)
   largest = reported.map(attempt => attempt.scale).max() else panic("this one is reported")
   @attempts[at].weight = scale * 10_000 / largest
+}
+
+fn Lab.correct(edit self, ann: TestClient, pick: u8, mg: Int) {
+  ended = List.filled_by(@attempts.size, at => at).filter(at => @attempts[at].obtained is not none)
+  at = picked(ended, pick) else return
+  var corrected = copy self
+  corrected.attempts[at].obtained = mg
+
+  Attempt { makes, scale, reply, .. } = corrected.attempts[at]
+  status = if mg > scale { 400 } else if corrected.free(makes) < 0 { 409 } else { 200 }
+  expect correct_run(ann, reply, mg).status() == status
+  if status == 200 { self = corrected }
 }
 
 fn picked<T: Copy>(items: [T], pick: u8) -> T? { items.get(Int(pick) % max(items.size, 1)) }
@@ -213,6 +231,7 @@ fn Lab.act(edit self, lee: TestClient, ann: TestClient, action: Action) {
     :succeed(pick, mg) => @end(ann, pick, mg)
     :lose(pick) => @end(ann, pick, 0)
     :give_up(pick) => @end(ann, pick, none)
+    :correct(pick, mg) => @correct(ann, pick, mg)
     :crash => {
       kill()
       start([])
@@ -540,6 +559,65 @@ test "the server agrees with the model when goals have margins" (
   for at, (product, mg) in morning.goals { first.push(:want_with_margin(product, mg, margins[at])) }
   first.push(:ration(morning.share.0, morning.share.1))
   run_day(Stuff.all.map(stuff => (stuff, sketches[Int(stuff)])), first + actions)
+}
+
+// Few of those days report a run and then correct it, so these start with some to correct. Dye has
+// used most of the base.
+test "the server agrees with the model when reports are corrected" (
+  rounds: [(Action, u8, Obtained); 8],
+) with scenarios {
+  set_time_limit(5m)
+  var day = copy opening
+  for (step, scale, mg) in [(u8(0), 8, 4), (u8(0), 20, 2), (u8(1), 12, 9), (u8(1), 20, 1)] {
+    day.push(:begin(step, scale))
+    day.push(:succeed(0, mg))
+  }
+
+  for (action, pick, mg) in rounds {
+    day.push(action)
+    day.push(:correct(pick, mg / 3))
+  }
+
+  run_day(dye_route, day)
+}
+
+// The leader's figure is revised to `percent` before the run. What it really gives is kept low, so
+// that it's often near the line for a success.
+data Slip { percent: Percent, scale: Amount, typed: Tenths, retyped: Tenths, actual: Tenths }
+
+// This doesn't use the model. Two steps get the same runs, and only base's are mistyped.
+test "a step whose runs were corrected is just like one whose runs were reported right" (
+  slips: [Slip; 4],
+  last_percent: Percent,
+) with scenarios {
+  set_time_limit(5m)
+  with_server(() => {
+    lee = leader()
+    enter_twins(lee, 50)
+    _ = add_stock(lee, "ore", 100_000)
+    var runs = List<Reply>()
+    for slip in slips {
+      enter_twins(lee, slip.percent)
+      run_step(lee, "twin", slip.scale * 100, slip.scale * slip.actual * 3)
+      runs.push(
+        report_run(lee, claim_run(lee, "base", slip.scale * 100), slip.scale * slip.typed * 10)
+      )
+      expect correct_run(lee, runs[runs.size - 1], slip.scale * slip.retyped * 10).status() == 200
+    }
+
+    enter_twins(lee, last_percent)
+    for at, slip in slips {
+      expect correct_run(lee, runs[at], slip.scale * slip.actual * 3).status() == 200
+    }
+
+    expect lee.get("/routes/base").body == lee.get("/routes/twin").body.replace("twin", "base")
+    expect holding(lee, "base") == holding(lee, "twin")
+  })
+}
+
+fn enter_twins(lee: TestClient, percent: Int) {
+  twins = ["base", "twin"].map(makes => step_json(makes, [("ore", 1)], percent))
+  expect enter_steps(lee, twins).status() == 201
 }
 
 // The rest tests what a margin must never do, without the rules for how jobs grow.

@@ -80,9 +80,13 @@ fn main() {
 
   set_goals(api, `{"wanted_mg":1000000000000}`)
 
-  // The first step comes up short, so it has a job again, like all the rest.
+  // The first step turns out to have come up short, so it has a job again, like all the rest.
   run = api.post_json<Run>("/runs", `{"makes":"m1","scale_mg":1000000000000}`)
-  _ = api.post("/runs/{run.id}/report", :json(`{"obtained_mg":900000000000}`))
+  _ = api.post("/runs/{run.id}/report", :json(`{"obtained_mg":1000000000000}`))
+  for mg in [0, 900_000_000_000] {
+    _ = api.post("/runs/{run.id}/correct", :json(json.object().put("obtained_mg", mg).finish()))
+  }
+
   board = read_board(api)
   if json.decode<Board>(board).jobs.size != 1_000 { panic("the board lacks a job") }
 
