@@ -2,6 +2,7 @@
 // between its rules could let the books drift. These are stated without it, and `State.rules` has
 // every change proved to keep them.
 import ./books
+import ./runs { Run }
 import ./state { State }
 
 pub spec fn is_sound(state: State) -> Bool {
@@ -44,12 +45,33 @@ pub spec fn totals_are_right(state: State) -> Bool {
 }
 
 pub spec fn successes_were_reported(state: State) -> Bool {
-  every makes: Text {
-    (state.steps.row(makes)?.history.successes else 0)
-      <= state.runs.sum(run => if run.makes == makes and run.status is :reported(mg) and mg > 0 {
-        1
-      } else {
-        0
-      })
+  every makes: Text, step_id: Text {
+    successes_on_record(state, makes, step_id) <= successes_in_runs(state, makes, step_id)
   }
+}
+
+pub spec fn is_step(state: State, makes: Str, step_id: Str) -> Bool {
+  state.steps.row(makes) is some(step) and step.id == step_id
+}
+
+pub spec fn successes_on_record(state: State, makes: Str, step_id: Str) -> Int {
+  step = state.steps.row(makes) else return 0
+  if step.id == step_id { step.history.successes } else { 0 }
+}
+
+pub spec fn successes_in_runs(state: State, makes: Str, step_id: Str) -> Int {
+  claim result >= 0
+
+  state.runs.sum(run => if could_be_success(run, makes, step_id) { 1 } else { 0 })
+}
+
+// As the run stands now, after any corrections. Of one with no terms, all that's known is whether
+// it gave anything.
+spec fn could_be_success(run: Run, makes: Str, step_id: Str) -> Bool {
+  :reported(mg) = run.status else return false
+  run.makes == makes
+    and mg > 0
+    and if run.terms is some(terms) {
+      terms.step_id == step_id and mg * 40_000 >= run.scale * terms.expected_yield.units
+    }
 }

@@ -2,6 +2,7 @@
 import error
 import server/saved_state { Tx }
 import ./amounts { max_mg, Mg, PositiveMg, whole }
+import ./audit
 import ./books
 import ./rules
 import ./runs { Run, Status }
@@ -128,6 +129,9 @@ pub fn report(edit state: State, edit tx: Tx, id: Str, obtained: Mg) {
   claim if succeeds { books.runs_match_portions(old state, state) }
   claim if succeeds { books.histories_match_runs(old state, state) }
   claim if succeeds { books.ledger_matches_runs(old state, state) }
+  claim if succeeds and audit.successes_were_reported(old state) {
+    audit.successes_were_reported(state)
+  }
 
   run = run_to_end(state, tx, id)
   check_scale(run, obtained)
@@ -144,6 +148,28 @@ pub fn report(edit state: State, edit tx: Tx, id: Str, obtained: Mg) {
 
 // Changes what a reported run gave, in the stock and in its step's history.
 pub fn correct(edit state: State, edit tx: Tx, id: Str, obtained: Mg) {
+  spec before = old state
+  claim succeeds == (may_correct(before, old tx, id) and can_restock(before, id, obtained))
+  claim if succeeds { state.runs.row(id)?.status == Status.reported(obtained) }
+  claim if fails or before.runs.row(id)?.status == Status.reported(obtained) {
+    identical(state, before)
+  }
+
+  claim if succeeds and before.runs.row(id) is some(slip) and slip.status is :reported(typed) {
+    every name: Text {
+      books.on_hand(state, name)
+        == books.on_hand(before, name) + if name == slip.makes { obtained - typed } else { 0 }
+    }
+  }
+
+  claim if succeeds { books.are_kept(old state, state) }
+  claim if succeeds { books.runs_match_portions(old state, state) }
+  claim if succeeds { books.histories_match_runs(old state, state) }
+  claim if succeeds { books.ledger_matches_runs(old state, state) }
+  claim if succeeds and audit.successes_were_reported(old state) {
+    audit.successes_were_reported(state)
+  }
+
   run = own_run(state, tx, id)
   :reported(was) =
     run.status else fail error.conflict("this run hasn't been reported", code: "not_reported")
@@ -158,6 +184,34 @@ pub fn correct(edit state: State, edit tx: Tx, id: Str, obtained: Mg) {
   if state.steps.get(run.makes) is some(step) and step.id == terms.step_id {
     state.steps.put(run.makes, step.with_correction(terms, run.scale, was, obtained))
   }
+
+  // A step's count of successes moves just as its own runs do.
+  prove every makes: Text, step_id: Text {
+    audit.successes_on_record(state, makes, step_id)
+        - audit.successes_on_record(before, makes, step_id)
+      == if audit.is_step(state, makes, step_id) {
+        audit.successes_in_runs(state, makes, step_id)
+          - audit.successes_in_runs(before, makes, step_id)
+      } else {
+        0
+      }
+  }
+}
+
+spec fn may_correct(state: State, tx: Tx, id: Str) -> Bool {
+  state.runs.row(id) is some(run)
+    and run.terms is not none
+    and (run.chemist == tx.user_id or tx.role >= leader_role)
+}
+
+// The run is reported, could have given this much, and would leave enough for what's reserved.
+spec fn can_restock(state: State, id: Str, obtained: Int) -> Bool {
+  run = state.runs.row(id) else return false
+  :reported(typed) = run.status else return false
+  obtained == typed
+    or (obtained <= run.scale
+      and state.materials.row(run.makes) is some(product)
+      and product.reserved <= product.on_hand + obtained - typed <= max_mg)
 }
 
 fn check_scale(run: Run, obtained: Mg) {

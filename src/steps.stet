@@ -117,6 +117,15 @@ pub fn Step.with_run(self, scale: PositiveMg, obtained: Mg) -> Step {
 pub fn Step.with_correction(self, terms: Terms, scale: PositiveMg, was: Mg, obtained: Mg) -> Step {
   require was <= scale, obtained <= scale
 
+  // Owning up to less never flatters a step, and finding more never counts against it.
+  claim if obtained <= was {
+    result.estimated_yield() <= @estimated_yield()
+      and result.history.successes <= @history.successes
+  } else {
+    result.estimated_yield() >= @estimated_yield()
+      and result.history.successes >= @history.successes
+  }
+
   history = History {
     ..@history,
     successes: @history.successes - terms.successes(scale, was) + terms.successes(scale, obtained),
@@ -126,6 +135,57 @@ pub fn Step.with_correction(self, terms: Terms, scale: PositiveMg, was: Mg, obta
   }
 
   Step { ..self, history }
+}
+
+// Correcting a run at once leaves its step as the right report would have.
+pub proof fn correction_replaces_report(step: Step, scale: PositiveMg, typed: Mg, actual: Mg) {
+  require typed <= scale, actual <= scale, has_room(step.history)
+  claim includes(step.with_run(scale, typed).history, step.terms_for(scale), scale, typed)
+  claim identical(
+    step.with_run(scale, typed).with_correction(step.terms_for(scale), scale, typed, actual),
+    step.with_run(scale, actual),
+  )
+}
+
+// Nor does it matter if the expected yield is revised, or another run is reported, in between.
+pub proof fn correction_can_wait(
+  step: Step,
+  terms: Terms,
+  scale: PositiveMg,
+  typed: Mg,
+  actual: Mg,
+  expected_yield: Yield,
+  next_scale: PositiveMg,
+  next_obtained: Mg,
+) {
+  require typed <= scale, actual <= scale, next_obtained <= next_scale
+  require has_room(step.history), includes(step.history, terms, scale, typed)
+  claim identical(
+    Step { ..step, expected_yield }.with_correction(terms, scale, typed, actual),
+    Step { ..step.with_correction(terms, scale, typed, actual), expected_yield },
+  )
+
+  claim identical(
+    step.with_run(next_scale, next_obtained).with_correction(terms, scale, typed, actual),
+    step.with_correction(terms, scale, typed, actual).with_run(next_scale, next_obtained),
+  )
+
+  claim step.with_correction(terms, scale, typed, actual).terms_for(next_scale)
+    == step.terms_for(next_scale)
+}
+
+// Under some 700 million runs, no total can overflow.
+spec fn has_room(history: History) -> Bool {
+  history.runs <= 700_000_000 and history.weight <= 700_000_000 * full_weight
+}
+
+// The totals could have this run among them, as they must for it to be corrected.
+spec fn includes(history: History, terms: Terms, scale: PositiveMg, obtained: Mg) -> Bool {
+  obtained <= scale
+    and 0 <= history.successes - terms.successes(scale, obtained) <= history.runs - 1
+    and 0
+      <= history.weighted_yields - terms.weighted_yield(scale, obtained)
+      <= (history.weight - terms.weight) * whole
 }
 
 pub fn Step.has_succeeded(self) -> Bool { @history.successes > 0 }
