@@ -41,6 +41,12 @@ shell:
 - A step's **estimate** is a weighted mean of its runs' yields and the leader's figure, which weighs
   1. A run's weight is its scale over the largest that the step has reported so far, itself included,
   to four decimal places. It's fixed when the run is reported.
+- A **correction** replaces a reported run's amount, and changes its product's stock by the
+  difference. The run keeps its weight, and is judged by the expected yield that stood when it was
+  first reported. If its step has been removed, only the run and the stock change.
+  - A run that was reported by a version without corrections gets 409, since its weight wasn't kept.
+  - So does a correction that takes back more than is in stock and unreserved.
+  - Adjustments stay as they are, so if one has already made up for the slip, a leader should undo it.
 - A **job** is the unclaimed work on one step. It's `ready` if some can be claimed now
   (`claimable_mg`), `held` if its trial share would leave it nothing even once the open runs, jobs
   and purchases have come in at their least, and otherwise `waiting`.
@@ -81,6 +87,7 @@ shell:
 | `GET /board` | all | `goals`, `jobs` and `to_buy` |
 | `POST /runs` | all | `makes` and `scale_mg`, to claim a step |
 | `POST /runs/:id/report` | its chemist, leader | `obtained_mg`, which is 0 for a failure |
+| `POST /runs/:id/correct` | its chemist, leader | `obtained_mg`, in place of what was reported |
 | `POST /runs/:id/release` | its chemist, leader | Puts the untouched inputs back |
 | `GET /runs`, `/runs/open`, `/runs/:id` | all | |
 
@@ -106,22 +113,35 @@ Proved for every request, and checked again as each change is saved (src/rules.s
   input is within the trial share of that plus the unreserved stock.
 - A step's record of runs, successes, weights and yields starts empty, and gains just its reported
   runs. One is a success just if it gives a quarter of the expected yield, and weighs as said above.
-- A run ends at most once, by its chemist or a leader.
+- A correction replaces just that run's part in its own step's record, by the weight and the expected
+  yield of its first report, and changes no other step's.
+- A run ends at most once, by its chemist or a leader. After that only its reported amount can change,
+  and only they can change it.
 - Only a leader changes routes, goals and trial shares, or adjusts stock.
 
 Those look at one change at a time. src/audit.stet proves that they add up: in a lab that starts empty,
 the stock on hand and reserved is always right, only open runs hold stock, each holds all of its
-inputs, and a step has no more successes than there are runs that gave some of its product. What a
-step has drawn toward its trial share, and that a success gave a quarter, are proved only change by
-change. Nothing rechecks the rows on disk.
+inputs, and a step has no more successes than it has runs that, as corrected, gave a quarter. There, a
+run from before corrections counts if it gave any of the product. What a step has drawn toward its
+trial share, and its weights and yields, are proved only change by change. Nothing rechecks the rows
+on disk.
 
-Proved of claims and reports (src/bench.stet, src/steps.stet):
+Proved of claims, reports and corrections (src/bench.stet, src/steps.stet):
 
 - While the lab has room for another run, a claim is accepted exactly when each input is in stock,
   unreserved and within any trial share. Its inputs weigh at least its scale.
 - A report takes out of stock just what the run held, and puts in just the amount given. A release
   writes nothing in the ledger. Either is accepted for an open run from its chemist or a leader, if a
   report's amount is within the scale and the stock has room for it.
+- A correction is accepted exactly when it's from the run's chemist or a leader, the run was reported
+  with its weight kept, the amount is within the scale, and the stock can take or spare the
+  difference. It changes what's on hand by just that. One that's refused, or that gives the same
+  amount, changes nothing.
+- Correcting a run leaves its step as the right report would have. It makes no difference if the
+  expected yield is revised or another run is reported first. That's for a step of up to 700 million
+  runs, whose record includes this one.
+- Correcting a run downward never raises the estimate or adds a success, and upward never lowers
+  either.
 - The estimate is the mean described above, to within 0.01 of a point. A run below it never raises it,
   and one above it never lowers it.
 
@@ -168,10 +188,12 @@ Only tested:
   every figure, carries out the jobs and purchases, and then just what's on course (src/model.tests).
 - That a margin changes nothing that's needed or on course, and that when every goal is wholly on
   course, claiming the whole of a job leaves them so (src/model.tests).
+- That a step whose runs were all mistyped and later corrected is shown just like one whose runs were
+  reported right (src/model.tests).
 - That a request passes on the amounts that were sent, and replies with what was saved.
 - That a circular route is refused, the limit on open runs, and that any accepted name works in a path.
-- That an earlier version's data opens, its steps get the right largest scale, and its goals have no
-  margin (src/upgrade.tests).
+- That an earlier version's data opens, its steps get the right largest scale, its goals have no
+  margin, and its open runs can be corrected once they're reported (src/upgrade.tests).
 - That each of the rules above refuses a bad change, which a proof of it can't show.
 - Signing in, who may send each request, who may dismiss whom or set their password, and races,
   crashes and retries.

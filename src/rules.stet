@@ -140,7 +140,7 @@ pub fn steps_outlast_runs(before: State, after: State) -> Bool {
   })
 }
 
-// A run gets its terms from its step as it's reported, and at no other time do they change.
+// A run gets its terms from its step as it's reported, and they never change after that.
 pub fn terms_are_fixed_by_reports(before: State, after: State) -> Bool {
   after.runs.all_changes(before.runs, (_, old_run, new_run) => {
     now = new_run else return false
