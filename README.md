@@ -110,9 +110,10 @@ Proved for every request, and checked again as each change is saved (src/rules.s
 - The ledger's lines for a reported run come to exactly what it held and what it obtained. For any
   other run they come to nothing.
 - After a claim by a step with no success on record, all that it has reserved or used of a scarce
-  input is within the trial share of that plus the unreserved stock.
+  input is within the trial share of that plus the unreserved stock. That's judged only as it claims,
+  so a later correction or a lower share can leave it holding more.
 - A step's record of runs, successes, weights and yields starts empty, and gains just its reported
-  runs. One is a success just if it gives a quarter of the expected yield, and weighs as said above.
+  runs. Each is judged and weighed as "How it counts" says.
 - A correction replaces just that run's part in its own step's record, by the weight and the expected
   yield of its first report, and changes no other step's.
 - A run ends at most once, by its chemist or a leader. After that only its reported amount can change,
@@ -120,11 +121,11 @@ Proved for every request, and checked again as each change is saved (src/rules.s
 - Only a leader changes routes, goals and trial shares, or adjusts stock.
 
 Those look at one change at a time. src/audit.stet proves that they add up: in a lab that starts empty,
-the stock on hand and reserved is always right, only open runs hold stock, each holds all of its
-inputs, and a step has no more successes than it has runs that, as corrected, gave a quarter. There, a
-run from before corrections counts if it gave any of the product. What a step has drawn toward its
-trial share, and its weights and yields, are proved only change by change. Nothing rechecks the rows
-on disk.
+the stock on hand and reserved is always right, only open runs hold stock, and each holds all of its
+inputs. Each of a step's successes has a run behind it that, as corrected, gave a quarter of the
+expected yield, or any product at all if it's from before corrections. What a step has drawn toward
+its trial share, and its weights and yields, are proved only change by change. Nothing rechecks the
+rows on disk.
 
 Proved of claims, reports and corrections (src/bench.stet, src/steps.stet):
 
@@ -137,46 +138,43 @@ Proved of claims, reports and corrections (src/bench.stet, src/steps.stet):
   with its weight kept, the amount is within the scale, and the stock can take or spare the
   difference. It changes what's on hand by just that. One that's refused, or that gives the same
   amount, changes nothing.
-- Correcting a run leaves its step as the right report would have. It makes no difference if the
-  expected yield is revised or another run is reported first. That's for a step of up to 700 million
-  runs, whose record includes this one.
-- Correcting a run downward never raises the estimate or adds a success, and upward never lowers
-  either.
+- Correcting a run leaves its step as the right report would have, even if the expected yield was
+  revised or other runs were reported in between. That's for a step of up to 700 million runs.
+- Correcting a run downward never raises the estimate or adds a success. Correcting it upward never
+  lowers the estimate or takes a success away.
 - The estimate is the mean described above, to within 0.01 of a point. A run below it never raises it,
   and one above it never lowers it.
 
-Proved of the planner, given each material's supply, recipe and estimate, the stock that each trial
-calls for, and the scale that each covered job is allowed (src/planner.stet):
+The board is proved only in its arithmetic, which supposes that each job is done as one run, at
+exactly its estimate. Gathering its figures from the stock, the open runs and the goals, deciding
+which steps are held or need a trial, and turning the answers into the board, are only tested.
 
-- A plan reaches every wanted amount, unless that would take more than the largest run. No smaller
-  job would do, and it buys only what no step makes.
-- At their least, the board's own jobs and purchases leave nothing over, not even for a trial. That
-  covered work leaves over only what a trial calls for is only tested.
-- What it puts on course is within each goal, and is made by the covered jobs with nothing
-  bought. None of those is over the scale that it's allowed, and each still has the stock that its
-  trial calls for when all of the others have taken their inputs.
-- Its search for one goal stops short only where the plan for one more milligram would fail. That it
-  searches for every goal, oldest first, is only tested.
-- The stock that a trial calls for is the least whose share allows 1 mg more (src/stock.stet).
-- If such jobs leave nothing overdrawn, then done in order, each has its inputs when its turn comes.
-- On the board, `claimable_mg` is exactly as much of the job as the stock and the shares allow.
+Proved of jobs and purchases at their least, and of what's on course (src/planner.stet):
 
-Proved of margins, given that plan, the wanted amounts and their margins, and which steps are held
-(src/margins.stet):
+- They reach every wanted amount, unless that would take more than the largest run. No smaller job
+  would do, nothing that they make or buy is left over, even for a trial, and only what no step makes
+  is bought.
+- What's on course is within each goal, and the covered work makes it with nothing bought. That this
+  work leaves over only what a trial calls for is only tested.
+- Done in order, each covered job has its inputs when its turn comes. It still has the stock for its
+  trial if all of the others take their inputs first.
+- The stock for a trial is the least whose share allows 1 mg more (src/stock.stet).
+- The search for how much of one goal is on course stops short only where a milligram more would
+  fail. That every goal gets its search, oldest first, is only tested.
+- `claimable_mg` is exactly as much of the job as the stock and the shares allow (src/board.stet).
 
-- A full scale is the least that gives its material's wanted amount and margin, and what the later
-  jobs take at theirs, or else is the largest run. A held job's is its least.
+Proved of margins (src/margins.stet):
+
+- A job's full scale is the least that covers its product's wanted amount and margin, and what the
+  later jobs take at their full scales. It stops at the largest run, and a held job's is its least.
 - Growing keeps the same jobs and purchases, and each job between its least and full scales.
-- Of a material that isn't bought, the grown jobs leave as much of the wanted amount as the least ones
-  did. If those left every trial its stock of it, so do these.
+- Of a material that isn't being bought, growing takes none of the wanted amount. If every trial had
+  enough of it before, every trial still does.
 - A purchase leaves just the wanted amount and its margin.
-- The scale that's chosen for a job is the largest that there's room for, and it lacks something just
-  if it's short of full. That every job gets its turn, in the board's order, and the amounts that it
-  lacks, are only tested.
 
-These proofs and the planner's suppose that each job is done as one run, at exactly its estimate.
-Working out their inputs from the stock, the open runs, the trials, the held steps and the goals, and
-turning their answers into the board, are only tested.
+Those show that growing does no harm, and they would all hold if no job ever grew. Finding the largest
+scale that given amounts allow is proved too. But it's only tested that each job does grow to that, in
+the board's order, and that its `margin_lacks_mg` is right.
 
 Checked as it runs: stock is never negative, no more is reserved than is on hand, no run gives more
 than its scale, the planner gets each material after its inputs, `covered_mg` is never over
