@@ -49,3 +49,53 @@ there's 100,000 mg of ore, and 14,000 mg of base is wanted.
 A restart with the same `LEADER_NAME` logs "WARNING: no working admin has the admin's name. … To add
 an admin, give a new name", though that leader can still sign in and lead. The build at e6ecbdb didn't
 log it. It's only a line in the log, but following it adds a leader who outranks the real one.
+
+## 2027-01-08, of 4a135d7
+
+**No bug found.** This looked where the review above didn't, again on the built server.
+
+- 1,600 random labs of up to 14 materials, each worked to its end by chemists who did only what the
+  board said, half of them with poor and failed runs. Each met its goals or stopped at a held job, and
+  none was left waiting for nothing.
+- Races between different requests, 100 times each: three routes that together make a circle, removing
+  a step against claiming it, a report against a release and a correction, and a correction against a
+  claim and an adjustment. Also 120 new goals at once. The limits held, and the books balanced.
+- A file size limit in place of a full disk: writes get 507, and none that was accepted is lost. With a
+  bit flipped in the journal, 40 times, the server refused to start or had the same data.
+- Data from the builds at c46dcd7 and bd64c26, with 6,000 runs, and 30 kills as the new build started.
+  A retry from before the upgrade gets its first reply. Those builds then refuse the data, unharmed.
+- Accounts: a chemist's or a dismissed person's name as `LEADER_NAME`, a bad `LEADER_PASSWORD`, a new
+  password for someone who's dismissed, and 300 people.
+- Cursors across a restart and from another list, a step's inputs in another order, a route that's
+  refused partway, odd names in refusals, and 20,000 tonnes in progress.
+- Entering and listing 1,000 steps with 20,000 long names. Each request took under 0.2 s, and the board
+  under 1 s. Thirty readers of such a board and ten claims, all at once, were answered within 8 s.
+
+### For the owner to decide
+
+These follow the rules as they're written, and could still hurt. They start from the same base and ore
+as those above, with no goal unless one is given.
+
+7. **The board can lead an untried step to use up a scarce input, one step removed.** Give ore a share
+   of 10%, run base at 1,000 mg, and report 700. Dye is made from base at 50%, and 7,000 mg is wanted.
+   Claim each job's `claimable_mg`, with base giving 70% and dye 0. Base has no share, so dye is offered
+   all of it, and the board orders more after each failure. After three there's no ore, and dye has
+   never succeeded. Should what's made from a scarce material be scarce too?
+8. **A newer goal's margin can take what an older goal needs.** Dye is made from ore at 50%. Want
+   35,000 mg of base, and then 25,000 mg of dye with a margin of 100%. Dye's `claimable_mg` is 50,000.
+   Want 25,001 mg, so that 2 mg of ore has to be bought, and it's 100,000. Claiming that takes base from
+   wholly on course to 0. Should a margin wait until its purchase has come in?
+9. **A mistyped scale can't be put right once it's reported.** Claim base at 100,000 mg for a run of
+   1,000, and report 700. The ore can be adjusted back, but the estimate is 35.35%, and that scale is
+   now the largest. Ten more runs of 1,000 mg that each give 700 bring it only to 37%. The one cure is
+   to remove the step and lose its history, as it was for a mistyped amount before this ticket.
+10. **A mistyped expected yield can lift the trial limit for good.** Give ore a share of 10%, and enter
+    base at 0.7 for 70%. Run it at 10,000 mg, and report 20, which is a success. Revise the yield to 70%.
+    It's still a success, and a claim of all the other 90,000 mg is accepted.
+
+### Also seen
+
+- Swap the data folder for a copy while the server runs, and the next write gets 201 but is saved in
+  the folder that was moved away. Writes a second later get 503. So stop the server before restoring.
+- NOTES.md says that names are matched exactly, including case. That's so for materials, but not for
+  people: `Ann` is taken if there's an `ann`, and `LEE` signs in as `lee`.
