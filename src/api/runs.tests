@@ -378,6 +378,96 @@ test "a correction leaves adjustments as they are, and can't overfill the stock"
   })
 }
 
+test "a step's only success can't be corrected away while it has a claim over its trial share" {
+  with_base_goal((lee, ann) => {
+    set_share(lee, "ore", 10)
+    run = run_base(ann, 1_000, 700)
+    large = claim_run(ann, "base", 99_000)
+    before = snapshot(ann)
+    for (client, mg) in [(ann, 0), (ann, 174), (lee, 0), (lee, 174)] {
+      reply = correct_run(client, run, mg)
+      expect refusal(reply) == "409 over_trial_share"
+      expect reply.text_at("message").contains("ore")
+      expect reply.text_at("message").contains("release or report its open runs first")
+    }
+
+    expect snapshot(ann) == before
+    expect holding(ann, "base") == (700, 0) and base_record(ann) == "70.00 1 true"
+    expect correct_run(ann, run, 175).status() == 200 and base_record(ann) == "43.75 1 true"
+
+    expect release_run(ann, large).status() == 200
+    expect correct_run(ann, run, 0).status() == 200 and base_record(ann) == "35.00 1 false"
+    expect refusal(claim_run(ann, "base", 9_001)) == "409 over_trial_share"
+    expect claim_run(ann, "base", 9_000).status() == 201
+  })
+}
+
+test "a claim within today's trial share stands when the success is corrected away" {
+  scale = each(9_000, 9_001)
+  with_base_goal((lee, ann) => {
+    set_share(lee, "ore", 10)
+    run = run_base(ann, 1_000, 700)
+    open = claim_run(ann, "base", scale)
+    if scale == 9_001 {
+      expect refusal(correct_run(ann, run, 0)) == "409 over_trial_share"
+      expect lee.put("/materials/ore/trial-share", `{"percent":10.01}`).status() == 200
+    }
+
+    expect correct_run(ann, run, 0).status() == 200 and holding(ann, "ore") == (99_000, scale)
+    expect ann.get("/runs/{open.text_at("id")}").text_at("status") == "open"
+  })
+}
+
+test "a step over its trial share can lose any success but its last, until its runs have ended" {
+  with_base_goal((lee, ann) => {
+    set_share(lee, "ore", 10)
+    (first, second) = (run_base(ann, 1_000, 700), run_base(ann, 1_000, 700))
+    large = claim_run(ann, "base", 98_000)
+    expect correct_run(ann, first, 0).status() == 200
+    expect refusal(correct_run(ann, second, 0)) == "409 over_trial_share"
+
+    expect report_run(ann, large, 0).status() == 200
+    expect correct_run(ann, second, 0).status() == 200
+    expect holding(ann, "base") == (0, 0) and holding(ann, "ore") == (0, 0)
+    expect base_record(ann) == "17.50 3 false"
+  })
+}
+
+test "a correction's other refusals come before the trial share, which names the input that's over" {
+  with_server(() => {
+    (lee, ann, bo) = (stocked_lab(), chemist("ann"), chemist("bo"))
+    _ = add_stock(lee, "base", 9_000)
+    run = report_run(ann, claim_run(ann, "dye", 100), 80)
+    _ = claim_run(ann, "dye", 1_000)
+    for input in ["base", "salt"] { set_share(lee, input, 10) }
+    _ = add_stock(lee, "dye", -70)
+    expect refusal(correct_run(bo, run, 0)) == "403 not_yours"
+    expect refusal(correct_run(ann, run, 0)) == "409 not_in_stock"
+
+    _ = add_stock(lee, "dye", 70)
+    reply = correct_run(ann, run, 0)
+    expect refusal(reply) == "409 over_trial_share"
+    expect reply.text_at("message").contains("salt") and not reply.contains("base")
+  })
+}
+
+test "when a large claim races with correcting away the success that allows it, only one wins" {
+  with_base_goal((lee, ann) => {
+    set_share(lee, "ore", 10)
+    run = run_base(ann, 1_000, 700)
+    statuses = simulate(only: [], () => tasks.map_index(2, i => {
+      if i == 0 {
+        correct_run(ann, run, 0).status()
+      } else {
+        claim_run(lee, "base", 99_000).status()
+      }
+    }))
+
+    outcome = (statuses[0], statuses[1], holding(ann, "ore").1)
+    expect outcome == (200, 409, 0) or outcome == (409, 201, 99_000)
+  })
+}
+
 test "a claim outlasts the success that allowed it, and then counts against the trial share" {
   with_base_goal((lee, ann) => {
     set_share(lee, "ore", 10)
