@@ -4,7 +4,7 @@ import json
 import server/scenarios { Reply, TestClient, kill, start }
 import ./board { Board, Job }
 import ./scenes {
-  add_stock, chemist, claim_run, correct_run, enter_steps, holding, leader, release_run, report_run,
+  add_stock, chemist, claim_run, correct_run, enter_steps, holding, leader, refusal, release_run, report_run,
   run_step, set_goal, set_margin, set_share, step_json, with_server,
 }
 
@@ -101,10 +101,20 @@ fn Lab.is_under_way(self, makes: Stuff) -> Bool {
   @attempts_at(makes).any(attempt => attempt.obtained is none)
 }
 
+fn Lab.has_succeeded(self, makes: Stuff) -> Bool {
+  @attempts_at(makes).any(attempt => attempt.is_success())
+}
+
 // The share of an input that a step may have.
 fn Lab.tenths_for(self, makes: Stuff, input: Stuff) -> Int {
-  has_succeeded = @attempts_at(makes).any(attempt => attempt.is_success())
-  if has_succeeded { 10 } else { @shares.get(input) else 10 }
+  if @has_succeeded(makes) { 10 } else { @shares.get(input) else 10 }
+}
+
+fn Lab.is_over_share(self, makes: Stuff) -> Bool {
+  Stuff.all.any(input => {
+    drawn = taken_by(@attempts_at(makes), input)
+    drawn * 10 > (drawn + @free(input)) * @tenths_for(makes, input)
+  })
 }
 
 fn Lab.allows(self, makes: Stuff, scale: Int) -> Bool {
@@ -190,9 +200,17 @@ fn Lab.correct(edit self, ann: TestClient, pick: u8, mg: Int) {
   corrected.attempts[at].obtained = mg
 
   Attempt { makes, scale, reply, .. } = corrected.attempts[at]
-  status = if mg > scale { 400 } else if corrected.free(makes) < 0 { 409 } else { 200 }
-  expect correct_run(ann, reply, mg).status() == status
-  if status == 200 { self = corrected }
+  answer = correct_run(ann, reply, mg)
+  if mg > scale {
+    expect refusal(answer) == "400 over_scale"
+  } else if corrected.free(makes) < 0 {
+    expect refusal(answer) == "409 not_in_stock"
+  } else if @has_succeeded(makes) and @is_under_way(makes) and corrected.is_over_share(makes) {
+    expect refusal(answer) == "409 over_trial_share"
+  } else {
+    expect answer.status() == 200
+    self = corrected
+  }
 }
 
 fn picked<T: Copy>(items: [T], pick: u8) -> T? { items.get(Int(pick) % max(items.size, 1)) }
@@ -576,6 +594,21 @@ test "the server agrees with the model when reports are corrected" (
   for (action, pick, mg) in rounds {
     day.push(action)
     day.push(:correct(pick, mg / 3))
+  }
+
+  run_day(dye_route, day)
+}
+
+// Here dye has just one success, which lets it claim more than its share.
+test "the server agrees with the model when a success is corrected away" (
+  scale: Amount,
+  rounds: [(Action, Obtained); 3],
+) with scenarios {
+  set_time_limit(5m)
+  var day = opening + [:begin(1, 4), :succeed(0, 3), :begin(1, scale / 2 + 1)]
+  for (action, mg) in rounds {
+    day.push(action)
+    day.push(:correct(0, mg % 3))
   }
 
   run_day(dye_route, day)

@@ -253,6 +253,22 @@ pub fn trials_keep_to_share(before: State, after: State) -> Bool {
   })
 }
 
+// A step can also end up over its share by losing the success that let it draw so much. It may do
+// that only once its runs have ended, when there's nothing left to give back.
+pub fn successes_outlast_large_claims(before: State, after: State) -> Bool {
+  after.steps.all_changes(before.steps, (makes, old_step, new_step) => {
+    was = old_step else return true
+    now = new_step else return true
+    was.history.successes == 0
+      or now.history.successes > 0
+      or after.runs.count_by(it => it.open, makes) == 0
+      or now.inputs.all((name, _) => {
+        after.materials.get(name) is some(material)
+          and is_within_share(material, after.drawn.get((now.id, name)) else 0)
+      })
+  })
+}
+
 pub fn draws_no_more(was: Portion, now: Portion) -> Bool {
   was == Portion { ..now, fate: was.fate } and (was.fate is not :returned or now.fate is :returned)
 }

@@ -362,6 +362,25 @@ test "a correction doesn't count toward a step that took the place of the run's"
   }) == unearned_history
 }
 
+test "a step can't lose its last success while it has an open run and is over its share" {
+  share: Share = each(14.99, 15)
+  is_open = each(true, false)
+  var before = reported_lab(), claim_tx = tx_for("ann", 6)
+  id = bench.start_run(edit before, edit claim_tx, "dye", 10)
+  if not is_open { bench.report(edit before, edit claim_tx, id, 0) }
+  broken = broken_from(before, "lee", (lab, tx) => {
+    bench.correct(edit lab, edit tx, first_run(lab), 0)
+    _ = lab.materials.update("salt", salt => salt.trial_share = share)
+  })
+
+  expect broken
+    == if is_open and share < 15 {
+      "a step keeps a success while it has an open run and is over its trial share"
+    } else {
+      none
+    }
+}
+
 test "a new step inherits no success" {
   expect broken_by("lee", (lab, _) => {
     lab.steps.put("ink", Step { ..dye_step(lab), history: History { runs: 1, successes: 1 } })

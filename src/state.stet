@@ -132,6 +132,12 @@ pub State is saved_state.Stored {
     )
     proved require are_earned
 
+    are_kept = tx.keeps_rule(
+      "a step keeps a success while it has an open run and is over its trial share",
+      rules.successes_outlast_large_claims(before, after),
+    )
+    proved require are_kept
+
     are_booked = tx.keeps_rule(
       "the ledger has what reported runs used and gave",
       rules.ledger_follows_runs(before, after),
