@@ -1,13 +1,5 @@
 # Notes
 
-## Open questions for the owner
-
-- What should a correction do if it takes back product that has since been reserved, used or adjusted
-  away? Rules 1 and 3 forbid the whole difference, so for now it gets 409 `not_in_stock`. It works
-  once the claim is released, or a leader has put that much back by an adjustment.
-- Should a correction that takes away a step's only success also take back its open claims, if they're
-  over the trial share? For now they stand, as when a share is lowered, and count against the share.
-
 ## Rules that must always hold
 
 1. A step is claimed only when all its inputs are in stock and unreserved, so no milligram is
@@ -33,6 +25,8 @@
 11. When every goal is wholly on course, claiming the whole of any job leaves them all so.
 12. A corrected run counts toward its step just as if the new amount had been reported at first.
 13. Only a run's chemist or a leader corrects it.
+14. A correction never takes away a step's only success while that step has an open run and is over
+    its trial share.
 
 ## Other rules that a user would notice
 
@@ -58,8 +52,10 @@
 - A correction's line in the ledger has the cause `made`, the run, and whoever sent it. It may be
   negative. One that would take a stock over 1,000 tonnes gets 409.
 - A correction that isn't a mass gets 400 first. Then come 404, 403, 409 for the run, 400 for an amount
-  over its scale, and 409 for the stock. So a run from before corrections gets 409 even for the amount
-  that it has.
+  over its scale, 409 for the stock, and 409 for a trial share. So a run from before corrections gets
+  409 even for the amount that it has.
+- A correction that's refused for a trial share names the step's first input that's over, in `field`
+  as well as in `message`.
 - A success that was saved before runs had weights stands, however little it gave. A run that was
   reported then weighs 1, and counts toward its step's largest scale. One that was only claimed then
   is judged and weighed like any other.

@@ -45,7 +45,11 @@ shell:
   difference. The run keeps its weight, and is judged by the expected yield that stood when it was
   first reported. If its step has been removed, only the run and the stock change.
   - A run that was reported by a version without corrections gets 409, since its weight wasn't kept.
-  - So does a correction that takes back more than is in stock and unreserved.
+  - So does a correction that takes back more than is in stock and unreserved. It works once the claim
+    on that product is released, or a leader has put that much back.
+  - One that would take away a step's only success gets 409 `over_trial_share`, if the step has an open
+    run and is over today's trial share of some input. Release or report its open runs first. No
+    correction takes back a claim, so those within the share stand, and count against it.
   - Adjustments stay as they are, so if one has already made up for the slip, a leader should undo it.
 - A **job** is the unclaimed work on one step. It's `ready` if some can be claimed now
   (`claimable_mg`), `held` if its trial share would leave it nothing even once the open runs, jobs
@@ -110,8 +114,9 @@ Proved for every request, and checked again as each change is saved (src/rules.s
 - The ledger's lines for a reported run come to exactly what it held and what it obtained. For any
   other run they come to nothing.
 - After a claim by a step with no success on record, all that it has reserved or used of a scarce
-  input is within the trial share of that plus the unreserved stock. That's judged only as it claims,
-  so a later correction or a lower share can leave it holding more.
+  input is within the trial share of that plus the unreserved stock.
+- A step that has an open run loses its last success only if it's then within those shares too. They're
+  judged just at those two moments, so a lower share or a fall in the stock can leave it holding more.
 - A step's record of runs, successes, weights and yields starts empty, and gains just its reported
   runs. Each is judged and weighed as "How it counts" says.
 - A correction replaces just that run's part in its own step's record, by the weight and the expected
@@ -135,9 +140,10 @@ Proved of claims, reports and corrections (src/bench.stet, src/steps.stet):
   writes nothing in the ledger. Either is accepted for an open run from its chemist or a leader, if a
   report's amount is within the scale and the stock has room for it.
 - A correction is accepted exactly when it's from the run's chemist or a leader, the run was reported
-  with its weight kept, the amount is within the scale, and the stock can take or spare the
-  difference. It changes what's on hand by just that. One that's refused, or that gives the same
-  amount, changes nothing.
+  with its weight kept, the amount is within the scale, the stock can take or spare the difference,
+  and it doesn't take the only success from a step that has an open run and is over a trial share. It
+  changes what's on hand by just that difference. One that's refused, or that gives the same amount,
+  changes nothing.
 - Correcting a run leaves its step as the right report would have, even if the expected yield was
   revised or other runs were reported in between. That's for a step of up to 700 million runs.
 - Correcting a run downward never raises the estimate or adds a success. Correcting it upward never

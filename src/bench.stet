@@ -149,7 +149,10 @@ pub fn report(edit state: State, edit tx: Tx, id: Str, obtained: Mg) {
 // Changes what a reported run gave, in the stock and in its step's history.
 pub fn correct(edit state: State, edit tx: Tx, id: Str, obtained: Mg) {
   spec before = old state
-  claim succeeds == (may_correct(before, old tx, id) and can_restock(before, id, obtained))
+  claim succeeds
+    == (may_correct(before, old tx, id)
+      and can_restock(before, id, obtained)
+      and not leaves_large_claim(before, id, obtained))
   claim if succeeds { state.runs.row(id)?.status == Status.reported(obtained) }
   claim if fails or before.runs.row(id)?.status == Status.reported(obtained) {
     identical(state, before)
@@ -163,6 +166,7 @@ pub fn correct(edit state: State, edit tx: Tx, id: Str, obtained: Mg) {
   }
 
   claim if succeeds { books.are_kept(old state, state) }
+  claim if succeeds { books.successes_outlast_large_claims(old state, state) }
   claim if succeeds { books.runs_match_portions(old state, state) }
   claim if succeeds { books.histories_match_runs(old state, state) }
   claim if succeeds { books.ledger_matches_runs(old state, state) }
@@ -177,12 +181,32 @@ pub fn correct(edit state: State, edit tx: Tx, id: Str, obtained: Mg) {
     else fail error.conflict("this run's weight wasn't kept", code: "reported_before_corrections")
   check_scale(run, obtained)
   if obtained == was { return }
+  spec product = run.makes
 
   // This refuses to take back product that has since been reserved, used or taken out.
+  stockroom.check_change(state.material(run.makes), obtained - was)
+  if state.steps.get(run.makes) is some(step) and step.id == terms.step_id {
+    if step.inputs.has(run.makes) { panic("no step is made from its own product") }
+    corrected = step.with_correction(terms, run.scale, was, obtained)
+    if step.has_succeeded() and not corrected.has_succeeded() {
+      check_back_on_trial(state, run.makes, step)
+    }
+
+    state.steps.put(run.makes, corrected)
+  }
+
   stockroom.book(edit state, edit tx, run.makes, obtained - was, :made(id))
   state.runs.put(id, Run { ..run, status: :reported(obtained) })
-  if state.steps.get(run.makes) is some(step) and step.id == terms.step_id {
-    state.steps.put(run.makes, step.with_correction(terms, run.scale, was, obtained))
+
+  // The step has the same open runs, and the same stock of its inputs, as when it was checked.
+  prove books.open_runs(state, product) == books.open_runs(before, product)
+  prove state.materials.differs_only_at(before.materials, product)
+  proof {
+    if before.steps.row(product) is some(step) and not step.inputs.has(product) {
+      if state.steps.row(product) is some(now) {
+        books.keep_to_share(before, state, product, step, now)
+      }
+    }
   }
 
   // A step's count of successes moves just as its own runs do.
@@ -212,6 +236,36 @@ spec fn can_restock(state: State, id: Str, obtained: Int) -> Bool {
     or (obtained <= run.scale
       and state.materials.row(run.makes) is some(product)
       and product.reserved <= product.on_hand + obtained - typed <= max_mg)
+}
+
+// The run is its step's only success and would stop being one, while the step has an open run and
+// is over its trial share of some input.
+spec fn leaves_large_claim(state: State, id: Str, obtained: Int) -> Bool {
+  run = state.runs.row(id) else return false
+  :reported(typed) = run.status else return false
+  terms = run.terms else return false
+  step = state.steps.row(run.makes) else return false
+  step.id == terms.step_id
+    and step.history.successes == 1
+    and 4 * obtained * whole < run.scale * terms.expected_yield.units <= 4 * typed * whole
+    and books.is_open_over_share(state, run.makes, step)
+}
+
+// A step that loses its last success is back on its trial shares, and no claim is ever taken back.
+fn check_back_on_trial(state: State, makes: Str, step: Step) {
+  claim fails == books.is_open_over_share(state, makes, step)
+
+  if state.runs.count_by(it => it.open, makes) == 0 { return }
+  for input, _ in step.inputs {
+    if state.material(input).is_overdrawn(state.drawn_by(step.id, input)) {
+      refusal = error.conflict(
+        "with no success the step is over its trial share, so release or report its open runs first",
+        code: "over_trial_share",
+      )
+
+      fail error.with_field(refusal, "inputs.{input}")
+    }
+  }
 }
 
 fn check_scale(run: Run, obtained: Mg) {

@@ -4,8 +4,8 @@ import json
 import server/scenarios { Reply, TestClient, kill, start }
 import ./board { Board, Job }
 import ./scenes {
-  add_stock, chemist, claim_run, correct_run, enter_steps, holding, leader, refusal, release_run, report_run,
-  run_step, set_goal, set_margin, set_share, step_json, with_server,
+  add_stock, chemist, claim_run, correct_run, enter_steps, holding, leader, refusal, release_run,
+  report_run, run_step, set_goal, set_margin, set_share, step_json, with_server,
 }
 
 // A step's inputs come before its product here, so no route is circular.

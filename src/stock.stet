@@ -31,6 +31,12 @@ pub fn Material.left_for_trials(self, drawn: Int) -> Mg {
   max(allowed - drawn, 0)
 }
 
+// Whether such a step has drawn more than its share already.
+pub fn Material.is_overdrawn(self, drawn: Int) -> Bool {
+  share = @trial_share else return false
+  i128(drawn) * whole > (i128(drawn) + @free()) * share.units
+}
+
 // The least that has to be free for such a step to get a milligram more, or none if no stock would
 // be enough.
 pub fn Material.stock_for_trial(self, drawn: Int) -> Mg? {

@@ -27,12 +27,19 @@ pub fn book(edit state: State, edit tx: Tx, name: Str, change: MgChange, take ca
   }
 
   var material = error.found(state.materials.get(name))
-  check_free(material, -change)
-  material.on_hand = Mg.of(material.on_hand + change)
-    else fail error.conflict("a stock can't be over {max_mg} mg", code: "stock_too_large")
+  check_change(material, change)
+  material.on_hand += change
   state.materials.put(name, material)
   entry = Entry { material: name, change, cause, author: tx.user_id, at: tx.now }
   state.ledger.insert(tx.new_id(), entry)
+}
+
+// Fails unless the stock can take or spare this much.
+pub fn check_change(material: Material, change: MgChange) {
+  check_free(material, -change)
+  if material.on_hand + change > max_mg {
+    fail error.conflict("a stock can't be over {max_mg} mg", code: "stock_too_large")
+  }
 }
 
 // Sets a portion aside for a run.

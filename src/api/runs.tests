@@ -415,6 +415,7 @@ test "a claim within today's trial share stands when the success is corrected aw
 
     expect correct_run(ann, run, 0).status() == 200 and holding(ann, "ore") == (99_000, scale)
     expect ann.get("/runs/{open.text_at("id")}").text_at("status") == "open"
+    expect refusal(claim_run(ann, "base", 10)) == "409 over_trial_share"
   })
 }
 
@@ -468,18 +469,14 @@ test "when a large claim races with correcting away the success that allows it, 
   })
 }
 
-test "a claim outlasts the success that allowed it, and then counts against the trial share" {
+test "a step keeps the success of another run, whichever way one is corrected" {
   with_base_goal((lee, ann) => {
     set_share(lee, "ore", 10)
     run = run_base(ann, 5_000, 3_500)
-    large = claim_run(ann, "base", 15_000)
-    expect correct_run(ann, run, 350).status() == 200 and holding(ann, "ore") == (95_000, 15_000)
-    expect refusal(claim_run(ann, "base", 1)) == "409 over_trial_share"
-
-    // A step keeps the success of another run.
-    expect report_run(ann, large, 10_500).status() == 200
-    for mg in [3_500, 0] { expect correct_run(ann, run, mg).status() == 200 }
-    expect base_step(ann, "has_succeeded") == "true"
+    _ = run_base(ann, 15_000, 10_500)
+    for mg in [350, 3_500, 0] {
+      expect correct_run(ann, run, mg).status() == 200 and base_step(ann, "has_succeeded") == "true"
+    }
   })
 }
 
