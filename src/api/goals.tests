@@ -2,7 +2,8 @@ import server/scenarios { TestClient, start }
 import /src/amounts { Mg }
 import /src/scenes {
   add_stock, chemist, claim_run, enter_steps, leader, release_run, report_run, run_step,
-  send_margin, set_goal, set_margin, set_share, step_json, stocked_lab, with_server,
+  send_margin, set_goal, set_margin, set_share, step_json, stocked_lab, enter_base_step,
+  with_server,
 }
 
 with scenarios
@@ -464,5 +465,69 @@ test "a held job stays at its least scale, and asks nothing more of those that f
     expect scales_for(lee) == ["base 1500/1500/1500", "dye 1000/1000/1000"]
     expect jobs_for(lee) == ["base ready 1500/1500", "dye held 0/1000"]
     expect on_course_for(lee) == [0] and planned_for(lee) == [0]
+  })
+}
+
+// Base is made from ore at 70%, and there's 100 g of ore.
+fn base_lab() -> TestClient {
+  lee = leader()
+  enter_base_step(lee, 70)
+  expect add_stock(lee, "ore", 100_000).status() == 201
+  lee
+}
+
+// A job's claimable, least and own scales.
+fn offer_for(client: TestClient, makes: Str) -> (Int, Int, Int) {
+  board = board_for(client)
+  job = board.jobs.first_where(job => job.makes == makes) else panic("there's no such job")
+  (job.claimable_mg, job.least_scale_mg, job.scale_mg)
+}
+
+// What would be on course after this claim, which is then released.
+fn on_course_after(client: TestClient, makes: Str, scale: Int) -> List<Int> {
+  run = claim_run(client, makes, scale)
+  amounts = on_course_for(client)
+  expect run.status() == 201 and release_run(client, run).status() == 200
+  amounts
+}
+
+test "a job whose input is to be bought offers only its least, though more can be claimed" {
+  with_server(() => {
+    (lee, ann) = (base_lab(), chemist("ann"))
+    _ = enter_steps(lee, [step_json("dye", [("ore", 1)], 50)])
+    set_goal(lee, "base", 35_000)
+    set_margin(lee, "dye", 25_001, 100)
+    expect offer_for(ann, "dye") == (50_002, 50_002, 100_004)
+    expect to_buy_for(ann) == `[{"material":"ore","least_mg":2,"mg":50004}]`
+    expect on_course_after(ann, "dye", 50_002) == [34_998, 25_001]
+    expect on_course_after(ann, "dye", 100_000) == [0, 25_001]
+
+    _ = add_stock(lee, "ore", 50_004)
+    expect offer_for(ann, "dye") == (100_004, 50_002, 100_004)
+  })
+}
+
+// There's 10 g of base, and ink and dye are each made from it at 100%. They need 7 mg more than
+// that, before dye's margin.
+fn want_ink_and_dye(lee: TestClient) {
+  _ = add_stock(lee, "base", 10_000)
+  _ = enter_steps(lee, ["ink", "dye"].map(makes => step_json(makes, [("base", 1)], 100)))
+  set_goal(lee, "ink", 6_000)
+  set_margin(lee, "dye", 4_007, 100)
+}
+
+test "a job offers only its least if an earlier one waits for a purchase, and not for any other" {
+  with_server(() => {
+    lee = base_lab()
+    _ = add_stock(lee, "ore", -100_000)
+    want_ink_and_dye(lee)
+    expect offer_for(lee, "dye") == (4_007, 4_007, 8_014)
+    expect to_buy_for(lee) == `[{"material":"ore","least_mg":10,"mg":5735}]`
+
+    _ = add_stock(lee, "ore", 100_000)
+    _ = lee.post("/materials", `{"name":"salt"}`)
+    set_goal(lee, "salt", 500)
+    expect to_buy_for(lee) == `[{"material":"salt","least_mg":500,"mg":500}]`
+    expect offer_for(lee, "dye") == (8_014, 4_007, 8_014)
   })
 }
