@@ -454,14 +454,44 @@ fn Lab.check_job(self, job: Job, planned: Map<Stuff, Int>) {
     expect job.inputs_mg[input.name] == recipe.takes(job.scale_mg, input)
   }
 
-  // The board has to offer exactly as much of each job as the rules allow.
-  offered = job.claimable_mg
-  expect offered <= job.scale_mg and (offered == 0 or @allows(makes, offered))
-  expect offered == job.scale_mg or not @allows(makes, offered + 1)
-
   is_held = @is_held(makes, planned)
-  expect (job.status is :ready) == (offered > 0) and (job.status is :held) == is_held
+  expect (job.status is :ready) == (job.claimable_mg > 0) and (job.status is :held) == is_held
   expect job.covered_mg <= if is_held { 0 } else { job.least_scale_mg }
+}
+
+fn Lab.depends_on_purchase(self, board: Board, makes: Stuff) -> Bool {
+  @recipes[makes].parts.any((input, _) => {
+    board.to_buy.any(purchase => purchase.material == input.name)
+      or (board.jobs.any(job => job.makes == input.name) and @depends_on_purchase(board, input))
+  })
+}
+
+// What would be on course after this claim, which is then released.
+fn on_course_after(ann: TestClient, makes: Str, scale: Int) -> List<Int> {
+  run = claim_run(ann, makes, scale)
+  amounts = board_for(ann).goals.map(goal => goal.on_course_mg)
+  expect run.status() == 201 and release_run(ann, run).status() == 200
+  amounts
+}
+
+// Whether claiming this much leaves some goal with less on course than claiming the least would.
+fn costs_a_goal(ann: TestClient, job: Job, scale: Int) -> Bool {
+  if scale <= job.least_scale_mg { return false }
+  at_least = on_course_after(ann, job.makes, job.least_scale_mg)
+  at_scale = on_course_after(ann, job.makes, scale)
+  any at, mg in at_least { at_scale[at] < mg }
+}
+
+// No offer costs a goal anything, and each is exactly as much of its job as the rules allow.
+fn Lab.check_offers(self, ann: TestClient, board: Board) {
+  for job in board.jobs {
+    (makes, offered) = (stuff_named(job.makes), job.claimable_mg)
+    expect not costs_a_goal(ann, job, offered)
+
+    limit = if @depends_on_purchase(board, makes) { job.least_scale_mg } else { job.scale_mg }
+    expect offered <= limit and (offered == 0 or @allows(makes, offered))
+    expect offered == limit or not @allows(makes, offered + 1)
+  }
 }
 
 fn Lab.check_board(self, board: Board) {
@@ -511,7 +541,9 @@ fn run_day(route: [(Stuff, Sketch)], actions: [Action]) {
     for (makes, sketch) in route { lab.enter(lee, makes, sketch) }
     for action in actions {
       lab.act(lee, ann, action)
-      lab.check_board(board_for(ann))
+      board = board_for(ann)
+      lab.check_board(board)
+      lab.check_offers(ann, board)
     }
 
     lab.check_stock(ann)
