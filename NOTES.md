@@ -27,6 +27,8 @@
 13. Only a run's chemist or a leader corrects it.
 14. A correction never takes away a step's only success while that step has an open run and is over
     its trial share.
+15. Where a job's `claimable_mg` is over its least scale, claiming all of it leaves each goal with at
+    least as much on course as claiming the least would.
 
 ## Other rules that a user would notice
 

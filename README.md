@@ -67,6 +67,8 @@ shell:
 - What's **spare** of a material is what the stock, the open runs and the jobs so far would leave of
   it, beyond its own `wanted_mg` and what another job's 1 mg trial needs. One that has a purchase never
   limits a job. The purchase's `mg` grows to cover the jobs, and any goal for it with its margin.
+- A job **depends on a purchase** if one of its inputs is to be bought, or is made by a job that depends
+  on a purchase. Its `claimable_mg` stops at its least scale, though a larger claim is still accepted.
 - `planned_margin_mg` is how much of a goal's margin would be left once the open runs, jobs and
   purchases were done.
 
@@ -167,7 +169,8 @@ Proved of jobs and purchases at their least, and of what's on course (src/planne
 - The stock for a trial is the least whose share allows 1 mg more (src/stock.stet).
 - The search for how much of one goal is on course stops short only where a milligram more would
   fail. That every goal gets its search, oldest first, is only tested.
-- `claimable_mg` is exactly as much of the job as the stock and the shares allow (src/board.stet).
+- The board finds exactly how much of a job the stock and the shares allow (src/board.stet). That
+  `claimable_mg` is this, or stops at the least scale where it should, is only tested.
 
 Proved of margins (src/margins.stet):
 
@@ -192,6 +195,8 @@ Only tested:
   every figure, carries out the jobs and purchases, and then just what's on course (src/model.tests).
 - That a margin changes nothing that's needed or on course, and that when every goal is wholly on
   course, claiming the whole of a job leaves them so (src/model.tests).
+- That claiming all of `claimable_mg` leaves each goal as much on course as claiming the least would
+  (src/model.tests).
 - That a step whose runs were all mistyped and later corrected is shown just like one whose runs were
   reported right (src/model.tests).
 - That a request passes on the amounts that were sent, and replies with what was saved.

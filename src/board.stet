@@ -4,6 +4,7 @@ import json { Json }
 import ./amounts { Margin, Mg, PositiveMg, Yield }
 import ./bench
 import ./margins
+import ./offers
 import ./outcome
 import ./planner { Feed, Node, Order, Recipe, Target }
 import ./route_book
@@ -33,7 +34,7 @@ pub data Job {
   full_scale_mg: Mg,  // what they and their margins call for
   inputs_mg: Map<Text, Mg>,
   margin_lacks_mg: Map<Text, Int>,  // how much more of each input the full scale would take
-  claimable_mg: Mg,                 // how much of the scale can be claimed now
+  claimable_mg: Mg,                 // how much of the scale is on offer now
   covered_mg: Mg,                   // how much of the scale goes toward what's on course
   status: Readiness,
 }
@@ -81,6 +82,13 @@ pub fn draw_up(state: State) -> Board {
       jobs.push(job_for(state, name, order.shortfall, scales, lacks, is_held[at]))
     } else {
       to_buy.push(Purchase { material: name, least_mg: order.shortfall, mg: grown.shortfall })
+    }
+  }
+
+  depends_on_purchase = offers.depend_on_purchases(nodes, orders)
+  for edit job in jobs {
+    if depends_on_purchase[positions[job.makes]] {
+      job.claimable_mg = min(job.claimable_mg, job.least_scale_mg)
     }
   }
 
@@ -196,7 +204,7 @@ fn job_for(
   take lacks: Map<Text, Int>,
   is_held: Bool,
 ) -> Job {
-  // A job offers all that could be claimed of it now, and nothing that would be refused.
+  // This finds all that could be claimed of the job now, and nothing that would be refused.
   claim result.claimable_mg <= result.scale_mg
   claim if result.claimable_mg > 0 { bench.can_claim(state, makes, result.claimable_mg) }
   claim if result.claimable_mg < result.scale_mg {
