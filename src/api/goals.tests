@@ -531,3 +531,48 @@ test "a job offers only its least if an earlier one waits for a purchase, and no
     expect offer_for(lee, "dye") == (8_014, 4_007, 8_014)
   })
 }
+
+test "a job offers only its least if the base that it takes would be left to a stranded trial" {
+  is_acid_older = each(true, false)
+  with_server(() => {
+    lee = base_lab()
+    _ = enter_steps(lee, [step_json("acid", [("ore", 1)], 100)])
+    set_share(lee, "ore", 10)
+    run_step(lee, "base", 1_000, 0)
+
+    // Acid would leave 8,000 mg of ore, and base's next trial needs 9,010. The older goal gets it.
+    if is_acid_older { set_goal(lee, "acid", 91_000) }
+    want_ink_and_dye(lee)
+    set_goal(lee, "acid", 91_000)
+    expect to_buy_for(lee) == "[]"
+    if is_acid_older {
+      expect on_course_after(lee, "dye", 4_007) == [91_000, 5_993, 4_007]
+      expect on_course_after(lee, "dye", 6_800) == [91_000, 3_200, 4_007]
+      expect offer_for(lee, "dye") == (4_007, 4_007, 6_800)
+    } else {
+      expect on_course_after(lee, "dye", 6_800) == [6_000, 4_007, 89_990]
+      expect offer_for(lee, "dye") == (6_800, 4_007, 6_800)
+    }
+  })
+}
+
+test "a job offers only its least if more would free a held step to take a newer goal's stock" {
+  (salt, ink_left, offered) = each((100, 60, 115), (140, 100, 172))
+  with_server(() => {
+    lee = base_lab()
+    _ = enter_steps(lee, [
+      step_json("dye", [("base", 1), ("salt", 1)], 100),
+      step_json("ink", [("salt", 1)], 100),
+    ])
+
+    // Dye's trial needs 100 mg of base, which only base's margin would give.
+    _ = add_stock(lee, "salt", salt)
+    set_share(lee, "base", 1)
+    set_goal(lee, "dye", 80)
+    set_goal(lee, "ink", 100)
+    set_margin(lee, "base", 40, 100)
+    expect on_course_after(lee, "base", 115) == [0, 100, 40]
+    expect on_course_after(lee, "base", 172) == [80, ink_left, 40]
+    expect offer_for(lee, "base") == (offered, 115, 172)
+  })
+}
