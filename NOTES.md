@@ -1,5 +1,11 @@
 # Notes
 
+## Open questions for the owner
+
+- Should a margin be offered if it would free an older goal's held step, which then takes stock that a
+  newer goal has on course? Rule 15 forbids that, so for now the job offers just its least, though it
+  depends on no purchase. src/api/goals.tests has an example, under "free a held step".
+
 ## Rules that must always hold
 
 1. A step is claimed only when all its inputs are in stock and unreserved, so no milligram is
@@ -70,6 +76,7 @@
   be sent in quotes.
 - Where margins compete for stock, the job that's listed first gets it, whichever goal is older.
 - A later job may grow into the margin of a goal for one of its inputs, unless that's being bought.
+- An offer that rule 15 forbids stops at the least scale, even if part of the margin would do no harm.
 - `planned_margin_mg` supposes that every job is done, even one that's held.
 - A job's `scale_mg` is the largest that its spare inputs allow, even if a milligram less would give
   as much. Where rounding leaves room, it grows a little with nothing spare.

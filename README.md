@@ -69,6 +69,10 @@ shell:
   limits a job. The purchase's `mg` grows to cover the jobs, and any goal for it with its margin.
 - A job **depends on a purchase** if one of its inputs is to be bought, or is made by a job that depends
   on a purchase. Its `claimable_mg` stops at its least scale, though a larger claim is still accepted.
+- So does any other job's, if claiming more would leave a goal with less on course. That can happen where
+  a step is held, a trial is short of stock, or a job is the largest run, so near those the board tries
+  both claims. It makes only as many tries as take about a second, which is 65 with 100 goals of one
+  step each, and none in the largest lab. Any later job that's in doubt offers just its least.
 - `planned_margin_mg` is how much of a goal's margin would be left once the open runs, jobs and
   purchases were done.
 
@@ -196,7 +200,7 @@ Only tested:
 - That a margin changes nothing that's needed or on course, and that when every goal is wholly on
   course, claiming the whole of a job leaves them so (src/model.tests).
 - That claiming all of `claimable_mg` leaves each goal as much on course as claiming the least would
-  (src/model.tests).
+  (src/model.tests, src/board.tests).
 - That a step whose runs were all mistyped and later corrected is shown just like one whose runs were
   reported right (src/model.tests).
 - That a request passes on the amounts that were sent, and replies with what was saved.

@@ -4,7 +4,7 @@ import json { Json }
 import ./amounts { Margin, Mg, PositiveMg, Yield }
 import ./bench
 import ./margins
-import ./offers
+import ./offers { Risk }
 import ./outcome
 import ./planner { Feed, Node, Order, Recipe, Target }
 import ./route_book
@@ -85,12 +85,8 @@ pub fn draw_up(state: State) -> Board {
     }
   }
 
-  depends_on_purchase = offers.depend_on_purchases(nodes, orders)
-  for edit job in jobs {
-    if depends_on_purchase[positions[job.makes]] {
-      job.claimable_mg = min(job.claimable_mg, job.least_scale_mg)
-    }
-  }
+  risks = offers.risks(with_trials, orders, wanted, is_held)
+  limit_offers(state, Needs { names, positions, nodes, wanted, targets }, risks, edit jobs)
 
   left = margins.balance(nodes, growth.orders).left
   progress = goals.map(((product, goal)) => {
@@ -107,6 +103,52 @@ pub fn draw_up(state: State) -> Board {
   })
 
   Board { goals: progress, jobs, to_buy }
+}
+
+// What the board is worked out from.
+data Needs {
+  names: [Text],
+  positions: read Map<Text, Size>,
+  nodes: [Node],
+  wanted: [Int],
+  targets: [Target],
+}
+
+// Stops each job's offer at its least scale, unless its margin is known to cost no goal anything.
+fn limit_offers(state: State, needs: Needs, risks: [Risk], edit jobs: List<Job>) {
+  proved require outcome.is_in_order(needs.nodes)
+  proved require every node in needs.nodes { outcome.calls_for_no_trial(node) }
+
+  var tries_left = offers.max_tries(needs.nodes, needs.targets.size)
+  for edit job in jobs {
+    at = needs.positions[job.makes]
+    if job.claimable_mg <= job.least_scale_mg or risks[at] is :safe { continue }
+    if risks[at] is :in_doubt and tries_left > 0 {
+      tries_left -= 1
+      with_least = on_course_after(state, needs, at, job.least_scale_mg)
+      with_margin = on_course_after(state, needs, at, job.claimable_mg)
+      if needs.targets.all(goal => with_margin[goal.node] >= with_least[goal.node]) { continue }
+    }
+
+    job.claimable_mg = job.least_scale_mg
+  }
+}
+
+// How much of each material would be on course, once the job at `at` was claimed at this scale.
+// That has to be at least its least, so that the step is left with no job to need a trial.
+fn on_course_after(state: State, needs: Needs, at: Size, scale: Mg) -> List<Int> {
+  proved require outcome.is_in_order(needs.nodes)
+  proved require every node in needs.nodes { outcome.calls_for_no_trial(node) }
+
+  recipe = needs.nodes[at].recipe else panic("a job has a recipe")
+  var nodes = copy needs.nodes
+  nodes[at].supply += steps.product_at(scale, recipe.estimate)
+  for feed in recipe.feeds {
+    nodes[feed.node].supply -= steps.input_at(scale, feed.parts, recipe.total_parts)
+  }
+
+  orders = planner.order_for_goals(nodes, needs.wanted)
+  planner.on_course(with_limits(state, needs.names, nodes, orders), needs.targets).amounts
 }
 
 // The nodes, with the limits on what's on course: the least scale of each job, and the stock

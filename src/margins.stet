@@ -309,7 +309,7 @@ fn buy_enough(nodes: [Node], edit orders: List<Order>, aims: [Int]) {
 
 // How much of each material one more job could take, and still leave these orders their inputs, and
 // enough for their trials and for what's wanted.
-fn room_left(nodes: [Node], others: [Order], wanted: [Int]) -> List<Int> {
+pub fn room_left(nodes: [Node], others: [Order], wanted: [Int]) -> List<Int> {
   require wanted.size == nodes.size
   claim result.size == nodes.size
   claim every at in 0..nodes.size {

@@ -482,7 +482,7 @@ fn costs_a_goal(ann: TestClient, job: Job, scale: Int) -> Bool {
   any at, mg in at_least { at_scale[at] < mg }
 }
 
-// No offer costs a goal anything, and each is exactly as much of its job as the rules allow.
+// No offer costs a goal anything, and each is as much of its job as that and the rules allow.
 fn Lab.check_offers(self, ann: TestClient, board: Board) {
   for job in board.jobs {
     (makes, offered) = (stuff_named(job.makes), job.claimable_mg)
@@ -490,7 +490,10 @@ fn Lab.check_offers(self, ann: TestClient, board: Board) {
 
     limit = if @depends_on_purchase(board, makes) { job.least_scale_mg } else { job.scale_mg }
     expect offered <= limit and (offered == 0 or @allows(makes, offered))
-    expect offered == limit or not @allows(makes, offered + 1)
+
+    var most: Int = offered
+    while most < limit and @allows(makes, most + 1) { most += 1 }
+    expect offered == most or (offered == job.least_scale_mg and costs_a_goal(ann, job, most))
   }
 }
 

@@ -1,13 +1,33 @@
 // Finds the jobs whose margins could take what a goal needs. A job grows on the supposition that
 // all of the purchases and earlier jobs will come in, but a claim takes the stock that's there now.
+import ./margins
 import ./planner { Node, Order }
 
-// Whether each material is to be bought, or is made by a job that depends on a purchase.
-pub fn depend_on_purchases(nodes: [Node], orders: [Order]) -> List<Bool> {
-  var is_bought = List.filled(nodes.size, false)
-  for order in orders { is_bought[order.node] = order.scale is none }
+// Only a try can show whether the margin of a job that's `in_doubt` would cost a goal anything.
+pub type Risk = safe | in_doubt | depends_on_purchase
 
-  with_later_jobs(nodes, orders, is_bought)
+// The risk of each node's job. The nodes have the stock that their trials call for.
+pub fn risks(nodes: [Node], least: [Order], wanted: [Int], is_held: [Bool]) -> List<Risk> {
+  var is_bought = List.filled(nodes.size, false)
+  for order in least { is_bought[order.node] = order.scale is none }
+
+  // A job may not get done if it's held, or there's too little of an input for all that's asked of
+  // it. More of such an input may also let a job start, and so take a newer goal's stock.
+  var is_unsure = margins.room_left(nodes, least, wanted).map(mg => mg < 0)
+  for order in least {
+    if is_held[order.node] and nodes[order.node].recipe is some(recipe) {
+      is_unsure[order.node] = true
+      for feed in recipe.feeds {
+        if nodes[feed.node].recipe is not none { is_unsure[feed.node] = true }
+      }
+    }
+  }
+
+  depends = with_later_jobs(nodes, least, is_bought)
+  is_in_doubt = with_later_jobs(nodes, least, is_unsure)
+  List.filled_by(nodes.size, at => {
+    if depends[at] { :depends_on_purchase } else if is_in_doubt[at] { :in_doubt } else { :safe }
+  })
 }
 
 // Also marks the product of each job that has a marked input. The orders are last step first.
@@ -18,4 +38,11 @@ fn with_later_jobs(nodes: [Node], orders: [Order], take marks: List<Bool>) -> Li
   }
 
   marks
+}
+
+// A try works out what's on course twice, and that walks the routes many times for each goal. This
+// many take about as long as the largest board does.
+pub fn max_tries(nodes: [Node], goal_count: Size) -> Int {
+  route_size = nodes.sum(node => 1 + (node.recipe?.feeds.size else 0))
+  2_000_000 / max(route_size * (goal_count + 1), 1)
 }

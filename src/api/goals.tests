@@ -576,3 +576,19 @@ test "a job offers only its least if more would free a held step to take a newer
     expect offer_for(lee, "base") == (offered, 115, 172)
   })
 }
+
+test "in a large lab only the first jobs in doubt are tried, and the rest offer their least" {
+  with_server(() => {
+    lee = base_lab()
+    dyes = List.filled_by(100, at => "dye{at}")
+    _ = enter_steps(lee, dyes.map(dye => step_json(dye, [("base", 1), ("salt", 1_000)], 100)))
+
+    // Each dye takes 1 mg of base at either scale, and the job that would make more is held.
+    _ = add_stock(lee, "base", 1)
+    _ = add_stock(lee, "salt", 100_000)
+    set_share(lee, "ore", 0)
+    for dye in dyes { set_margin(lee, dye, 100, 100) }
+    offers = board_for(lee).jobs[1..].map(job => Int(job.claimable_mg))
+    expect offers == List.filled(65, 200) + List.filled(35, 100)
+  })
+}
