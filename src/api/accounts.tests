@@ -1,5 +1,5 @@
 import tasks
-import server/scenarios { TestClient, anonymous, as_user }
+import server/scenarios { TestClient, anonymous, as_user, checkpoint, start }
 import /src/scenes {
   chemist, claim_run, credentials, enter_dye_route, id_of, leader, logged_in, refusal, report_run,
   restart_with_leader, set_password, stocked_lab, with_server,
@@ -53,6 +53,34 @@ test "a new leader dismisses an earlier one for good, and not the other way roun
     people = kim.get("/people")
     expect people.int_at("people.size") == 2
     for at in 0..2 { expect people.json_at("people.{at}.is_leader") == "true" }
+  })
+}
+
+// Starts the server again with this name in the settings, and a password that nobody has.
+fn start_warns(name: Str) -> Bool {
+  since = checkpoint()
+  start(["LEADER_NAME={name}", "LEADER_PASSWORD=another long password"])
+  since.was_logged("WARNING: no working admin has the admin's name")
+}
+
+test "a start warns only if the name isn't a working leader's, and changes no password or rank" {
+  with_server(() => {
+    _ = chemist("ann")
+    for name in ["lee", "LEE", " lee "] { expect not start_warns(name) }
+    expect anonymous().post("/login", `{"name":"lee","password":"another long password"}`).status()
+      == 401
+
+    since = checkpoint()
+    restart_with_leader("kim")
+    expect not since.was_logged("no working admin")
+    expect not start_warns("kim") and not start_warns("lee")
+    (lee, kim) = (leader(), logged_in("kim"))
+    expect lee.delete("/people/{id_of(kim, "kim")}").status() == 403
+    expect kim.delete("/people/{id_of(kim, "lee")}").status() == 204
+
+    expect start_warns("lee") and start_warns("ann")
+    expect logged_in("ann").post("/people", credentials("bo")).status() == 403
+    expect kim.get("/people").int_at("people.size") == 3
   })
 }
 
