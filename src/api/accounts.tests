@@ -145,8 +145,14 @@ fn status_for(people: [Person], actor: Size, target: Size) -> Int {
 fn play(edit people: List<Person>, event: Event) {
   match event {
     :start_with(who) => {
+      since = checkpoint()
       restart_with_leader(who.name)
       if people.all(person => person.who != who) { people.push(arrival(who, true)) }
+
+      // A start warns just when its name gives the lab no working leader.
+      leads =
+        people.any(person => person.who == who and person.is_leader and not person.is_dismissed)
+      expect since.was_logged("WARNING") == not leads
     }
     :add(by, who) => {
       actor = people.first_where(person => person.who == by) else return
