@@ -8,10 +8,11 @@ through uncertain yields, and orders more of the earlier steps when one comes up
     stet build
     LEADER_NAME=lee LEADER_PASSWORD='a long password' tmp/main
 
-Those two settings add a leader, if the name is new, who may dismiss any earlier one. It listens on
-`HOST` and `PORT` (127.0.0.1:8080), and keeps its data in `DATA` (data/). It opens an earlier
-build's data, but that build may not be able to open it afterward, so back it up first. In another
-shell:
+Those two settings add a leader, if the name is new, who may dismiss any earlier one. A name that's
+known changes nobody's password or rank, and logs a warning if it's a chemist's or a dismissed
+person's. The server listens on `HOST` and `PORT` (127.0.0.1:8080), and keeps its data in `DATA`
+(data/). It opens an earlier build's data, but that build may not be able to open it afterward, so back
+it up first. In another shell:
 
     token=$(curl -s 127.0.0.1:8080/login --json '{"name":"lee","password":"a long password"}' |
       sed 's/.*"token":"\([^"]*\)".*/\1/')
@@ -208,5 +209,5 @@ Only tested:
 - That an earlier version's data opens, its steps get the right largest scale, its goals have no
   margin, and its open runs can be corrected once they're reported (src/upgrade.tests).
 - That each of the rules above refuses a bad change, which a proof of it can't show.
-- Signing in, who may send each request, who may dismiss whom or set their password, and races,
-  crashes and retries.
+- Signing in, who may send each request, who may dismiss whom or set their password, when a start warns
+  about the leader's name, and races, crashes and retries.

@@ -35,13 +35,14 @@ pub fn main() {
   system.private_file_modes()  // so that this machine's other users can't read what it saves
   host = settings.host("HOST") else "127.0.0.1"
   port = settings.port("PORT") else 8080
+  leader_name = settings.text("LEADER_NAME") else ""
   http_config = http.Config { max_body: 65_536, staff_role: leader_role, logged_params: ["id"] }
 
   // Check the settings first, since opening the data may upgrade it, and that can't be undone.
   http_config.validate(host)
   with saved_state.Store = database.open() {
     upgrade.finish()
-    role = accounts.next_leader_role()
+    role = accounts.role_for_leader(leader_name)
     members.add_admin_from_env("LEADER_NAME", "LEADER_PASSWORD", database, role)
     cores.each(config.core_count(port), _ => {
       http.serve(

@@ -7,9 +7,12 @@ import server/members { Member }
 import server/verbs { Verbs }
 import /src/state { database, leader_role }
 
-// The role for a leader whom the settings add now. It's above everyone else's, since a leader may
-// dismiss, or set a password for, just those with a lower one.
-pub fn next_leader_role() -> Int {
+// The role that the leader whom the settings name should have. A new one's is above everyone
+// else's, since a leader may dismiss, or set a password for, just those with a lower one. Someone
+// who's here already isn't changed, but the start warns if they lack this role or are dismissed.
+pub fn role_for_leader(name: Str) -> Int {
+  if database.members().by_name(name) is some(member) { return max(member.role, leader_role) }
+
   highest = database.members().list().items.map(member => member.role).max() else return leader_role
   highest + 1
 }
