@@ -45,7 +45,7 @@
 - A leader who sets someone's password can sign in as them, until that person changes it.
 - A login's `role` is 0 for a chemist and 1 or more for a leader. Each new leader's is the highest.
 - Setting a password gets its 403 or 404 even if the password is a bad one.
-- Names are matched exactly, including case. One that couldn't be sent in a path is refused.
+- Materials' names are matched exactly, including case. One that couldn't be sent in a path is refused.
 - A material isn't scarce until a leader gives it a trial share. A share of 0 forbids trials, and
   lowering one doesn't take back a claim. Each untried step has its own share.
 - A trial share is for all of a step's attempts together. All that the step has reserved or used

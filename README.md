@@ -105,8 +105,16 @@ it up first. In another shell:
 Lists of materials, ledger lines and runs come in pages: pass a reply's `next` as `?from=`. A refusal
 has an `error` code and a `message`. Send an `idempotency-key` header to make a retry safe.
 
-A lab may have 1,000 steps of 20 inputs each, 100 goals and 10,000 open runs. A mass is a whole number
-of milligrams, up to 1,000 tonnes, and a percentage has two decimal places.
+## Limits
+
+- A lab may have 1,000 steps of 20 inputs each, 100 goals and 10,000 open runs. A mass is a whole number
+  of milligrams, up to 1,000 tonnes, and a percentage has two decimal places.
+- What's made from a scarce material isn't scarce itself, so a leader should give an intermediate its
+  own share.
+- A mistyped scale that has been reported, or a success under a mistyped expected yield, is cured by
+  removing the step and entering it again. That leaves the stock as it is, for a leader to adjust.
+- People's names ignore case, unlike those of materials.
+- Stop the server before restoring its data.
 
 ## What's proved, and what isn't
 

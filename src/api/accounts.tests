@@ -16,6 +16,14 @@ test "only a leader adds people" {
   })
 }
 
+test "people's names ignore case" {
+  with_server(() => {
+    (lee, _) = (leader(), chemist("ann"))
+    expect lee.post("/people", credentials("Ann")).status() == 409
+    expect anonymous().post("/login", `{"name":"LEE","password":"lee password"}`).status() == 200
+  })
+}
+
 test "a dismissed chemist is shut out" {
   with_server(() => {
     lee = leader()
