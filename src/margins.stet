@@ -229,6 +229,8 @@ fn fit(
   for done, feed in recipe.feeds {
     invariant least <= scale <= full and lacks.is_empty() == (scale == full)
     invariant every its in recipe.feeds[..done] { fits(recipe, its, least, scale, room, is_bought) }
+
+    // If the scale has been cut, one more milligram would be too much for some input.
     invariant scale == full
       or any its in recipe.feeds { not fits(recipe, its, least, scale + 1, room, is_bought) }
 
