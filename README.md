@@ -70,10 +70,11 @@ it up first. In another shell:
   limits a job. The purchase's `mg` grows to cover the jobs, and any goal for it with its margin.
 - A job **depends on a purchase** if one of its inputs is to be bought, or is made by a job that depends
   on a purchase. Its `claimable_mg` stops at its least scale, though a larger claim is still accepted.
-- So does any other job's, if claiming more would leave a goal with less on course. That can happen where
-  a step is held, a trial is short of stock, or a job is the largest run, so near those the board tries
-  both claims. It makes only as many tries as take about a second, which is 65 with 100 goals of one
-  step each, and none in the largest lab. Any later job that's in doubt offers just its least.
+- Any other job's `claimable_mg` stops there too, if claiming more would leave a goal with less on
+  course. That can happen near a step that's held, a trial that's short of stock, or a job that's the
+  largest run, so there the board tries both claims. It tries only as many jobs as take about a second,
+  which is dozens for 100 goals of one step each, and none in the largest lab. Any further job that's in
+  doubt offers just its least.
 - `planned_margin_mg` is how much of a goal's margin would be left once the open runs, jobs and
   purchases were done.
 
