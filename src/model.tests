@@ -1,11 +1,11 @@
 // Runs random days in the lab on the server and on a plain model, which is written from the spec's
 // words and calls none of the server's code.
-import json
 import server/scenarios { Reply, TestClient, kill, start }
 import ./board { Board, Job }
 import ./scenes {
-  add_stock, chemist, claim_run, correct_run, enter_steps, holding, leader, refusal, release_run,
-  report_run, run_step, set_goal, set_margin, set_share, step_json, with_server,
+  add_stock, board_for, chemist, claim_run, correct_run, enter_steps, holding, leader,
+  on_course_after, refusal, release_run, report_run, run_step, set_goal, set_margin, set_share,
+  step_json, with_server,
 }
 
 // A step's inputs come before its product here, so no route is circular.
@@ -267,8 +267,6 @@ fn Lab.check_stock(self, ann: TestClient) {
   }
 }
 
-fn board_for(client: TestClient) -> Board { json.decode<Board>(client.get("/board").body) }
-
 fn stuff_named(name: Str) -> Stuff { Stuff.from_name(name) else panic("no such material") }
 
 // In hundredths of a percent.
@@ -464,14 +462,6 @@ fn Lab.depends_on_purchase(self, board: Board, makes: Stuff) -> Bool {
     board.to_buy.any(purchase => purchase.material == input.name)
       or (board.jobs.any(job => job.makes == input.name) and @depends_on_purchase(board, input))
   })
-}
-
-// What would be on course after this claim, which is then released.
-fn on_course_after(ann: TestClient, makes: Str, scale: Int) -> List<Int> {
-  run = claim_run(ann, makes, scale)
-  amounts = board_for(ann).goals.map(goal => goal.on_course_mg)
-  expect run.status() == 201 and release_run(ann, run).status() == 200
-  amounts
 }
 
 // Whether claiming this much leaves some goal with less on course than claiming the least would.

@@ -1,6 +1,8 @@
 // Helpers for the tests that run the real server on a simulated network, disk and clock.
 import json
+import tasks
 import server/scenarios { Reply, TestClient, anonymous, as_user, start }
+import ./board { Board }
 import ./main as server
 
 pub fn with_server(scene: fn()) {
@@ -72,10 +74,11 @@ pub fn stocked_lab() -> TestClient {
   lee
 }
 
-// Enters a step that makes base from ore at 80%, delivers 100 g of ore, and returns the leader.
-pub fn ore_lab() -> TestClient {
+// Enters a step that makes base from ore at this yield, delivers 100 g of ore, and returns the
+// leader.
+pub fn base_lab(percent: Int) -> TestClient {
   lee = leader()
-  enter_base_step(lee, 80)
+  enter_base_step(lee, percent)
   expect add_stock(lee, "ore", 100_000).status() == 201
   lee
 }
@@ -108,8 +111,10 @@ pub fn release_run(client: TestClient, run: Reply) -> Reply {
 }
 
 // Claims a step, and reports it.
-pub fn run_step(client: TestClient, makes: Str, scale: Int, obtained: Int) {
-  expect report_run(client, claim_run(client, makes, scale), obtained).status() == 200
+pub fn run_step(client: TestClient, makes: Str, scale: Int, obtained: Int) -> ignorable Reply {
+  run = report_run(client, claim_run(client, makes, scale), obtained)
+  expect run.status() == 200
+  run
 }
 
 pub fn set_share(client: TestClient, material: Str, percent: Int) {
@@ -128,4 +133,23 @@ pub fn send_margin(client: TestClient, product: Str, mg: Int, percent: Str) -> R
 
 pub fn set_margin(client: TestClient, product: Str, mg: Int, percent: Int) {
   expect send_margin(client, product, mg, "{percent}").status() == 204
+}
+
+pub fn board_for(client: TestClient) -> Board { json.decode<Board>(client.get("/board").body) }
+
+pub fn on_course_for(client: TestClient) -> List<Int> {
+  board_for(client).goals.map(goal => goal.on_course_mg)
+}
+
+// What would be on course after this claim, which is then released.
+pub fn on_course_after(client: TestClient, makes: Str, scale: Int) -> List<Int> {
+  run = claim_run(client, makes, scale)
+  amounts = on_course_for(client)
+  expect run.status() == 201 and release_run(client, run).status() == 200
+  amounts
+}
+
+// Sends two requests at once, in each order that they could overlap, and returns their statuses.
+pub fn race(first: concurrent fn() -> Reply, second: concurrent fn() -> Reply) -> (Int, Int) {
+  simulate(only: [], () => tasks.all(() => first().status(), () => second().status()))
 }

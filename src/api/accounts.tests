@@ -1,8 +1,7 @@
-import tasks
 import server/scenarios { TestClient, anonymous, as_user, checkpoint, start }
 import /src/scenes {
-  chemist, claim_run, credentials, enter_dye_route, id_of, leader, logged_in, refusal, report_run,
-  restart_with_leader, set_password, stocked_lab, with_server,
+  chemist, claim_run, credentials, enter_dye_route, id_of, leader, logged_in, race, refusal,
+  report_run, restart_with_leader, set_password, stocked_lab, with_server,
 }
 
 with scenarios
@@ -225,15 +224,8 @@ test "when a dismissal races with a new password, the person ends up shut out" {
   with_server(() => {
     (lee, _) = (leader(), chemist("ann"))
     id = id_of(lee, "ann")
-    statuses = simulate(only: [], () => tasks.map_index(2, i => {
-      if i == 0 {
-        lee.delete("/people/{id}").status()
-      } else {
-        set_password(lee, id, "ann password").status()
-      }
-    }))
-
-    expect statuses == [204, 204]
+    statuses = race(() => lee.delete("/people/{id}"), () => set_password(lee, id, "ann password"))
+    expect statuses == (204, 204)
     expect refusal(anonymous().post("/login", credentials("ann"))) == "403 shut_out"
   })
 }

@@ -1,23 +1,17 @@
 import server/scenarios { TestClient, start }
 import /src/amounts { Mg }
 import /src/scenes {
-  add_stock, chemist, claim_run, enter_steps, leader, release_run, report_run, run_step,
-  send_margin, set_goal, set_margin, set_share, step_json, stocked_lab, enter_base_step,
-  with_server,
+  add_stock, base_lab, board_for, chemist, claim_run, enter_steps, leader, on_course_after,
+  on_course_for, release_run, report_run, run_step, send_margin, set_goal, set_margin, set_share,
+  step_json, stocked_lab, with_server,
 }
 
 with scenarios
-
-fn board_for(client: TestClient) -> Board { json.decode<Board>(client.get("/board").body) }
 
 // Each job's product, status, claimable scale and whole scale.
 fn jobs_for(client: TestClient) -> List<Text> {
   board_for(client).jobs
     .map(job => "{job.makes} {job.status.name} {job.claimable_mg}/{job.scale_mg}")
-}
-
-fn on_course_for(client: TestClient) -> List<Int> {
-  board_for(client).goals.map(goal => goal.on_course_mg)
 }
 
 fn covered_for(client: TestClient) -> List<Mg> { board_for(client).jobs.map(job => job.covered_mg) }
@@ -468,14 +462,6 @@ test "a held job stays at its least scale, and asks nothing more of those that f
   })
 }
 
-// Base is made from ore at 70%, and there's 100 g of ore.
-fn base_lab() -> TestClient {
-  lee = leader()
-  enter_base_step(lee, 70)
-  expect add_stock(lee, "ore", 100_000).status() == 201
-  lee
-}
-
 // A job's claimable, least and own scales.
 fn offer_for(client: TestClient, makes: Str) -> (Int, Int, Int) {
   board = board_for(client)
@@ -483,17 +469,9 @@ fn offer_for(client: TestClient, makes: Str) -> (Int, Int, Int) {
   (job.claimable_mg, job.least_scale_mg, job.scale_mg)
 }
 
-// What would be on course after this claim, which is then released.
-fn on_course_after(client: TestClient, makes: Str, scale: Int) -> List<Int> {
-  run = claim_run(client, makes, scale)
-  amounts = on_course_for(client)
-  expect run.status() == 201 and release_run(client, run).status() == 200
-  amounts
-}
-
 test "a job whose input is to be bought offers only its least, though more can be claimed" {
   with_server(() => {
-    (lee, ann) = (base_lab(), chemist("ann"))
+    (lee, ann) = (base_lab(70), chemist("ann"))
     _ = enter_steps(lee, [step_json("dye", [("ore", 1)], 50)])
     set_goal(lee, "base", 35_000)
     set_margin(lee, "dye", 25_001, 100)
@@ -518,7 +496,7 @@ fn want_ink_and_dye(lee: TestClient) {
 
 test "a job offers only its least if an earlier one waits for a purchase, and not for any other" {
   with_server(() => {
-    lee = base_lab()
+    lee = base_lab(70)
     _ = add_stock(lee, "ore", -100_000)
     want_ink_and_dye(lee)
     expect offer_for(lee, "dye") == (4_007, 4_007, 8_014)
@@ -535,7 +513,7 @@ test "a job offers only its least if an earlier one waits for a purchase, and no
 test "a job offers only its least if the base that it takes would be left to a stranded trial" {
   is_acid_older = each(true, false)
   with_server(() => {
-    lee = base_lab()
+    lee = base_lab(70)
     _ = enter_steps(lee, [step_json("acid", [("ore", 1)], 100)])
     set_share(lee, "ore", 10)
     run_step(lee, "base", 1_000, 0)
@@ -559,7 +537,7 @@ test "a job offers only its least if the base that it takes would be left to a s
 test "a job offers only its least if more would free a held step to take a newer goal's stock" {
   (salt, ink_left, offered) = each((100, 60, 115), (140, 100, 172))
   with_server(() => {
-    lee = base_lab()
+    lee = base_lab(70)
     _ = enter_steps(lee, [
       step_json("dye", [("base", 1), ("salt", 1)], 100),
       step_json("ink", [("salt", 1)], 100),
@@ -579,7 +557,7 @@ test "a job offers only its least if more would free a held step to take a newer
 
 test "in a large lab only the first jobs in doubt are tried, and the rest offer their least" {
   with_server(() => {
-    lee = base_lab()
+    lee = base_lab(70)
     dyes = List.filled_by(100, at => "dye{at}")
     _ = enter_steps(lee, dyes.map(dye => step_json(dye, [("base", 1), ("salt", 1_000)], 100)))
 

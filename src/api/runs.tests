@@ -1,8 +1,8 @@
 import tasks
-import server/scenarios { Reply, TestClient, kill, start }
+import server/scenarios { TestClient, kill, start }
 import /src/scenes {
-  add_stock, set_share, run_step, release_run, report_run, chemist, claim_run, holding, refusal,
-  stocked_lab, with_server, ore_lab, enter_base_step, correct_run, leader, set_goal, id_of,
+  add_stock, base_lab, chemist, claim_run, correct_run, enter_base_step, holding, id_of, race,
+  refusal, release_run, report_run, run_step, set_goal, set_share, stocked_lab, with_server,
 }
 
 with scenarios
@@ -83,12 +83,9 @@ test "when a report races with a release, the stock follows the one that wins" {
   with_server(() => {
     (lee, ann) = (stocked_lab(), chemist("ann"))
     run = claim_run(ann, "base", 1_000)
-    statuses = simulate(only: [], () => tasks.map_index(2, i => {
-      if i == 0 { report_run(ann, run, 400).status() } else { release_run(lee, run).status() }
-    }))
-
-    expect statuses.sorted() == [200, 409]
-    (ore, base) = if statuses[0] == 200 { (9_000, 400) } else { (10_000, 0) }
+    statuses = race(() => report_run(ann, run, 400), () => release_run(lee, run))
+    expect statuses is (200, 409) | (409, 200)
+    (ore, base) = if statuses.0 == 200 { (9_000, 400) } else { (10_000, 0) }
     expect holding(lee, "ore") == (ore, 0) and holding(lee, "base") == (base, 0)
   })
 }
@@ -150,7 +147,7 @@ fn base_step(client: TestClient, field: Str) -> Text {
 
 test "a run that gives under a quarter of the expected yield counts, but not as a success" {
   with_server(() => {
-    lee = ore_lab()
+    lee = base_lab(80)
     set_share(lee, "ore", 10)
     run_step(lee, "base", 10_000, 1_999)
     expect holding(lee, "base") == (1_999, 0)
@@ -165,7 +162,7 @@ test "a run that gives under a quarter of the expected yield counts, but not as 
 
 test "a run that gives just a quarter of the expected yield is a success for good" {
   with_server(() => {
-    lee = ore_lab()
+    lee = base_lab(80)
     set_share(lee, "ore", 10)
     run_step(lee, "base", 10_000, 2_000)
     expect base_step(lee, "has_succeeded") == "true"
@@ -179,7 +176,7 @@ test "a run that gives just a quarter of the expected yield is a success for goo
 test "a run is judged by the leader's figure when it's reported, and not when it's claimed" {
   (percent, has_succeeded) = each((40, "true"), (41, "false"))
   with_server(() => {
-    lee = ore_lab()
+    lee = base_lab(80)
     run = claim_run(lee, "base", 10_000)
     enter_base_step(lee, percent)
     _ = report_run(lee, run, 1_000)
@@ -189,7 +186,7 @@ test "a run is judged by the leader's figure when it's reported, and not when it
 
 test "a run counts in the estimate by its scale, against the largest so far" {
   with_server(() => {
-    lee = ore_lab()
+    lee = base_lab(80)
     for (scale, obtained, estimate) in [
       (10_000, 8_000, "80.00"),
       (1, 0, "80.00"),
@@ -213,22 +210,13 @@ test "chemists who claim at once have one trial share between them" {
   })
 }
 
-// Base is made from ore at 70%, there's 100 g of ore, and 14 g of base is wanted. The scene gets
-// the leader and a chemist.
+// The base lab at 70%, in which 14 g of base is wanted. The scene gets the leader and a chemist.
 fn with_base_goal(scene: fn(TestClient, TestClient)) {
   with_server(() => {
-    lee = leader()
-    enter_base_step(lee, 70)
-    expect add_stock(lee, "ore", 100_000).status() == 201
+    lee = base_lab(70)
     set_goal(lee, "base", 14_000)
     scene(lee, chemist("ann"))
   })
-}
-
-fn run_base(client: TestClient, scale: Int, obtained: Int) -> Reply {
-  run = report_run(client, claim_run(client, "base", scale), obtained)
-  expect run.status() == 200
-  run
 }
 
 // The step's estimate, its count of runs, and whether it has succeeded.
@@ -249,7 +237,7 @@ fn snapshot(client: TestClient) -> List<Text> {
 
 test "a correction mends the stock, the estimate and the job, and can be sent again" {
   with_base_goal((lee, ann) => {
-    run = run_base(ann, 10_000, 7)
+    run = run_step(ann, "base", 10_000, 7)
     expect base_record(ann) == "35.04 1 false" and base_job(ann, "scale_mg") == 39_935
 
     reply = correct_run(ann, run, 7_000)
@@ -280,9 +268,9 @@ test "a correction mends the stock, the estimate and the job, and can be sent ag
 
 test "a corrected run keeps its weight" {
   with_base_goal((_, ann) => {
-    first = run_base(ann, 1_000, 100)
-    _ = run_base(ann, 10_000, 7_000)
-    third = run_base(ann, 1_000, 100)
+    first = run_step(ann, "base", 1_000, 100)
+    run_step(ann, "base", 10_000, 7_000)
+    third = run_step(ann, "base", 1_000, 100)
     expect base_record(ann) == "48.71 3 true"
     expect correct_run(ann, first, 700).status() == 200 and base_record(ann) == "68.07 3 true"
     expect correct_run(ann, third, 700).status() == 200 and base_record(ann) == "70.00 3 true"
@@ -293,7 +281,7 @@ test "a corrected run keeps its weight" {
 test "a step whose success is corrected away is back on its trial share" {
   with_base_goal((lee, ann) => {
     set_share(lee, "ore", 10)
-    run = run_base(ann, 5_000, 3_500)
+    run = run_step(ann, "base", 5_000, 3_500)
     expect base_job(ann, "claimable_mg") == 15_000
 
     expect correct_run(ann, run, 350).status() == 200 and base_record(ann) == "38.50 1 false"
@@ -304,7 +292,7 @@ test "a step whose success is corrected away is back on its trial share" {
 
 test "a correction is judged by the expected yield that stood at the first report" {
   with_base_goal((lee, ann) => {
-    run = run_base(ann, 10_000, 7)
+    run = run_step(ann, "base", 10_000, 7)
     enter_base_step(lee, 20)
     expect correct_run(ann, run, 1_749).status() == 200 and base_record(ann) == "18.75 1 false"
     expect correct_run(ann, run, 1_750).status() == 200 and base_record(ann) == "18.75 1 true"
@@ -313,7 +301,7 @@ test "a correction is judged by the expected yield that stood at the first repor
 
 test "once a run's step is removed, a correction changes only the run and the stock" {
   with_base_goal((lee, ann) => {
-    run = run_base(ann, 10_000, 7)
+    run = run_step(ann, "base", 10_000, 7)
     expect lee.delete("/steps/base").status() == 204
     expect correct_run(ann, run, 4_000).status() == 200 and holding(ann, "base") == (4_000, 0)
 
@@ -325,7 +313,7 @@ test "once a run's step is removed, a correction changes only the run and the st
 
 test "a refused correction changes nothing" {
   with_base_goal((_, ann) => {
-    (bo, run) = (chemist("bo"), run_base(ann, 10_000, 7))
+    (bo, run) = (chemist("bo"), run_step(ann, "base", 10_000, 7))
     open = claim_run(ann, "base", 1_000)
     released = release_run(ann, claim_run(ann, "base", 1_000))
     before = snapshot(ann)
@@ -348,7 +336,7 @@ test "a correction can't take back product that's reserved, used or taken out" {
   way = each("reserved", "used", "taken out")
   with_server(() => {
     (lee, ann) = (stocked_lab(), chemist("ann"))
-    run = run_base(ann, 2_000, 1_000)
+    run = run_step(ann, "base", 2_000, 1_000)
     match way {
       "reserved" => expect claim_run(ann, "dye", 1_000).status() == 201
       "used" => run_step(ann, "dye", 1_000, 800)
@@ -367,7 +355,7 @@ test "a correction can't take back product that's reserved, used or taken out" {
 
 test "a correction leaves adjustments as they are, and can't overfill the stock" {
   with_base_goal((lee, ann) => {
-    run = run_base(ann, 10_000, 7)
+    run = run_step(ann, "base", 10_000, 7)
     _ = add_stock(lee, "base", 6_993)
     expect correct_run(ann, run, 7_000).status() == 200 and holding(ann, "base") == (13_993, 0)
 
@@ -381,7 +369,7 @@ test "a correction leaves adjustments as they are, and can't overfill the stock"
 test "a step's only success can't be corrected away while it has a claim over its trial share" {
   with_base_goal((lee, ann) => {
     set_share(lee, "ore", 10)
-    run = run_base(ann, 1_000, 700)
+    run = run_step(ann, "base", 1_000, 700)
     large = claim_run(ann, "base", 99_000)
     before = snapshot(ann)
     for (client, mg) in [(ann, 0), (ann, 174), (lee, 0), (lee, 174)] {
@@ -406,7 +394,7 @@ test "a claim within today's trial share stands when the success is corrected aw
   scale = each(9_000, 9_001)
   with_base_goal((lee, ann) => {
     set_share(lee, "ore", 10)
-    run = run_base(ann, 1_000, 700)
+    run = run_step(ann, "base", 1_000, 700)
     open = claim_run(ann, "base", scale)
     if scale == 9_001 {
       expect refusal(correct_run(ann, run, 0)) == "409 over_trial_share"
@@ -422,7 +410,7 @@ test "a claim within today's trial share stands when the success is corrected aw
 test "a step over its trial share can lose any success but its last, until its runs have ended" {
   with_base_goal((lee, ann) => {
     set_share(lee, "ore", 10)
-    (first, second) = (run_base(ann, 1_000, 700), run_base(ann, 1_000, 700))
+    (first, second) = (run_step(ann, "base", 1_000, 700), run_step(ann, "base", 1_000, 700))
     large = claim_run(ann, "base", 98_000)
     expect correct_run(ann, first, 0).status() == 200
     expect refusal(correct_run(ann, second, 0)) == "409 over_trial_share"
@@ -438,7 +426,7 @@ test "a correction's other refusals come before the trial share, which names the
   with_server(() => {
     (lee, ann, bo) = (stocked_lab(), chemist("ann"), chemist("bo"))
     _ = add_stock(lee, "base", 9_000)
-    run = report_run(ann, claim_run(ann, "dye", 100), 80)
+    run = run_step(ann, "dye", 100, 80)
     _ = claim_run(ann, "dye", 1_000)
     for input in ["base", "salt"] { set_share(lee, input, 10) }
     _ = add_stock(lee, "dye", -70)
@@ -455,16 +443,9 @@ test "a correction's other refusals come before the trial share, which names the
 test "when a large claim races with correcting away the success that allows it, only one wins" {
   with_base_goal((lee, ann) => {
     set_share(lee, "ore", 10)
-    run = run_base(ann, 1_000, 700)
-    statuses = simulate(only: [], () => tasks.map_index(2, i => {
-      if i == 0 {
-        correct_run(ann, run, 0).status()
-      } else {
-        claim_run(lee, "base", 99_000).status()
-      }
-    }))
-
-    outcome = (statuses[0], statuses[1], holding(ann, "ore").1)
+    run = run_step(ann, "base", 1_000, 700)
+    statuses = race(() => correct_run(ann, run, 0), () => claim_run(lee, "base", 99_000))
+    outcome = (statuses.0, statuses.1, holding(ann, "ore").1)
     expect outcome == (200, 409, 0) or outcome == (409, 201, 99_000)
   })
 }
@@ -472,8 +453,8 @@ test "when a large claim races with correcting away the success that allows it, 
 test "a step keeps the success of another run, whichever way one is corrected" {
   with_base_goal((lee, ann) => {
     set_share(lee, "ore", 10)
-    run = run_base(ann, 5_000, 3_500)
-    _ = run_base(ann, 15_000, 10_500)
+    run = run_step(ann, "base", 5_000, 3_500)
+    run_step(ann, "base", 15_000, 10_500)
     for mg in [350, 3_500, 0] {
       expect correct_run(ann, run, mg).status() == 200 and base_step(ann, "has_succeeded") == "true"
     }
@@ -482,7 +463,7 @@ test "a step keeps the success of another run, whichever way one is corrected" {
 
 test "when corrections race, the stock and the estimate follow the last" {
   with_base_goal((lee, ann) => {
-    run = run_base(ann, 10_000, 7)
+    run = run_step(ann, "base", 10_000, 7)
     statuses = simulate(only: [], () => tasks.map_index(3, i => {
       correct_run(if i == 0 { lee } else { ann }, run, 5_000 + 1_000 * i).status()
     }))
@@ -496,23 +477,16 @@ test "when corrections race, the stock and the estimate follow the last" {
 test "when a correction races with a claim for its product, only one gets it" {
   with_server(() => {
     (lee, ann) = (stocked_lab(), chemist("ann"))
-    run = run_base(ann, 2_000, 1_000)
-    statuses = simulate(only: [], () => tasks.map_index(2, i => {
-      if i == 0 {
-        correct_run(ann, run, 100).status()
-      } else {
-        claim_run(lee, "dye", 1_000).status()
-      }
-    }))
-
-    outcome = (statuses[0], statuses[1], holding(ann, "base"))
+    run = run_step(ann, "base", 2_000, 1_000)
+    statuses = race(() => correct_run(ann, run, 100), () => claim_run(lee, "dye", 1_000))
+    outcome = (statuses.0, statuses.1, holding(ann, "base"))
     expect outcome == (200, 409, (100, 0)) or outcome == (409, 201, (1_000, 750))
   })
 }
 
 test "whatever fails, an acknowledged correction is kept, and a retry books nothing twice" {
   with_base_goal((_, ann) => {
-    run = run_base(ann, 10_000, 7)
+    run = run_step(ann, "base", 10_000, 7)
     was_acknowledged = simulate(() => correct_run(ann, run, 7_000).end is :status(200))
 
     outcome = "{holding(ann, "base").0} {base_record(ann)}"
