@@ -210,7 +210,7 @@ Only tested:
 - That a margin changes nothing that's needed or on course, and that when every goal is wholly on
   course, claiming the whole of a job leaves them so (src/model.tests).
 - That claiming all of `claimable_mg` leaves each goal as much on course as claiming the least would
-  (src/model.tests, src/board.tests).
+  (src/model.tests, src/offers.tests).
 - That a step whose runs were all mistyped and later corrected is shown just like one whose runs were
   reported right (src/model.tests).
 - That a request passes on the amounts that were sent, and replies with what was saved.

@@ -2,6 +2,7 @@
 import json
 import tasks
 import server/scenarios { Reply, TestClient, anonymous, as_user, start }
+import ./amounts { Mg }
 import ./board { Board }
 import ./main as server
 
@@ -83,6 +84,22 @@ pub fn base_lab(percent: Int) -> TestClient {
   lee
 }
 
+// Base and dye both take gold. There's 9,500 mg of it, and dye's next trial needs 4,510 mg free.
+pub fn lab_short_of_gold() -> TestClient {
+  lee = leader()
+  _ = enter_steps(lee, [
+    step_json("base", [("gold", 1)], 50),
+    step_json("dye", [("base", 1), ("gold", 1)], 80),
+  ])
+
+  _ = add_stock(lee, "gold", 11_000)
+  run_step(lee, "base", 1_000, 500)
+  set_share(lee, "gold", 10)
+  run_step(lee, "dye", 1_000, 0)
+  set_goal(lee, "dye", 2_400)
+  lee
+}
+
 pub fn enter_base_step(lee: TestClient, percent: Int) {
   expect enter_steps(lee, [step_json("base", [("ore", 1)], percent)]).status() == 201
 }
@@ -95,6 +112,11 @@ pub fn claim_run(client: TestClient, makes: Str, scale: Int) -> Reply {
 pub fn holding(client: TestClient, material: Str) -> (Int, Int) {
   reply = client.get("/materials/{material}")
   (reply.int_at("on_hand_mg"), reply.int_at("reserved_mg"))
+}
+
+// A field of the step that makes base, as JSON.
+pub fn base_step(client: TestClient, field: Str) -> Text {
+  client.get("/routes/base").json_at("steps.0.{field}")
 }
 
 // `run` is the reply to its claim.
@@ -140,6 +162,18 @@ pub fn board_for(client: TestClient) -> Board { json.decode<Board>(client.get("/
 pub fn on_course_for(client: TestClient) -> List<Int> {
   board_for(client).goals.map(goal => goal.on_course_mg)
 }
+
+// Each job's product, status, claimable scale and whole scale.
+pub fn jobs_for(client: TestClient) -> List<Text> {
+  board_for(client).jobs
+    .map(job => "{job.makes} {job.status.name} {job.claimable_mg}/{job.scale_mg}")
+}
+
+pub fn covered_for(client: TestClient) -> List<Mg> {
+  board_for(client).jobs.map(job => job.covered_mg)
+}
+
+pub fn to_buy_for(client: TestClient) -> Text { client.get("/board").json_at("to_buy") }
 
 // What would be on course after this claim, which is then released.
 pub fn on_course_after(client: TestClient, makes: Str, scale: Int) -> List<Int> {

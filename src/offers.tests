@@ -3,8 +3,11 @@
 import json
 import random { Rng }
 import server/saved_state { Tx }
-import ./amounts { Share }
-import ./state { Goal, leader_role }
+import ./amounts { Margin, Mg, Share }
+import ./bench
+import ./board { draw_up, Job }
+import ./route_book
+import ./state { Goal, leader_role, State }
 import ./steps { History, Inputs }
 import ./stockroom
 
