@@ -206,13 +206,13 @@ than its scale, the planner gets each material after its inputs, `covered_mg` is
 Only tested:
 
 - The board as it's sent. On random routes, after each action of a random day, a plain model checks
-  every figure, carries out the jobs and purchases, and then just what's on course (src/model.tests).
+  every figure, carries out the jobs and purchases, and then just what's on course (src/model/).
 - That a margin changes nothing that's needed or on course, and that when every goal is wholly on
-  course, claiming the whole of a job leaves them so (src/model.tests).
+  course, claiming the whole of a job leaves them so (src/api/margin_harm.tests).
 - That claiming all of `claimable_mg` leaves each goal as much on course as claiming the least would
-  (src/model.tests, src/offers.tests).
+  (src/model/, src/offers.tests).
 - That a step whose runs were all mistyped and later corrected is shown just like one whose runs were
-  reported right (src/model.tests).
+  reported right (src/api/corrections.tests).
 - That a request passes on the amounts that were sent, and replies with what was saved.
 - That a circular route is refused, the limit on open runs, and that any accepted name works in a path.
 - That an earlier version's data opens, its steps get the right largest scale, its goals have no

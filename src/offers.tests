@@ -1,4 +1,4 @@
-// A margin seldom meets a short or held trial in the days of model.tests, so this draws thousands
+// A margin seldom meets a short or held trial in the days of model/, so this draws thousands
 // of labs that are likelier to have both, and leaves out the server to save time.
 import json
 import random { Rng }

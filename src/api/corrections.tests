@@ -1,9 +1,11 @@
 // Correcting the amount that a run was reported to give.
 import tasks
-import server/scenarios { TestClient, kill, start }
+import server/scenarios { Reply, TestClient, kill, start }
+import /src/model/lab { Amount, Percent, Tenths }
 import /src/scenes {
-  add_stock, base_lab, base_step, chemist, claim_run, correct_run, enter_base_step, holding, id_of,
-  race, refusal, release_run, report_run, run_step, set_goal, set_share, stocked_lab, with_server,
+  add_stock, base_lab, base_step, chemist, claim_run, correct_run, enter_base_step, enter_steps,
+  holding, id_of, leader, race, refusal, release_run, report_run, run_step, set_goal, set_share,
+  step_json, stocked_lab, with_server,
 }
 
 with scenarios
@@ -292,5 +294,42 @@ test "whatever fails, an acknowledged correction is kept, and a retry books noth
 
     expect correct_run(ann, run, 7_000).status() == 200
     expect holding(ann, "base") == (7_000, 0) and base_record(ann) == "70.00 1 true"
+  })
+}
+
+// The leader's figure is revised to `percent` before the run. What it really gives is kept low, so
+// that it's often near the line for a success.
+data Slip { percent: Percent, scale: Amount, typed: Tenths, retyped: Tenths, actual: Tenths }
+
+fn enter_twins(lee: TestClient, percent: Int) {
+  twins = ["base", "twin"].map(makes => step_json(makes, [("ore", 1)], percent))
+  expect enter_steps(lee, twins).status() == 201
+}
+
+// Two steps get the same runs, and only base's are mistyped.
+test "a step whose runs were corrected is just like one whose runs were reported right" (
+  slips: [Slip; 4],
+  last_percent: Percent,
+) {
+  set_time_limit(5m)
+  with_server(() => {
+    lee = leader()
+    enter_twins(lee, 50)
+    _ = add_stock(lee, "ore", 100_000)
+    var runs = List<Reply>()
+    for slip in slips {
+      enter_twins(lee, slip.percent)
+      run_step(lee, "twin", slip.scale * 100, slip.scale * slip.actual * 3)
+      runs.push(run_step(lee, "base", slip.scale * 100, slip.scale * slip.typed * 10))
+      expect correct_run(lee, runs[runs.size - 1], slip.scale * slip.retyped * 10).status() == 200
+    }
+
+    enter_twins(lee, last_percent)
+    for at, slip in slips {
+      expect correct_run(lee, runs[at], slip.scale * slip.actual * 3).status() == 200
+    }
+
+    expect lee.get("/routes/base").body == lee.get("/routes/twin").body.replace("twin", "base")
+    expect holding(lee, "base") == holding(lee, "twin")
   })
 }
