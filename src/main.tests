@@ -4,8 +4,9 @@ import server/access_test { Customer }
 import server/request_search
 import server/scenarios { TestClient }
 import ./scenes {
-  add_stock, set_goal, set_margin, set_share, release_run, report_run, claim_run, chemist,
-  credentials, enter_steps, step_json, leader, logged_in, set_password, with_server, correct_run,
+  add_material, add_stock, set_goal, set_margin, set_share, release_run, report_run, claim_run,
+  chemist, credentials, enter_steps, step_json, leader, logged_in, set_password, with_server,
+  correct_run,
 }
 
 // Sends each route one request that works, for the tests below to vary.
@@ -32,7 +33,7 @@ fn set_up(name: Str) -> Customer {
 
 fn do_lab_work(name: Str, lee: TestClient, worker: TestClient) {
   (salt, dye) = ("{name}-salt", "{name}-dye")
-  _ = lee.post("/materials", json.object().put("name", salt).finish())
+  _ = add_material(lee, salt)
   _ = add_stock(lee, salt, 10)
   _ = lee.delete("/materials/{salt}/trial-share")
   set_share(lee, salt, 80)

@@ -46,6 +46,10 @@ pub fn chemist(name: Str) -> TestClient {
 // The status and the error's code, as in "409 taken".
 pub fn refusal(reply: Reply) -> Text { "{reply.status()} {reply.text_at("error")}" }
 
+pub fn add_material(client: TestClient, name: Str) -> Reply {
+  client.post("/materials", json.object().put("name", name).finish())
+}
+
 pub fn add_stock(client: TestClient, material: Str, mg: Int) -> Reply {
   client.post("/materials/{material}/ledger", json.object().put("change_mg", mg).finish())
 }

@@ -23,6 +23,14 @@ test "people's names ignore case" {
   })
 }
 
+test "logging out ends just that session" {
+  with_server(() => {
+    (first, second) = (chemist("ann"), logged_in("ann"))
+    expect first.post("/logout", "").status() == 204
+    expect first.get("/board").status() == 401 and second.get("/board").status() == 200
+  })
+}
+
 test "a dismissed chemist is shut out" {
   with_server(() => {
     lee = leader()

@@ -66,6 +66,27 @@ test "a correction mends the stock, the estimate and the job, and can be sent ag
   })
 }
 
+test "a dismissed chemist's claim stands, and a leader reports and corrects it" {
+  with_server(() => {
+    (lee, ann) = (base_lab(70), chemist("ann"))
+    (ann_id, run) = (id_of(lee, "ann"), claim_run(ann, "base", 10_000))
+    expect lee.delete("/people/{ann_id}").status() == 204
+    expect holding(lee, "ore") == (100_000, 10_000)
+    expect report_run(ann, run, 6_000).status() == 401
+
+    expect report_run(lee, run, 6_000).status() == 200
+    expect correct_run(lee, run, 5_000).text_at("chemist") == ann_id
+    expect base_step(lee, "estimated_yield_percent") == "60.00"
+
+    ledger = lee.get("/materials/base/ledger")
+    expect ledger.int_at("items.size") == 2
+    for at, mg in [6_000, -1_000] {
+      expect ledger.int_at("items.{at}.change_mg") == mg
+      expect ledger.text_at("items.{at}.author") == id_of(lee, "lee")
+    }
+  })
+}
+
 test "a corrected run keeps its weight" {
   with_base_goal((_, ann) => {
     first = run_step(ann, "base", 1_000, 100)

@@ -1,8 +1,9 @@
 // Goals, the jobs and purchases that they lead to, and what's on course.
 import server/scenarios
 import /src/scenes {
-  add_stock, board_for, chemist, claim_run, enter_steps, jobs_for, on_course_for, release_run,
-  report_run, run_step, set_goal, step_json, stocked_lab, with_server,
+  add_material, add_stock, base_lab, board_for, chemist, claim_run, enter_steps, jobs_for,
+  on_course_for, refusal, release_run, report_run, run_step, set_goal, step_json, stocked_lab,
+  with_server,
 }
 
 with scenarios
@@ -89,5 +90,20 @@ test "the older goal is served first, even once it's revised" {
     set_goal(lee, "base", 5_000)
     set_goal(lee, "dye", 3_200)
     expect on_course_for(lee) == [3_200, 2_000]
+  })
+}
+
+test "a lab has at most 100 goals, which can still be revised or replaced" {
+  with_server(() => {
+    lee = base_lab(70)
+    for at in 0..=100 { expect add_material(lee, "m{at}").status() == 201 }
+    for at in 0..100 { set_goal(lee, "m{at}", 1) }
+    expect refusal(lee.put("/goals/m100", `{"wanted_mg":1}`)) == "409 too_many_goals"
+    set_goal(lee, "m0", 2)
+
+    expect lee.delete("/goals/m1").status() == 204
+    set_goal(lee, "m100", 1)
+    goals = board_for(lee).goals
+    expect goals.size == 100 and goals[0].product == "m0" and goals[99].product == "m100"
   })
 }

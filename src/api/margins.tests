@@ -3,9 +3,9 @@ import json
 import server/scenarios { TestClient, start }
 import /src/amounts { Mg }
 import /src/scenes {
-  add_stock, board_for, chemist, claim_run, covered_for, enter_steps, jobs_for, lab_short_of_gold,
-  on_course_for, run_step, send_margin, set_goal, set_margin, set_share, step_json, stocked_lab,
-  to_buy_for, with_server,
+  add_stock, base_lab, board_for, chemist, claim_run, covered_for, enter_steps, jobs_for,
+  lab_short_of_gold, on_course_for, run_step, send_margin, set_goal, set_margin, set_share,
+  step_json, stocked_lab, to_buy_for, with_server,
 }
 
 with scenarios
@@ -138,6 +138,18 @@ test "a margin takes nothing that another goal needs" {
 
     expect claim_run(lee, "base", 1_800).status() == 201
     expect on_course_for(lee) == [800, 1_000]
+  })
+}
+
+test "where margins compete for stock, the job that's listed first gets it" {
+  with_server(() => {
+    lee = base_lab(70)
+    _ = enter_steps(lee, [step_json("dye", [("ore", 1)], 50)])
+    expect send_margin(lee, "base", 28_000, `"50"`).status() == 204
+    expect send_margin(lee, "dye", 20_000, `"50"`).status() == 204
+    expect scales_for(lee) == ["base 40000/60000/60000", "dye 40000/40000/60000"]
+    expect jobs_for(lee) == ["base ready 60000/60000", "dye ready 40000/40000"]
+    expect lacks_for(lee) == [`{}`, `{"ore":20000}`] and planned_for(lee) == [14_000, 0]
   })
 }
 

@@ -1,6 +1,7 @@
-import json
 import server/scenarios { anonymous, kill, start }
-import /src/scenes { add_stock, enter_steps, leader, refusal, set_goal, step_json, with_server }
+import /src/scenes {
+  add_material, add_stock, base_lab, enter_steps, leader, refusal, set_goal, step_json, with_server,
+}
 
 with scenarios
 
@@ -8,12 +9,12 @@ test "a material starts with no stock, and its name stays taken after a crash" {
   with_server(() => {
     lee = leader()
     expect anonymous().post("/materials", `{"name":"salt"}`).status() == 401
-    expect lee.post("/materials", `{"name":"a/b"}`).status() == 400
-    expect lee.post("/materials", `{"name":"salt"}`).int_at("on_hand_mg") == 0
+    expect add_material(lee, "a/b").status() == 400
+    expect add_material(lee, "salt").int_at("on_hand_mg") == 0
 
     kill()
     start([])
-    expect refusal(lee.post("/materials", `{"name":"salt"}`)) == "409 taken"
+    expect refusal(add_material(lee, "salt")) == "409 taken"
   })
 }
 
@@ -21,7 +22,7 @@ test "adjustments are written in the ledger, and can't overdraw or overflow the 
   with_server(() => {
     lee = leader()
     expect add_stock(lee, "salt", 5).status() == 404
-    _ = lee.post("/materials", `{"name":"salt"}`)
+    _ = add_material(lee, "salt")
     expect add_stock(lee, "salt", 500).int_at("on_hand_mg") == 500
     expect refusal(add_stock(lee, "salt", -501)) == "409 not_in_stock"
     expect refusal(add_stock(lee, "salt", 1_000_000_000_000)) == "409 stock_too_large"
@@ -37,10 +38,19 @@ test "adjustments are written in the ledger, and can't overdraw or overflow the 
   })
 }
 
+test "materials' names are matched exactly, including case" {
+  with_server(() => {
+    lee = base_lab(70)
+    added = add_material(lee, "Ore")
+    expect added.status() == 201 and added.int_at("on_hand_mg") == 0
+    expect lee.get("/materials/ORE").status() == 404
+  })
+}
+
 test "a name with spaces and Greek letters works in a path" {
   with_server(() => {
     lee = leader()
-    _ = lee.post("/materials", `{"name":"β salt, 5%"}`)
+    _ = add_material(lee, "β salt, 5%")
     expect lee.get("/materials/%CE%B2%20salt,%205%25").text_at("name") == "β salt, 5%"
   })
 }
@@ -49,7 +59,7 @@ test "a name that no path could reach is refused, by itself or in a route" {
   name = each("mix;.", `..\salt`, "\u{fffd}")
   with_server(() => {
     lee = leader()
-    expect lee.post("/materials", json.object().put("name", name).finish()).status() == 400
+    expect add_material(lee, name).status() == 400
     expect enter_steps(lee, [step_json(name, [("ore", 1)], 50)]).status() == 400
     expect enter_steps(lee, [step_json("dye", [(name, 1)], 50)]).status() == 400
     expect lee.get("/materials").int_at("items.size") == 0
@@ -80,7 +90,7 @@ test "any name that's accepted works in a path" (spellings: [Spelling; 12], othe
   with_server(() => {
     lee = leader()
     for name in spellings.map(pieces => pieces.map(at => odd_pieces[at]).join("")) + [other] {
-      _ = lee.post("/materials", json.object().put("name", name).finish())
+      _ = add_material(lee, name)
       _ = enter_steps(lee, [step_json(name, [("ore", 1)], 50)])
       _ = enter_steps(lee, [step_json("dye", [(name, 1)], 50)])
       _ = lee.delete("/steps/dye")

@@ -1,8 +1,8 @@
 // How much of a job with a margin the board offers.
 import server/scenarios { TestClient }
 import /src/scenes {
-  add_stock, base_lab, board_for, chemist, enter_steps, on_course_after, run_step, set_goal,
-  set_margin, set_share, step_json, to_buy_for, with_server,
+  add_material, add_stock, base_lab, board_for, chemist, enter_steps, on_course_after, run_step,
+  set_goal, set_margin, set_share, step_json, to_buy_for, with_server,
 }
 
 with scenarios
@@ -48,7 +48,7 @@ test "a job offers only its least if an earlier one waits for a purchase, and no
     expect to_buy_for(lee) == `[{"material":"ore","least_mg":10,"mg":5735}]`
 
     _ = add_stock(lee, "ore", 100_000)
-    _ = lee.post("/materials", `{"name":"salt"}`)
+    _ = add_material(lee, "salt")
     set_goal(lee, "salt", 500)
     expect to_buy_for(lee) == `[{"material":"salt","least_mg":500,"mg":500}]`
     expect offer_for(lee, "dye") == (8_014, 4_007, 8_014)

@@ -1,6 +1,7 @@
 import server/scenarios
 import /src/scenes {
-  enter_dye_route, enter_steps, leader, refusal, run_step, stocked_lab, step_json, with_server,
+  base_lab, enter_base_step, enter_dye_route, enter_steps, leader, refusal, run_step, step_json,
+  stocked_lab, with_server,
 }
 
 with scenarios
@@ -77,5 +78,22 @@ test "reports update the estimate, which outlasts a revised yield but not a new 
     fresh = enter_steps(lee, revised)
     expect fresh.json_at("steps.0.estimated_yield_percent") == "20.00"
     expect fresh.json_at("steps.0.has_succeeded") == "false"
+  })
+}
+
+test "a lab has at most 1,000 steps, and a route that would pass that saves nothing" {
+  with_server(() => {
+    lee = base_lab(70)
+    more = List.filled_by(998, at => step_json("m{at}", [("ore", 1)], 50))
+    expect enter_steps(lee, more).status() == 201
+
+    (dye, ink) = (step_json("dye", [("ore", 1)], 50), step_json("ink", [("ore", 1)], 50))
+    expect refusal(enter_steps(lee, [dye, ink])) == "409 too_many_steps"
+    expect lee.get("/steps").int_at("steps.size") == 999
+    expect lee.get("/materials/dye").status() == 404
+
+    expect enter_steps(lee, [dye]).status() == 201
+    expect refusal(enter_steps(lee, [ink])) == "409 too_many_steps"
+    enter_base_step(lee, 60)
   })
 }

@@ -1,12 +1,16 @@
 // Claiming a step, and reporting or releasing the run.
 import tasks
-import server/scenarios
+import server/scenarios { Reply }
 import /src/scenes {
   add_stock, base_lab, base_step, chemist, claim_run, holding, race, refusal, release_run,
   report_run, run_step, stocked_lab, with_server,
 }
 
 with scenarios
+
+fn scales_in(page: Reply) -> List<Int> {
+  List.filled_by(page.int_at("items.size"), at => page.int_at("items.{at}.scale_mg"))
+}
 
 test "a claim reserves each input in proportion" {
   with_server(() => {
@@ -122,5 +126,22 @@ test "a run counts in the estimate by its scale, against the largest so far" {
       run_step(lee, "base", scale, obtained)
       expect base_step(lee, "estimated_yield_percent") == estimate
     }
+  })
+}
+
+test "runs are listed newest first in pages, and a step's open runs oldest first" {
+  with_server(() => {
+    (_, ann) = (base_lab(70), chemist("ann"))
+    runs = [100, 200, 300].map(scale => claim_run(ann, "base", scale))
+    expect release_run(ann, runs[1]).status() == 200
+
+    first = ann.get("/runs?limit=2")
+    last = ann.get("/runs?limit=2&from={first.text_at("next")}")
+    expect scales_in(first) == [300, 200]
+    expect scales_in(last) == [100] and last.json_at("next") == "null"
+    expect scales_in(ann.get("/runs/open")) == [100, 300]
+
+    expect ann.get("/runs?limit=1000").status() == 200
+    for limit in [0, 1_001] { expect ann.get("/runs?limit={limit}").status() == 400 }
   })
 }

@@ -41,6 +41,19 @@ test "failed trials use up the share, until the leader raises it or lifts it" {
   })
 }
 
+test "each untried step has its own share, of the stock that the others haven't reserved" {
+  with_server(() => {
+    (lee, ann) = (base_lab(70), chemist("ann"))
+    set_share(lee, "ore", 10)
+    _ = enter_steps(lee, [step_json("dye", [("ore", 1)], 50)])
+    expect claim_run(ann, "base", 10_000).status() == 201
+    expect refusal(claim_run(ann, "dye", 9_001)) == "409 over_trial_share"
+    expect claim_run(ann, "dye", 9_000).status() == 201
+    expect holding(ann, "ore") == (100_000, 19_000)
+    expect refusal(claim_run(ann, "base", 1)) == "409 over_trial_share"
+  })
+}
+
 test "chemists who claim at once have one trial share between them" {
   with_server(() => {
     lee = stocked_lab()
@@ -76,6 +89,21 @@ test "a run that gives just a quarter of the expected yield is a success for goo
 
     enter_base_step(lee, 100)
     expect base_step(lee, "has_succeeded") == "true"
+  })
+}
+
+test "a run too small to weigh anything can still be a success" {
+  with_server(() => {
+    (lee, ann) = (base_lab(70), chemist("ann"))
+    set_share(lee, "ore", 20)
+    run_step(ann, "base", 10_001, 0)
+    expect base_step(ann, "estimated_yield_percent") == "35.00"
+    expect refusal(claim_run(ann, "base", 10_000)) == "409 over_trial_share"
+
+    run_step(ann, "base", 1, 1)
+    expect base_step(ann, "estimated_yield_percent") == "35.00"
+    expect base_step(ann, "has_succeeded") == "true"
+    expect claim_run(ann, "base", 89_998).status() == 201
   })
 }
 

@@ -2,8 +2,8 @@
 // code. It takes each action along with the server, and expects the same answer.
 import server/scenarios { Reply, TestClient, kill, start }
 import /src/scenes {
-  add_stock, board_for, claim_run, correct_run, enter_steps, holding, refusal, release_run,
-  report_run, set_goal, set_margin, set_share, step_json,
+  add_material, add_stock, board_for, claim_run, correct_run, enter_steps, holding, refusal,
+  release_run, report_run, set_goal, set_margin, set_share, step_json,
 }
 
 // A step's inputs come before its product here, so no route is circular.
@@ -77,7 +77,7 @@ pub data Lab {
 
 // Adds every material on the server, with no stock.
 pub fn new_lab(lee: TestClient) -> Lab {
-  for stuff in Stuff.all { _ = lee.post("/materials", "\{\"name\":\"{stuff.name}\"}") }
+  for stuff in Stuff.all { _ = add_material(lee, stuff.name) }
   Lab {}
 }
 
