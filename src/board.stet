@@ -6,7 +6,7 @@ import ./bench
 import ./margins
 import ./offers { Risk }
 import ./outcome
-import ./planner { Feed, Node, Order, Recipe, Target }
+import ./planner { Feed, Node, Order, Recipe }
 import ./route_book
 import ./state { State }
 import ./steps { Step }
@@ -54,24 +54,18 @@ pub fn draw_up(state: State) -> Board {
   nodes = names.map(name => node_for(state, name, positions))
   if not planner.is_in_order(nodes) { panic("each material is listed after its inputs") }
 
-  wanted = names.map(name => Int(state.goals.get(name)?.wanted else 0))
-  targets = goals.map(((product, goal)) => Target { node: positions[product], wanted: goal.wanted })
-  orders = planner.order_for_goals(nodes, wanted)
+  targets = goals.map(((product, _)) => positions[product])
+  orders = planner.order_for_goals(nodes)
   limited = with_limits(state, names, nodes, orders)
   forecast = planner.on_course(limited, targets)
   covered = scales_of(forecast.jobs, names.size)
 
-  var aims = copy wanted
-  for (product, goal) in goals {
-    aims[positions[product]] += margins.margin_mg(goal.wanted, goal.margin)
-  }
-
   is_held = limited.map(node => node.recipe is none)
-  full = scales_of(margins.at_full_scale(nodes, orders, aims, is_held), names.size)
+  full = scales_of(margins.at_full_scale(nodes, orders, is_held), names.size)
 
   // A held job has no trial to allow for, but it still takes its inputs.
   with_trials = List.filled_by(names.size, at => if is_held[at] { nodes[at] } else { limited[at] })
-  growth = margins.grow(with_trials, orders, full, wanted, aims)
+  growth = margins.grow(with_trials, orders, full)
 
   var jobs = List<Job>(), to_buy = List<Purchase>()
   for turn, order in reverse orders {
@@ -85,8 +79,8 @@ pub fn draw_up(state: State) -> Board {
     }
   }
 
-  risks = offers.risks(with_trials, orders, wanted, is_held)
-  limit_offers(state, Needs { names, positions, nodes, wanted, targets }, risks, edit jobs)
+  risks = offers.risks(with_trials, orders, is_held)
+  limit_offers(state, Needs { names, positions, nodes, targets }, risks, edit jobs)
 
   left = margins.balance(nodes, growth.orders).left
   progress = goals.map(((product, goal)) => {
@@ -98,7 +92,7 @@ pub fn draw_up(state: State) -> Board {
       in_stock_mg: state.material(product).free(),
       in_progress_mg: in_progress(state, product),
       on_course_mg: forecast.amounts[at],
-      planned_margin_mg: left[at].clamp(wanted[at], aims[at]) - wanted[at],
+      planned_margin_mg: (left[at] - goal.wanted).clamp(0, nodes[at].margin),
     }
   })
 
@@ -106,13 +100,7 @@ pub fn draw_up(state: State) -> Board {
 }
 
 // What the board is worked out from.
-data Needs {
-  names: [Text],
-  positions: read Map<Text, Size>,
-  nodes: [Node],
-  wanted: [Int],
-  targets: [Target],
-}
+data Needs { names: [Text], positions: read Map<Text, Size>, nodes: [Node], targets: [Size] }
 
 // Stops each job's offer at its least scale, unless its margin is known to cost no goal anything.
 fn limit_offers(state: State, needs: Needs, risks: [Risk], edit jobs: List<Job>) {
@@ -127,7 +115,7 @@ fn limit_offers(state: State, needs: Needs, risks: [Risk], edit jobs: List<Job>)
       tries_left -= 1
       with_least = on_course_after(state, needs, at, job.least_scale_mg)
       with_margin = on_course_after(state, needs, at, job.claimable_mg)
-      if needs.targets.all(goal => with_margin[goal.node] >= with_least[goal.node]) { continue }
+      if needs.targets.all(goal => with_margin[goal] >= with_least[goal]) { continue }
     }
 
     job.claimable_mg = job.least_scale_mg
@@ -147,7 +135,7 @@ fn on_course_after(state: State, needs: Needs, at: Size, scale: Mg) -> List<Int>
     nodes[feed.node].supply -= steps.input_at(scale, feed.parts, recipe.total_parts)
   }
 
-  orders = planner.order_for_goals(nodes, needs.wanted)
+  orders = planner.order_for_goals(nodes)
   planner.on_course(with_limits(state, needs.names, nodes, orders), needs.targets).amounts
 }
 
@@ -214,15 +202,21 @@ fn scales_of(orders: [Order], node_count: Size) -> List<Mg> {
 fn node_for(state: State, name: Str, positions: Map<Text, Size>) -> Node {
   claim outcome.calls_for_no_trial(result)
 
-  supply = state.material(name).free() + in_progress(state, name)
-  step = state.steps.get(name) else return Node { supply }
-  recipe = Recipe {
-    estimate: step.estimated_yield(),
-    feeds: step.inputs.map((input, parts) => Feed { node: positions[input], parts }),
-    total_parts: step.total_parts(),
+  var node = Node { supply: state.material(name).free() + in_progress(state, name) }
+  if state.goals.get(name) is some(goal) {
+    node.wanted = goal.wanted
+    node.margin = margins.margin_mg(goal.wanted, goal.margin)
   }
 
-  Node { supply, recipe }
+  if state.steps.get(name) is some(step) {
+    node.recipe = Recipe {
+      estimate: step.estimated_yield(),
+      feeds: step.inputs.map((input, parts) => Feed { node: positions[input], parts }),
+      total_parts: step.total_parts(),
+    }
+  }
+
+  node
 }
 
 // What the open runs that make this material should give.

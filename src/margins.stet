@@ -17,9 +17,9 @@ expect margin_mg(801, 40) == 321
 expect margin_mg(1, 0.01) == 1
 expect margin_mg(max_mg, 100) == max_mg
 
-// The orders with each job at its full scale. `aims` has each node's wanted amount plus its margin.
-pub fn at_full_scale(nodes: [Node], least: [Order], aims: [Int], is_held: [Bool]) -> List<Order> {
-  require aims.size == nodes.size and is_held.size == nodes.size
+// The orders with each job at its full scale.
+pub fn at_full_scale(nodes: [Node], least: [Order], is_held: [Bool]) -> List<Order> {
+  require is_held.size == nodes.size
   proved require outcome.is_in_order(nodes) and outcome.is_last_first(least)
   claim result.size == least.size
   claim every turn, order in result {
@@ -28,7 +28,7 @@ pub fn at_full_scale(nodes: [Node], least: [Order], aims: [Int], is_held: [Bool]
       and if is_held[order.node] or nodes[order.node].recipe is none {
         order == least[turn]
       } else {
-        is_just_enough(nodes, order, taken(nodes, result, order.node) + aims[order.node])
+        is_just_enough(nodes, order, taken(nodes, result, order.node) + aim_at(nodes, order.node))
       }
   }
 
@@ -42,7 +42,7 @@ pub fn at_full_scale(nodes: [Node], least: [Order], aims: [Int], is_held: [Bool]
         and if is_held[its.node] or nodes[its.node].recipe is none {
           its == least[turn]
         } else {
-          is_just_enough(nodes, its, used[its.node] + aims[its.node])
+          is_just_enough(nodes, its, used[its.node] + aim_at(nodes, its.node))
         }
     }
 
@@ -54,7 +54,8 @@ pub fn at_full_scale(nodes: [Node], least: [Order], aims: [Int], is_held: [Bool]
 
     var scale = order.scale else panic("a material with a recipe isn't bought")
     if not is_held[at] {
-      scale = steps.scale_for(used[at] + aims[at] - nodes[at].supply, recipe.estimate) else max_mg
+      scale =
+        steps.scale_for(used[at] + nodes[at].aim() - nodes[at].supply, recipe.estimate) else max_mg
     }
 
     add_intake(edit used, recipe, scale)
@@ -76,6 +77,12 @@ fn add_intake(edit used: List<Int>, recipe: Recipe, scale: Mg) {
   }
 }
 
+// What's wanted of a material, with its margin.
+spec fn aim_at(nodes: [Node], at: Int) -> Int {
+  node = nodes.get(at) else return 0
+  node.wanted + node.margin
+}
+
 // The job brings its material up to what's needed, or is the largest run, and no smaller one would.
 spec fn is_just_enough(nodes: [Node], order: Order, needed: Int) -> Bool {
   node = nodes.get(order.node) else return false
@@ -92,8 +99,7 @@ pub data Lack { node: Size, mg: Int }
 pub data Growth { orders: List<Order>, lacks: List<List<Lack>> }
 
 // Grows the jobs toward their full scales, first step first, and then the purchases to match.
-pub fn grow(nodes: [Node], least: [Order], full: [Mg], wanted: [Int], aims: [Int]) -> Growth {
-  require aims.size == nodes.size and wanted.size == nodes.size and wanted.all(mg => mg >= 0)
+pub fn grow(nodes: [Node], least: [Order], full: [Mg]) -> Growth {
   require least.all(
     order => order.node < nodes.size and (order.scale is none) == (nodes[order.node].recipe is none)
   )
@@ -102,12 +108,12 @@ pub fn grow(nodes: [Node], least: [Order], full: [Mg], wanted: [Int], aims: [Int
 
   // Growing takes nothing that a goal or a trial needs, and just enough is bought.
   claim every at in 0..nodes.size {
-    is_purchase(least, at) or is_unharmed(nodes, least, result.orders, wanted[at], at)
+    is_purchase(least, at) or is_unharmed(nodes, least, result.orders, at)
   }
 
   claim every order in least {
     if order.scale is none {
-      stock_after(nodes, result.orders, order.node) == aims[order.node]
+      stock_after(nodes, result.orders, order.node) == aim_at(nodes, order.node)
     }
   }
 
@@ -125,16 +131,14 @@ pub fn grow(nodes: [Node], least: [Order], full: [Mg], wanted: [Int], aims: [Int
     invariant are_grown(least, orders, full) and every i in 0..turn { orders[i] == least[i] }
 
     // No turn does any harm, so all of them together do none.
-    invariant every at in 0..nodes.size {
-      is_bought[at] or is_unharmed(nodes, least, orders, wanted[at], at)
-    }
+    invariant every at in 0..nodes.size { is_bought[at] or is_unharmed(nodes, least, orders, at) }
 
     if order.scale is some(scale) and scale != full[order.node] {
-      lacks[order.node] = grow_job(nodes, edit orders, turn, full[order.node], wanted, is_bought)
+      lacks[order.node] = grow_job(nodes, edit orders, turn, full[order.node], is_bought)
     }
   }
 
-  buy_enough(nodes, edit orders, aims)
+  buy_enough(nodes, edit orders)
   Growth { orders, lacks }
 }
 
@@ -154,7 +158,8 @@ spec fn is_purchase(orders: [Order], at: Int) -> Bool {
 }
 
 // As much of what's wanted of a material is left as before, and so is any stock for its trials.
-spec fn is_unharmed(nodes: [Node], before: [Order], after: [Order], wanted: Int, at: Int) -> Bool {
+spec fn is_unharmed(nodes: [Node], before: [Order], after: [Order], at: Int) -> Bool {
+  wanted = nodes.get(at)?.wanted else 0
   stock_after(nodes, after, at) >= min(stock_after(nodes, before, at), wanted)
     and if stock_after(nodes, before, at) >= for_trials(nodes, before, at) {
       stock_after(nodes, after, at) >= for_trials(nodes, after, at)
@@ -166,20 +171,16 @@ fn grow_job(
   edit orders: List<Order>,
   turn: Size,
   full: PositiveMg,
-  wanted: [Int],
   is_bought: [Bool],
 ) -> List<Lack> {
   require turn < orders.size and is_bought.size == nodes.size
-  proved require wanted.size == nodes.size and wanted.all(mg => mg >= 0)
   spec was = old orders
   claim orders.size == was.size and every i in 0..was.size { i == turn or orders[i] == was[i] }
   claim orders[turn].node == was[turn].node
   claim was[turn].scale is some(before)
     and orders[turn].scale is some(after)
     and before <= after <= full
-  claim every at in 0..nodes.size {
-    is_bought[at] or is_unharmed(nodes, was, orders, wanted[at], at)
-  }
+  claim every at in 0..nodes.size { is_bought[at] or is_unharmed(nodes, was, orders, at) }
 
   job = orders[turn]
   least = job.scale else panic("a job has a scale")
@@ -187,15 +188,13 @@ fn grow_job(
   if not are_distinct(recipe.feeds) { panic("a step lists each input once") }
 
   others = orders[..turn] + orders[turn + 1..]
-  room = room_left(nodes, others, wanted)
+  room = room_left(nodes, others)
   (scale, lacks) = fit(recipe, least, full, room, is_bought)
   orders[turn].scale = scale
 
   prove every i in 0..recipe.feeds.size, j in 0..i { recipe.feeds[i].node != recipe.feeds[j].node }
   prove orders[..turn] + orders[turn + 1..] == others
-  prove every at in 0..nodes.size {
-    is_bought[at] or is_unharmed(nodes, was, orders, wanted[at], at)
-  } by {
+  prove every at in 0..nodes.size { is_bought[at] or is_unharmed(nodes, was, orders, at) } by {
     split_off(nodes, was, turn, at)
     split_off(nodes, orders, turn, at)
     take_more(recipe, least, scale, room, is_bought, at)
@@ -268,7 +267,7 @@ spec fn fits(
 }
 
 // Sets each purchase to what leaves just the amount that's aimed for.
-fn buy_enough(nodes: [Node], edit orders: List<Order>, aims: [Int]) {
+fn buy_enough(nodes: [Node], edit orders: List<Order>) {
   proved require outcome.is_last_first(orders)
   proved require every order in orders {
     order.node < nodes.size and (order.scale is none) == (nodes[order.node].recipe is none)
@@ -280,7 +279,9 @@ fn buy_enough(nodes: [Node], edit orders: List<Order>, aims: [Int]) {
   }
 
   claim every order in was {
-    if order.scale is none { stock_after(nodes, orders, order.node) == aims[order.node] }
+    if order.scale is none {
+      stock_after(nodes, orders, order.node) == aim_at(nodes, order.node)
+    }
   }
 
   claim every at in 0..nodes.size {
@@ -294,12 +295,12 @@ fn buy_enough(nodes: [Node], edit orders: List<Order>, aims: [Int]) {
     invariant every i in 0..was.size {
       if was[i].scale is none {
         stock_after(nodes, orders, was[i].node)
-          == if i < turn { aims[was[i].node] } else { left[was[i].node] }
+          == if i < turn { aim_at(nodes, was[i].node) } else { left[was[i].node] }
       }
     }
 
     Order { node, scale, .. } = orders[turn]
-    if scale is none { orders[turn].shortfall += aims[node] - left[node] }
+    if scale is none { orders[turn].shortfall += nodes[node].aim() - left[node] }
   }
 
   prove every at in 0..nodes.size {
@@ -311,16 +312,15 @@ fn buy_enough(nodes: [Node], edit orders: List<Order>, aims: [Int]) {
 
 // How much of each material one more job could take, and still leave these orders their inputs, and
 // enough for their trials and for what's wanted.
-pub fn room_left(nodes: [Node], others: [Order], wanted: [Int]) -> List<Int> {
-  require wanted.size == nodes.size
+pub fn room_left(nodes: [Node], others: [Order]) -> List<Int> {
   claim result.size == nodes.size
   claim every at in 0..nodes.size {
     result[at]
-      == outcome.gathered(nodes, others, at) - outcome.demand(nodes, others, wanted[at], at)
+      == outcome.gathered(nodes, others, at) - outcome.demand(nodes, others, nodes[at].wanted, at)
   }
 
   Balance { left, kept } = balance(nodes, others)
-  List.filled_by(nodes.size, at => left[at] - max(wanted[at], kept[at]))
+  List.filled_by(nodes.size, at => left[at] - max(nodes[at].wanted, kept[at]))
 }
 
 // What would be left of each material after some orders, and how much has to be `kept` for their

@@ -7,13 +7,13 @@ import ./planner { Node, Order }
 pub type Risk = safe | in_doubt | depends_on_purchase
 
 // The risk of each node's job. The nodes have the stock that their trials call for.
-pub fn risks(nodes: [Node], least: [Order], wanted: [Int], is_held: [Bool]) -> List<Risk> {
+pub fn risks(nodes: [Node], least: [Order], is_held: [Bool]) -> List<Risk> {
   var is_bought = List.filled(nodes.size, false)
   for order in least { is_bought[order.node] = order.scale is none }
 
   // A job may not get done if it's held, or there's too little of an input for all that's asked of
   // it. More of such an input may also let a job start, and so take a newer goal's stock.
-  var is_unsure = margins.room_left(nodes, least, wanted).map(mg => mg < 0)
+  var is_unsure = margins.room_left(nodes, least).map(mg => mg < 0)
   for order in least {
     if is_held[order.node] and nodes[order.node].recipe is some(recipe) {
       is_unsure[order.node] = true

@@ -6,7 +6,10 @@ import ./outcome { demand, for_trials, given, taken, top_up }
 import ./steps { Parts }
 
 // `supply` is what's free, plus what open runs should give. A material with no recipe is bought.
-pub data Node { supply: Size, recipe: Recipe? = none }
+// `wanted` and `margin` are those of its goal, if it has one.
+pub data Node { supply: Size, recipe: Recipe? = none, wanted: Mg = 0, margin: Mg = 0 }
+
+pub fn Node.aim(self) -> Int { @wanted + @margin }
 
 // `max_scale` is the largest job that may count toward what's on course.
 pub data Recipe { estimate: Yield, feeds: List<Feed>, total_parts: Int, max_scale: Mg = max_mg }
@@ -30,18 +33,17 @@ pub fn is_in_order(nodes: [Node]) -> Bool {
 
 // The board's own jobs and purchases, at their least. `plan` is private, so the board can't get
 // around this.
-pub fn order_for_goals(nodes: [Node], wanted: [Int]) -> List<Order> {
-  require wanted.size == nodes.size and wanted.all(mg => mg >= 0)
+pub fn order_for_goals(nodes: [Node]) -> List<Order> {
   proved require outcome.is_in_order(nodes)
   proved require every node in nodes { outcome.calls_for_no_trial(node) }
-  claim result == plan(nodes, wanted)
+  claim result == plan(nodes, nodes.map(node => Int(node.wanted)))
 
   // Nothing that's ordered is left over, for a trial or anything else.
   claim every order in result {
-    outcome.stock_after(nodes, result, order.node) <= wanted[order.node]
+    outcome.stock_after(nodes, result, order.node) <= nodes[order.node].wanted
   }
 
-  plan(nodes, wanted)
+  plan(nodes, nodes.map(node => Int(node.wanted)))
 }
 
 // Returns the orders, last step first. `wanted` has an amount for each node.
@@ -161,58 +163,52 @@ fn jobs_to_reach(nodes: [Node], wanted: [Int]) -> List<Order>? {
   if are_enough { orders } else { none }
 }
 
-pub data Target { node: Size, wanted: Mg }
-
 // An amount for each node, and the jobs that those take.
 pub data Forecast { amounts: List<Int>, jobs: List<Order> }
 
-// As much of each target as can be reached with nothing bought. Where targets compete for a
-// material, the earlier one is served first.
-pub fn on_course(nodes: [Node], targets: [Target]) -> Forecast {
+// As much of each goal as can be reached with nothing bought. `goals` has their nodes, and where
+// they compete for a material, the earlier one is served first.
+pub fn on_course(nodes: [Node], goals: [Size]) -> Forecast {
   proved require outcome.is_in_order(nodes)
   claim outcome.makes(nodes, result.jobs, result.amounts)
-  claim are_within(result.amounts, targets)
+  claim every at, amount in result.amounts {
+    amount == 0 or (goals.has(at) and 0 < amount <= nodes[at].wanted)
+  }
 
   var amounts = List.filled(nodes.size, 0), jobs = List<Order>()
-  for target in targets { raise_toward(nodes, edit amounts, edit jobs, target) }
+  for goal in goals { raise_toward(nodes, edit amounts, edit jobs, goal) }
 
   Forecast { amounts, jobs }
 }
 
-pub spec fn are_within(amounts: [Int], targets: [Target]) -> Bool {
-  every at, amount in amounts {
-    amount == 0 or targets.any(target => target.node == at and 0 < amount <= target.wanted)
-  }
-}
-
 // A binary search. Pushing the stock forward through the steps would be quicker, but wouldn't know
 // how to divide a material between two branches of a route that meet again.
-fn raise_toward(nodes: [Node], edit amounts: List<Int>, edit jobs: List<Order>, target: Target) {
-  require target.node < amounts.size
+fn raise_toward(nodes: [Node], edit amounts: List<Int>, edit jobs: List<Order>, goal: Size) {
+  require goal < amounts.size and goal < nodes.size
   proved require outcome.is_in_order(nodes)
-  proved require outcome.makes(nodes, jobs, amounts) and (amounts.get(target.node) else 0) >= 0
+  proved require outcome.makes(nodes, jobs, amounts) and (amounts.get(goal) else 0) >= 0
   spec was = old amounts
   claim outcome.makes(nodes, jobs, amounts)
-  claim amounts == was.with_item_at(target.node, amounts[target.node])
-  claim 0 <= amounts[target.node] <= target.wanted
+  claim amounts == was.with_item_at(goal, amounts[goal])
+  claim 0 <= amounts[goal] <= nodes[goal].wanted
 
   // It stops short only where the plan for a milligram more would fail.
-  claim amounts[target.node] == target.wanted
-    or jobs_to_reach(nodes, was.with_item_at(target.node, amounts[target.node] + 1)) is none
+  claim amounts[goal] == nodes[goal].wanted
+    or jobs_to_reach(nodes, was.with_item_at(goal, amounts[goal] + 1)) is none
 
-  var reached = 0, too_much = target.wanted + 1
+  wanted = nodes[goal].wanted
+  var reached = 0, too_much = wanted + 1
 
   // Most goals are wholly on course, so the whole is tried first.
-  var guess: Int = target.wanted
+  var guess: Int = wanted
   while reached + 1 < too_much {
     invariant if reached + 1 < too_much { reached < guess < too_much }
 
     // The search keeps one amount that can be made, and one that's past the goal or out of reach.
-    invariant outcome.makes(nodes, jobs, was.with_item_at(target.node, reached))
-      and (too_much > target.wanted
-        or jobs_to_reach(nodes, was.with_item_at(target.node, too_much)) is none)
+    invariant outcome.makes(nodes, jobs, was.with_item_at(goal, reached))
+      and (too_much > wanted or jobs_to_reach(nodes, was.with_item_at(goal, too_much)) is none)
 
-    amounts[target.node] = guess
+    amounts[goal] = guess
     if jobs_to_reach(nodes, amounts) is some(found) {
       (reached, jobs) = (guess, found)
     } else {
@@ -222,5 +218,5 @@ fn raise_toward(nodes: [Node], edit amounts: List<Int>, edit jobs: List<Order>, 
     guess = (reached + too_much) / 2
   }
 
-  amounts[target.node] = reached
+  amounts[goal] = reached
 }

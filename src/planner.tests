@@ -30,13 +30,14 @@ type Sketches = List<Sketch> where it.size <= 6
 
 fn nodes_of(sketches: [Sketch]) -> List<Node> {
   List.filled_by(sketches.size, at => {
-    Sketch { supply, estimate, parts, .. } = sketches[at]
+    Sketch { supply, wanted, estimate, parts } = sketches[at]
     var inputs = List<(Size, Parts)>()
     for i in 0..at {
       if parts[i] > 0 { inputs.push((i, parts[i])) }
     }
 
-    if inputs.is_empty() { Node { supply } } else { made(supply, estimate, inputs) }
+    node = if inputs.is_empty() { Node { supply } } else { made(supply, estimate, inputs) }
+    Node { ..node, wanted }
   })
 }
 
@@ -75,14 +76,14 @@ test "a short material is divided between two branches that meet again" {
     Node { supply: 50 },
     made(50, 100, [(0, 1)]),
     made(0, 100, [(0, 1)]),
-    made(0, 100, [(1, 1), (2, 1)]),
+    Node { ..made(0, 100, [(1, 1), (2, 1)]), wanted: 200 },
   ]
-  expect on_course(nodes, [Target { node: 3, wanted: 200 }]).amounts == [0, 0, 0, 100]
+  expect on_course(nodes, [3]).amounts == [0, 0, 0, 100]
 }
 
 test "no more is on course than the largest run would give" {
-  nodes = [Node { supply: 2 * max_mg }, made(0, 50, [(0, 1)])]
-  expect on_course(nodes, [Target { node: 1, wanted: max_mg }]).amounts == [0, max_mg / 2]
+  nodes = [Node { supply: 2 * max_mg }, Node { ..made(0, 50, [(0, 1)]), wanted: max_mg }]
+  expect on_course(nodes, [1]).amounts == [0, max_mg / 2]
 }
 
 fn is_made_without_buying(nodes: [Node], amounts: [Int]) -> Bool {
@@ -96,13 +97,14 @@ test "what's on course can be made, and a milligram more can't" (
   is_reversed: Bool,
 ) {
   nodes = nodes_of(sketches)
-  var targets = List.filled_by(nodes.size, node => Target { node, wanted: sketches[node].wanted })
-  if is_reversed { targets.reverse() }
-  amounts = on_course(nodes, targets).amounts
+  var goals: List<Size> = List.filled_by(nodes.size, node => node)
+  if is_reversed { goals.reverse() }
+  amounts = on_course(nodes, goals).amounts
   expect is_made_without_buying(nodes, amounts)
 
   var so_far = List.filled(nodes.size, 0)
-  for Target { node, wanted } in targets {
+  for node in goals {
+    wanted = sketches[node].wanted
     expect amounts[node] <= wanted
     so_far[node] = amounts[node] + 1
     expect amounts[node] == wanted or not is_made_without_buying(nodes, so_far)
