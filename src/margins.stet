@@ -18,14 +18,13 @@ expect margin_mg(1, 0.01) == 1
 expect margin_mg(max_mg, 100) == max_mg
 
 // The orders with each job at its full scale.
-pub fn at_full_scale(nodes: [Node], least: [Order], is_held: [Bool]) -> List<Order> {
-  require is_held.size == nodes.size
+pub fn at_full_scale(nodes: [Node], least: [Order]) -> List<Order> {
   proved require outcome.is_in_order(nodes) and outcome.is_last_first(least)
   claim result.size == least.size
   claim every turn, order in result {
     order.node == least[turn].node
       and order.node < nodes.size
-      and if is_held[order.node] or nodes[order.node].recipe is none {
+      and if nodes[order.node].is_held() or nodes[order.node].recipe is none {
         order == least[turn]
       } else {
         is_just_enough(nodes, order, taken(nodes, result, order.node) + aim_at(nodes, order.node))
@@ -39,7 +38,7 @@ pub fn at_full_scale(nodes: [Node], least: [Order], is_held: [Bool]) -> List<Ord
     invariant every turn, its in full {
       its.node == least[turn].node
         and its.node < nodes.size
-        and if is_held[its.node] or nodes[its.node].recipe is none {
+        and if nodes[its.node].is_held() or nodes[its.node].recipe is none {
           its == least[turn]
         } else {
           is_just_enough(nodes, its, used[its.node] + aim_at(nodes, its.node))
@@ -53,7 +52,7 @@ pub fn at_full_scale(nodes: [Node], least: [Order], is_held: [Bool]) -> List<Ord
     }
 
     var scale = order.scale else panic("a material with a recipe isn't bought")
-    if not is_held[at] {
+    if not recipe.is_held {
       scale =
         steps.scale_for(used[at] + nodes[at].aim() - nodes[at].supply, recipe.estimate) else max_mg
     }

@@ -7,7 +7,7 @@ import ./planner { Node, Order }
 pub type Risk = safe | in_doubt | depends_on_purchase
 
 // The risk of each node's job. The nodes have the stock that their trials call for.
-pub fn risks(nodes: [Node], least: [Order], is_held: [Bool]) -> List<Risk> {
+pub fn risks(nodes: [Node], least: [Order]) -> List<Risk> {
   var is_bought = List.filled(nodes.size, false)
   for order in least { is_bought[order.node] = order.scale is none }
 
@@ -15,7 +15,7 @@ pub fn risks(nodes: [Node], least: [Order], is_held: [Bool]) -> List<Risk> {
   // it. More of such an input may also let a job start, and so take a newer goal's stock.
   var is_unsure = margins.room_left(nodes, least).map(mg => mg < 0)
   for order in least {
-    if is_held[order.node] and nodes[order.node].recipe is some(recipe) {
+    if nodes[order.node].recipe is some(recipe) and recipe.is_held {
       is_unsure[order.node] = true
       for feed in recipe.feeds {
         if nodes[feed.node].recipe is not none { is_unsure[feed.node] = true }

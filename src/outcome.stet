@@ -73,11 +73,14 @@ pub spec fn for_feed(feed: Feed, total_parts: Int, scale: Int, at: Int) -> Int {
   }
 }
 
-pub spec fn calls_for_no_trial(node: Node) -> Bool {
-  if node.recipe is some(recipe) {
-    every feed in recipe.feeds { feed.trial_stock == 0 }
-  } else {
-    true
+pub spec fn has_no_limits(node: Node) -> Bool {
+  recipe = node.recipe else return true
+  recipe.max_scale == max_mg and every feed in recipe.feeds { feed.trial_stock == 0 }
+}
+
+pub spec fn keep_to_max_scales(nodes: [Node], orders: [Order]) -> Bool {
+  every order in orders {
+    if recipe_of(nodes, order) is some(recipe) { (order.scale else 0) <= recipe.max_scale }
   }
 }
 

@@ -11,9 +11,31 @@ pub data Node { supply: Size, recipe: Recipe? = none, wanted: Mg = 0, margin: Mg
 
 pub fn Node.aim(self) -> Int { @wanted + @margin }
 
-// `max_scale` is the largest job that may count toward what's on course.
-pub data Recipe { estimate: Yield, feeds: List<Feed>, total_parts: Int, max_scale: Mg = max_mg }
-  where total_parts > 0
+pub fn Node.is_held(self) -> Bool { @recipe is some(recipe) and recipe.is_held }
+
+pub fn Node.without_limits(self) -> Node {
+  claim outcome.has_no_limits(result)
+
+  Recipe { estimate, feeds, total_parts, .. } = @recipe else return self
+  plain_feeds = feeds.map(feed => Feed { node: feed.node, parts: feed.parts })
+  Node { ..self, recipe: Recipe { estimate, feeds: plain_feeds, total_parts } }
+}
+
+// `max_scale`, `is_held` and each feed's `trial_stock` are limits on what's on course, and a recipe
+// starts with none. `max_scale` is the largest job that may count toward that.
+pub data Recipe {
+  estimate: Yield,
+  feeds: List<Feed>,
+  total_parts: Int,
+  max_scale: Mg = max_mg,
+  is_held: Bool = false,
+} where total_parts > 0 and (max_scale == 0 or not is_held)
+
+// A held job has no trial to allow for, and none of it counts. It still takes its inputs.
+pub fn Recipe.hold(edit self) {
+  @max_scale = 0
+  @is_held = true
+}
 
 // There has to be `trial_stock` of the input once the other jobs have taken theirs, however little
 // this job takes, or its step couldn't be tried.
@@ -35,8 +57,13 @@ pub fn is_in_order(nodes: [Node]) -> Bool {
 // around this.
 pub fn order_for_goals(nodes: [Node]) -> List<Order> {
   proved require outcome.is_in_order(nodes)
-  proved require every node in nodes { outcome.calls_for_no_trial(node) }
+  proved require every node in nodes { outcome.has_no_limits(node) }
   claim result == plan(nodes, nodes.map(node => Int(node.wanted)))
+
+  // With no limits the plan never stops early, so only the largest run can leave a material short.
+  claim every at, node in nodes {
+    given(nodes, result, at) == top_up(node, demand(nodes, result, node.wanted, at))
+  }
 
   // Nothing that's ordered is left over, for a trial or anything else.
   claim every order in result {
@@ -46,14 +73,16 @@ pub fn order_for_goals(nodes: [Node]) -> List<Order> {
   plan(nodes, nodes.map(node => Int(node.wanted)))
 }
 
-// Returns the orders, last step first. `wanted` has an amount for each node.
+// Returns the orders, last step first. `wanted` has an amount for each node. A plan that needs a
+// job over its `max_scale` is no use, so this saves time by stopping at that job.
 fn plan(nodes: [Node], wanted: [Int]) -> List<Order> {
   require wanted.size == nodes.size
   proved require outcome.is_in_order(nodes)
+  spec stopped_at = stopping_point(nodes, result)
 
   // Each material gets enough for what's wanted and for the jobs that take it, and no more.
-  claim every at, node in nodes {
-    given(nodes, result, at) == top_up(node, demand(nodes, result, wanted[at], at))
+  claim every at in stopped_at..nodes.size {
+    given(nodes, result, at) == top_up(nodes[at], demand(nodes, result, wanted[at], at))
   }
 
   claim every order in result { order.node < nodes.size and outcome.is_lean(nodes, order) }
@@ -66,7 +95,7 @@ fn plan(nodes: [Node], wanted: [Int]) -> List<Order> {
 
   // So nothing ends up short, unless it would take more than the largest run, and nothing that's
   // ordered is left over, unless a trial calls for all of it.
-  claim every at in 0..nodes.size {
+  claim every at in stopped_at..nodes.size {
     outcome.stock_after(nodes, result, at) >= wanted[at]
       or (nodes[at].recipe is some(recipe)
         and given(nodes, result, at) == outcome.product(recipe, max_mg))
@@ -94,7 +123,7 @@ fn plan(nodes: [Node], wanted: [Int]) -> List<Order> {
           == used[order.node] + max(wanted[order.node], spare[order.node])
     }
 
-    invariant outcome.is_last_first(orders)
+    invariant outcome.is_last_first(orders) and outcome.keep_to_max_scales(nodes, orders)
 
     shortfall = used[at] + max(wanted[at], spare[at]) - node.supply
     if shortfall <= 0 { continue }
@@ -108,9 +137,15 @@ fn plan(nodes: [Node], wanted: [Int]) -> List<Order> {
     scale = steps.scale_for(shortfall, recipe.estimate) else max_mg
     add_inputs(edit used, edit spare, recipe, scale)
     orders.push(Order { node: at, shortfall, scale })
+    if scale > recipe.max_scale { break }
   }
 
   orders
+}
+
+// The earliest material that a plan got to.
+spec fn stopping_point(nodes: [Node], orders: [Order]) -> Int {
+  if outcome.keep_to_max_scales(nodes, orders) { 0 } else { orders.last()?.node else 0 }
 }
 
 // `spare` is what has to be left once every job is done. A job's own inputs are still there when
@@ -148,19 +183,23 @@ fn jobs_to_reach(nodes: [Node], wanted: [Int]) -> List<Order>? {
 
   // A job that gives less than its shortfall leaves a wanted amount or a trial short.
   prove every order in orders {
-    given(nodes, orders, order.node) >= order.shortfall
+    makes_up_shortfall(nodes, order) or not outcome.makes(nodes, orders, wanted)
+  } by {
+    prove given(nodes, orders, order.node) == outcome.gives(nodes, order, order.node)
+    prove given(nodes, orders, order.node) >= order.shortfall
       or outcome.stock_after(nodes, orders, order.node) < wanted[order.node]
       or outcome.stock_after(nodes, orders, order.node) < for_trials(nodes, orders, order.node)
   }
 
-  are_enough = orders.all(order => {
-    nodes[order.node].recipe is some(recipe)
-      and order.scale is some(scale)
-      and scale <= recipe.max_scale
-      and steps.product_at(scale, recipe.estimate) >= order.shortfall
-  })
+  if orders.all(order => makes_up_shortfall(nodes, order)) { orders } else { none }
+}
 
-  if are_enough { orders } else { none }
+// The order is a job within its `max_scale`, and gives all that's missing.
+fn makes_up_shortfall(nodes: [Node], order: Order) -> Bool {
+  nodes[order.node].recipe is some(recipe)
+    and order.scale is some(scale)
+    and scale <= recipe.max_scale
+    and steps.product_at(scale, recipe.estimate) >= order.shortfall
 }
 
 // An amount for each node, and the jobs that those take.

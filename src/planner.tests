@@ -86,6 +86,14 @@ test "no more is on course than the largest run would give" {
   expect on_course(nodes, [1]).amounts == [0, max_mg / 2]
 }
 
+test "a held job ends the plan, and only the stock of its product is on course" {
+  var nodes = [Node { supply: 0 }, made(100, 50, [(0, 1)]), made(7, 50, [(1, 1)])]
+  nodes[2].wanted = 107
+  if edit nodes[2].recipe is some(recipe) { recipe.hold() }
+  expect plan(nodes, [0, 0, 107]) == [Order { node: 2, shortfall: 100, scale: 200 }]
+  expect on_course(nodes, [2]).amounts == [0, 0, 7]
+}
+
 fn is_made_without_buying(nodes: [Node], amounts: [Int]) -> Bool {
   jobs = plan(nodes, amounts).filter(order => order.scale is not none)
   stock = carry_out(nodes, jobs) else return false
