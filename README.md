@@ -183,7 +183,7 @@ Proved of jobs and purchases at their least, and of what's on course (src/planne
 - The stock for a trial is the least whose share allows 1 mg more (src/stock.stet).
 - The search for how much of one goal is on course stops short only where a milligram more would
   fail. That every goal gets its search, oldest first, is only tested.
-- The board finds exactly how much of a job the stock and the shares allow (src/board.stet). That
+- The board finds exactly how much of a job the stock and the shares allow (src/offers.stet). That
   `claimable_mg` is this, or stops at the least scale where it should, is only tested.
 
 Proved of margins (src/margins.stet):

@@ -61,7 +61,7 @@ fn work_out(
   least = planner.order_for_goals(nodes)
   set_limits(state, names, edit nodes, least)
   Forecast { amounts, jobs } = planner.on_course(nodes, goals)
-  covered_scales = scales_of(jobs, nodes.size)
+  covered_scales = planner.scales_of(jobs, nodes.size)
   Plan { names, nodes, goals, least, amounts_on_course: amounts, covered_scales }
 }
 
@@ -103,7 +103,7 @@ fn set_limits(state: State, names: [Text], edit nodes: List<Node>, least: [Order
   var planned = nodes.map(node => Int(node.supply))
   for order in least { planned[order.node] += order.shortfall }
 
-  for at, scale in scales_of(least, nodes.size) {
+  for at, scale in planner.scales_of(least, nodes.size) {
     var recipe = nodes[at].recipe.take() else continue
     recipe.max_scale = scale
     if scale > 0 { allow_for_trial(state, names, planned, at, edit recipe) }
@@ -133,14 +133,4 @@ fn allow_for_trial(state: State, names: [Text], planned: [Int], at: Size, edit r
   }
 
   recipe.feeds = feeds
-}
-
-// The scale of each node's job, which is 0 if it has none.
-pub fn scales_of(orders: [Order], node_count: Size) -> List<Mg> {
-  var scales = List<Mg>.filled(node_count, 0)
-  for order in orders {
-    if order.scale is some(scale) { scales[order.node] = scale }
-  }
-
-  scales
 }

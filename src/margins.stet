@@ -17,8 +17,50 @@ expect margin_mg(801, 40) == 321
 expect margin_mg(1, 0.01) == 1
 expect margin_mg(max_mg, 100) == max_mg
 
+// The board's jobs and purchases, first step first. `margins_left` has how much of each node's
+// margin there would be once all of them were done.
+pub data Work { jobs: List<GrownJob>, purchases: List<GrownPurchase>, margins_left: List<Mg> }
+
+pub data GrownJob {
+  node: Size,
+  shortfall: Int,
+  least: Mg,
+  scale: PositiveMg,
+  full: Mg,
+  lacks: List<Lack>,
+} where least <= scale <= full
+
+pub data GrownPurchase { node: Size, least: Int, mg: Int }
+
+// How much more of an input a job would need, to reach its full scale.
+pub data Lack { node: Size, mg: Int }
+
+pub fn enlarge(nodes: [Node], least_orders: [Order]) -> Work {
+  proved require outcome.is_in_order(nodes) and outcome.is_last_first(least_orders)
+
+  full = planner.scales_of(at_full_scale(nodes, least_orders), nodes.size)
+  Growth { orders, lacks } = grow(nodes, least_orders, full)
+
+  var jobs = List<GrownJob>(), purchases = List<GrownPurchase>()
+  for turn, order in reverse least_orders {
+    Order { node, shortfall, .. } = order
+    if order.scale is some(least) and orders[turn].scale is some(scale) {
+      jobs.push(GrownJob { node, shortfall, least, scale, full: full[node], lacks: lacks[node] })
+    } else {
+      purchases.push(GrownPurchase { node, least: shortfall, mg: orders[turn].shortfall })
+    }
+  }
+
+  Work { jobs, purchases, margins_left: margins_after(nodes, orders) }
+}
+
+fn margins_after(nodes: [Node], orders: [Order]) -> List<Mg> {
+  left = balance(nodes, orders).left
+  List.filled_by(nodes.size, at => (left[at] - nodes[at].wanted).clamp(0, nodes[at].margin))
+}
+
 // The orders with each job at its full scale.
-pub fn at_full_scale(nodes: [Node], least: [Order]) -> List<Order> {
+fn at_full_scale(nodes: [Node], least: [Order]) -> List<Order> {
   proved require outcome.is_in_order(nodes) and outcome.is_last_first(least)
   claim result.size == least.size
   claim every turn, order in result {
@@ -91,14 +133,11 @@ spec fn is_just_enough(nodes: [Node], order: Order, needed: Int) -> Bool {
     and (node.supply + outcome.product(recipe, scale) == needed or scale == max_mg)
 }
 
-// How much more of an input a job would need, to reach its full scale.
-pub data Lack { node: Size, mg: Int }
-
 // `lacks` has a list for each node.
-pub data Growth { orders: List<Order>, lacks: List<List<Lack>> }
+data Growth { orders: List<Order>, lacks: List<List<Lack>> }
 
 // Grows the jobs toward their full scales, first step first, and then the purchases to match.
-pub fn grow(nodes: [Node], least: [Order], full: [Mg]) -> Growth {
+fn grow(nodes: [Node], least: [Order], full: [Mg]) -> Growth {
   require least.all(
     order => order.node < nodes.size and (order.scale is none) == (nodes[order.node].recipe is none)
   )
@@ -324,9 +363,9 @@ pub fn room_left(nodes: [Node], others: [Order]) -> List<Int> {
 
 // What would be left of each material after some orders, and how much has to be `kept` for their
 // trials.
-pub data Balance { left: List<Int>, kept: List<Int> }
+data Balance { left: List<Int>, kept: List<Int> }
 
-pub fn balance(nodes: [Node], orders: [Order]) -> Balance {
+fn balance(nodes: [Node], orders: [Order]) -> Balance {
   claim result.left.size == nodes.size and result.kept.size == nodes.size
   claim every at in 0..nodes.size { result.left[at] == stock_after(nodes, orders, at) }
   claim every at in 0..nodes.size { result.kept[at] == for_trials(nodes, orders, at) }

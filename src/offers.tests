@@ -3,11 +3,10 @@
 import json
 import random { Rng }
 import server/saved_state { Tx }
-import ./amounts { Margin, Mg, Share }
-import ./bench
+import ./amounts { Margin, Share }
 import ./board { draw_up, Job }
 import ./route_book
-import ./state { Goal, leader_role, State }
+import ./state { Goal, leader_role }
 import ./steps { History, Inputs }
 import ./stockroom
 

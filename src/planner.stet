@@ -45,6 +45,16 @@ pub data Feed { node: Size, parts: Parts, trial_stock: Mg = 0 }
 // recipe.
 pub data Order { node: Size, shortfall: Int, scale: PositiveMg? }
 
+// The scale of each node's job, which is 0 if it has none.
+pub fn scales_of(orders: [Order], node_count: Size) -> List<Mg> {
+  var scales = List<Mg>.filled(node_count, 0)
+  for order in orders {
+    if order.scale is some(scale) { scales[order.node] = scale }
+  }
+
+  scales
+}
+
 pub fn is_in_order(nodes: [Node]) -> Bool {
   claim if result { outcome.is_in_order(nodes) }
 
