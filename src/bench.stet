@@ -1,7 +1,9 @@
 // A run's life: it's claimed, and then reported or released. A report can be corrected.
+part proofs/bench
+
 import error
 import server/saved_state { Tx }
-import ./amounts { max_mg, Mg, PositiveMg, whole }
+import ./amounts { max_mg, Mg, MgChange, PositiveMg, whole }
 import ./audit
 import ./books
 import ./rules
@@ -105,21 +107,21 @@ fn take_input(edit state: State, run_id: Str, step: Step, material: Str, mg: Pos
 
 // Uses up the run's inputs, and stocks what it gave. A run that failed gave 0.
 pub fn report(edit state: State, edit tx: Tx, id: Str, obtained: Mg) {
-  spec was = old state
+  spec before = old state
   claim if succeeds { state.runs.row(id)?.status == Status.reported(obtained) }
-  claim if succeeds and was.runs.row(id) is some(ended) {
+  claim if succeeds and before.runs.row(id) is some(ended) {
     every name: Text {
       books.on_hand(state, name)
-        == books.on_hand(was, name)
-          - books.held(was, id, name)
+        == books.on_hand(before, name)
+          - books.held(before, id, name)
           + if name == ended.makes { obtained } else { 0 }
     }
   }
 
   // It's accepted if the amount is possible, and the stock has room for it.
-  claim if may_end(was, old tx, id) and was.runs.row(id) is some(ended) {
+  claim if may_end(before, old tx, id) and before.runs.row(id) is some(ended) {
     if obtained <= ended.scale
-        and was.materials.row(ended.makes) is some(product)
+        and before.materials.row(ended.makes) is some(product)
         and product.on_hand + obtained <= max_mg {
       succeeds
     }
@@ -152,7 +154,7 @@ pub fn correct(edit state: State, edit tx: Tx, id: Str, obtained: Mg) {
   claim succeeds
     == (may_correct(before, old tx, id)
       and can_restock(before, id, obtained)
-      and not leaves_large_claim(before, id, obtained))
+      and not takes_needed_success(before, id, obtained))
   claim if succeeds { state.runs.row(id)?.status == Status.reported(obtained) }
   claim if fails or before.runs.row(id)?.status == Status.reported(obtained) {
     identical(state, before)
@@ -166,7 +168,7 @@ pub fn correct(edit state: State, edit tx: Tx, id: Str, obtained: Mg) {
   }
 
   claim if succeeds { books.are_kept(old state, state) }
-  claim if succeeds { books.successes_outlast_large_claims(old state, state) }
+  claim if succeeds { books.needed_successes_stay(old state, state) }
   claim if succeeds { books.runs_match_portions(old state, state) }
   claim if succeeds { books.histories_match_runs(old state, state) }
   claim if succeeds { books.ledger_matches_runs(old state, state) }
@@ -174,52 +176,52 @@ pub fn correct(edit state: State, edit tx: Tx, id: Str, obtained: Mg) {
     audit.successes_were_reported(state)
   }
 
+  Correction { run, change, step } = check_correction(state, tx, id, obtained) else return
+  stockroom.book(edit state, edit tx, run.makes, change, :made(id))
+  state.runs.put(id, run)
+  if step is some(corrected) { state.steps.put(run.makes, corrected) }
+
+  proof need_is_unchanged(before, state, run.makes)
+  prove successes_follow_runs(before, state)
+}
+
+// The run and its step as they'll be, and the change in its product's stock. There's no step if the
+// run's has been removed.
+data Correction { run: Run, change: MgChange, step: Step? }
+
+// Makes each of a correction's refusals, in order. Returns none if the amount is the same.
+fn check_correction(state: State, tx: Tx, id: Str, obtained: Mg) -> Correction? {
   run = own_run(state, tx, id)
-  :reported(was) =
+  :reported(typed) =
     run.status else fail error.conflict("this run hasn't been reported", code: "not_reported")
   terms = run.terms
     else fail error.conflict("this run's weight wasn't kept", code: "reported_before_corrections")
   check_scale(run, obtained)
-  if obtained == was { return }
-  spec product = run.makes
+  if obtained == typed { return none }
 
-  // This refuses to take back product that has since been reserved, used or taken out.
-  stockroom.check_change(state.material(run.makes), obtained - was)
+  // This refuses to take back product that has since been reserved, used or taken out. `book`
+  // checks that for all of its callers, but this refusal has to come before the one for a trial
+  // share.
+  change = obtained - typed
+  stockroom.check_change(state.material(run.makes), change)
+
+  var correction = Correction {
+    run: Run { ..run, status: :reported(obtained) },
+    change,
+    step: none,
+  }
+
   if state.steps.get(run.makes) is some(step) and step.id == terms.step_id {
     if step.inputs.has(run.makes) { panic("no step is made from its own product") }
-    corrected = step.with_correction(terms, run.scale, was, obtained)
+    corrected = step.with_correction(terms, run.scale, typed, obtained)
     if step.has_succeeded() and not corrected.has_succeeded() {
-      check_back_on_trial(state, run.makes, step)
+      check_needs_no_success(state, run.makes, step)
     }
 
-    state.steps.put(run.makes, corrected)
+    correction.step = corrected
   }
 
-  stockroom.book(edit state, edit tx, run.makes, obtained - was, :made(id))
-  state.runs.put(id, Run { ..run, status: :reported(obtained) })
-
-  // The step has the same open runs, and the same stock of its inputs, as when it was checked.
-  prove books.open_runs(state, product) == books.open_runs(before, product)
-  prove state.materials.differs_only_at(before.materials, product)
-  proof {
-    if before.steps.row(product) is some(step) and not step.inputs.has(product) {
-      if state.steps.row(product) is some(now) {
-        books.keep_to_share(before, state, product, step, now)
-      }
-    }
-  }
-
-  // A step's count of successes moves just as its own runs do.
-  prove every makes: Text, step_id: Text {
-    audit.successes_on_record(state, makes, step_id)
-        - audit.successes_on_record(before, makes, step_id)
-      == if audit.is_step(state, makes, step_id) {
-        audit.successes_in_runs(state, makes, step_id)
-          - audit.successes_in_runs(before, makes, step_id)
-      } else {
-        0
-      }
-  }
+  correction
 }
 
 spec fn may_correct(state: State, tx: Tx, id: Str) -> Bool {
@@ -238,9 +240,8 @@ spec fn can_restock(state: State, id: Str, obtained: Int) -> Bool {
       and product.reserved <= product.on_hand + obtained - typed <= max_mg)
 }
 
-// The run is its step's only success and would stop being one, while the step has an open run and
-// is over its trial share of some input.
-spec fn leaves_large_claim(state: State, id: Str, obtained: Int) -> Bool {
+// The run is its step's only success and would stop being one, while the step needs a success.
+spec fn takes_needed_success(state: State, id: Str, obtained: Int) -> Bool {
   run = state.runs.row(id) else return false
   :reported(typed) = run.status else return false
   terms = run.terms else return false
@@ -248,12 +249,12 @@ spec fn leaves_large_claim(state: State, id: Str, obtained: Int) -> Bool {
   step.id == terms.step_id
     and step.history.successes == 1
     and 4 * obtained * whole < run.scale * terms.expected_yield.units <= 4 * typed * whole
-    and books.is_open_over_share(state, run.makes, step)
+    and books.needs_success(state, run.makes, step)
 }
 
 // A step that loses its last success is back on its trial shares, and no claim is ever taken back.
-fn check_back_on_trial(state: State, makes: Str, step: Step) {
-  claim fails == books.is_open_over_share(state, makes, step)
+fn check_needs_no_success(state: State, makes: Str, step: Step) {
+  claim fails == books.needs_success(state, makes, step)
 
   if state.runs.count_by(it => it.open, makes) == 0 { return }
   for input, _ in step.inputs {

@@ -242,25 +242,22 @@ pub spec fn gain_fair_portions(before: State, after: State, run_id: Str, step: S
 }
 
 pub spec fn has_fair_share(state: State, step: Step, name: Text) -> Bool {
-  material = state.materials.row(name) else return false
-  share = material.trial_share else return true
-  drawn = state.drawn.row((step.id, name)) else 0
-  step.history.successes > 0
-    or drawn * whole <= (drawn + material.on_hand - material.reserved) * share.units
+  state.materials.row(name) is not none
+    and (step.history.successes > 0 or is_within_share(state, step.id, name))
 }
 
-pub spec fn successes_outlast_large_claims(before: State, after: State) -> Bool {
+pub spec fn needed_successes_stay(before: State, after: State) -> Bool {
   after.steps.has_same_origin(before.steps) and every makes: Text {
     if before.steps.row(makes) is some(was) and after.steps.row(makes) is some(now) {
       was.history.successes == 0
         or now.history.successes > 0
-        or not is_open_over_share(after, makes, now)
+        or not needs_success(after, makes, now)
     }
   }
 }
 
-// The step has an open run, and is over its trial share of some input.
-pub spec fn is_open_over_share(state: State, makes: Str, step: Step) -> Bool {
+// A step needs a success while it has an open run, and is over its trial share of some input.
+pub spec fn needs_success(state: State, makes: Str, step: Step) -> Bool {
   open_runs(state, makes) > 0
     and any input, _ in step.inputs { not is_within_share(state, step.id, input) }
 }
@@ -274,13 +271,4 @@ pub spec fn is_within_share(state: State, step_id: Str, name: Str) -> Bool {
   share = material.trial_share else return true
   drawn = state.drawn.row((step_id, name)) else 0
   drawn * whole <= (drawn + material.on_hand - material.reserved) * share.units
-}
-
-// A change to a step's product and history leaves it where it was against its shares.
-pub proof fn keep_to_share(before: State, after: State, makes: Text, was: Step, now: Step) {
-  require was.id == now.id, identical(was.inputs, now.inputs), not was.inputs.has(makes)
-  require after.materials.differs_only_at(before.materials, makes)
-  require identical(after.drawn, before.drawn)
-  require open_runs(after, makes) == open_runs(before, makes)
-  claim is_open_over_share(after, makes, now) == is_open_over_share(before, makes, was)
 }

@@ -253,10 +253,10 @@ pub fn trials_keep_to_share(before: State, after: State) -> Bool {
   })
 }
 
-// A step can also end up over its share by losing the success that let it draw so much. It may do
-// that only once its runs have ended, when there's nothing left to give back.
-pub fn successes_outlast_large_claims(before: State, after: State) -> Bool {
-  claim if books.successes_outlast_large_claims(before, after) { result }
+// A step could also end up over its share by losing the success that let it draw so much. It needs
+// that success until its runs have ended, when there's nothing left to give back.
+pub fn needed_successes_stay(before: State, after: State) -> Bool {
+  claim if books.needed_successes_stay(before, after) { result }
 
   after.steps.all_changes(before.steps, (makes, old_step, new_step) => {
     was = old_step else return true

@@ -134,7 +134,7 @@ pub State is saved_state.Stored {
 
     are_kept = tx.keeps_rule(
       "a step keeps a success while it has an open run and is over its trial share",
-      rules.successes_outlast_large_claims(before, after),
+      rules.needed_successes_stay(before, after),
     )
     proved require are_kept
 

@@ -113,12 +113,18 @@ pub fn Step.with_run(self, scale: PositiveMg, obtained: Mg) -> Step {
   Step { ..self, history }
 }
 
-// Counts a run that was reported on these terms as giving `obtained`, in place of `was`.
-pub fn Step.with_correction(self, terms: Terms, scale: PositiveMg, was: Mg, obtained: Mg) -> Step {
-  require was <= scale, obtained <= scale
+// Counts a run that was reported on these terms as giving `obtained`, in place of `typed`.
+pub fn Step.with_correction(
+  self,
+  terms: Terms,
+  scale: PositiveMg,
+  typed: Mg,
+  obtained: Mg,
+) -> Step {
+  require typed <= scale, obtained <= scale
 
   // Owning up to less never flatters a step, and finding more never counts against it.
-  claim if obtained <= was {
+  claim if obtained <= typed {
     result.estimated_yield() <= @estimated_yield()
       and result.history.successes <= @history.successes
   } else {
@@ -128,9 +134,11 @@ pub fn Step.with_correction(self, terms: Terms, scale: PositiveMg, was: Mg, obta
 
   history = History {
     ..@history,
-    successes: @history.successes - terms.successes(scale, was) + terms.successes(scale, obtained),
+    successes: @history.successes
+      - terms.successes(scale, typed)
+      + terms.successes(scale, obtained),
     weighted_yields: @history.weighted_yields
-      - terms.weighted_yield(scale, was)
+      - terms.weighted_yield(scale, typed)
       + terms.weighted_yield(scale, obtained),
   }
 
