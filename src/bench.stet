@@ -23,7 +23,7 @@ pub fn start_run(edit state: State, edit tx: Tx, makes: Str, scale: PositiveMg) 
     state.runs.row(result) is some(run) and run.makes == makes and run.scale == scale
   }
 
-  claim if succeeds { books.are_kept(old state, state) }
+  claim if succeeds { books.stock_adds_up(old state, state) }
   claim if succeeds { rules.trials_keep_to_share(old state, state) }
   claim if succeeds { books.runs_match_portions(old state, state) }
   claim if succeeds { books.histories_match_runs(old state, state) }
@@ -39,7 +39,7 @@ pub fn start_run(edit state: State, edit tx: Tx, makes: Str, scale: PositiveMg) 
 
   id = tx.new_id()
   for material, parts in step.inputs {
-    invariant books.are_kept(old state, state)
+    invariant books.stock_adds_up(old state, state)
     invariant books.gain_fair_portions(old state, state, id, step)
     invariant books.gain_due_portions(old state, state, id, step, scale)
     invariant every input, its_parts in step.inputs {
@@ -113,7 +113,7 @@ pub fn report(edit state: State, edit tx: Tx, id: Str, obtained: Mg) {
     every name: Text {
       books.on_hand(state, name)
         == books.on_hand(before, name)
-          - books.held(before, id, name)
+          - books.claimed(before, id, name)
           + if name == ended.makes { obtained } else { 0 }
     }
   }
@@ -127,7 +127,7 @@ pub fn report(edit state: State, edit tx: Tx, id: Str, obtained: Mg) {
     }
   }
 
-  claim if succeeds { books.are_kept(old state, state) }
+  claim if succeeds { books.stock_adds_up(old state, state) }
   claim if succeeds { books.runs_match_portions(old state, state) }
   claim if succeeds { books.histories_match_runs(old state, state) }
   claim if succeeds { books.ledger_matches_runs(old state, state) }
@@ -167,7 +167,7 @@ pub fn correct(edit state: State, edit tx: Tx, id: Str, obtained: Mg) {
     }
   }
 
-  claim if succeeds { books.are_kept(old state, state) }
+  claim if succeeds { books.stock_adds_up(old state, state) }
   claim if succeeds { books.needed_successes_stay(old state, state) }
   claim if succeeds { books.runs_match_portions(old state, state) }
   claim if succeeds { books.histories_match_runs(old state, state) }
@@ -281,7 +281,7 @@ pub fn release(edit state: State, edit tx: Tx, id: Str) {
   claim if succeeds { state.runs.row(id)?.status == Status.released }
   claim if succeeds { identical(state.ledger, (old state).ledger) }
 
-  claim if succeeds { books.are_kept(old state, state) }
+  claim if succeeds { books.stock_adds_up(old state, state) }
   claim if succeeds { books.runs_match_portions(old state, state) }
   claim if succeeds { books.histories_match_runs(old state, state) }
   claim if succeeds { books.ledger_matches_runs(old state, state) }

@@ -6,7 +6,9 @@ import ./state { State }
 import ./steps { History, Step }
 import ./stock { Cause, Fate, Portion }
 
-pub spec fn are_kept(before: State, after: State) -> Bool {
+// The ledger only grows, and what's on hand, reserved and drawn moves with the rows that it adds
+// up.
+pub spec fn stock_adds_up(before: State, after: State) -> Bool {
   ledger_only_grows(before, after)
     and stock_follows_ledger(before, after)
     and reserves_follow_portions(before, after)
@@ -173,7 +175,7 @@ pub spec fn total_adds_up(
 pub spec fn on_hand(state: State, name: Str) -> Int { state.materials.row(name)?.on_hand else 0 }
 
 // What a run claimed of a material.
-pub spec fn held(state: State, run_id: Str, name: Str) -> Int {
+pub spec fn claimed(state: State, run_id: Str, name: Str) -> Int {
   state.portions.row((run_id, name))?.mg else 0
 }
 

@@ -116,26 +116,26 @@ fn plan(nodes: [Node], wanted: [Int]) -> List<Order> {
       <= max(wanted[order.node], for_trials(nodes, result, order.node))
   }
 
-  var used = List.filled(nodes.size, 0), spare = List.filled(nodes.size, 0), orders = List<Order>()
+  var used = List.filled(nodes.size, 0), kept = List.filled(nodes.size, 0), orders = List<Order>()
   for at, node in reverse nodes {
-    invariant used.size == nodes.size and spare.size == nodes.size
+    invariant used.size == nodes.size and kept.size == nodes.size
     invariant every i in 0..nodes.size { used[i] == taken(nodes, orders, i) }
-    invariant every i in 0..nodes.size { spare[i] == for_trials(nodes, orders, i) }
+    invariant every i in 0..nodes.size { kept[i] == for_trials(nodes, orders, i) }
     invariant every i in 0..at { given(nodes, orders, i) == 0 }
     invariant every i in at..nodes.size {
-      given(nodes, orders, i) == top_up(nodes[i], used[i] + max(wanted[i], spare[i]))
+      given(nodes, orders, i) == top_up(nodes[i], used[i] + max(wanted[i], kept[i]))
     }
 
     invariant every order in orders {
       at <= order.node < nodes.size
         and outcome.is_lean(nodes, order)
         and order.shortfall + nodes[order.node].supply
-          == used[order.node] + max(wanted[order.node], spare[order.node])
+          == used[order.node] + max(wanted[order.node], kept[order.node])
     }
 
     invariant outcome.is_last_first(orders) and outcome.keep_to_max_scales(nodes, orders)
 
-    shortfall = used[at] + max(wanted[at], spare[at]) - node.supply
+    shortfall = used[at] + max(wanted[at], kept[at]) - node.supply
     if shortfall <= 0 { continue }
     recipe = node.recipe else {
       orders.push(Order { node: at, shortfall, scale: none })
@@ -145,7 +145,7 @@ fn plan(nodes: [Node], wanted: [Int]) -> List<Order> {
     // Low yields compound, so a long route can call for more than any run could hold. The job is
     // then the largest run, which leaves some of the shortfall.
     scale = steps.scale_for(shortfall, recipe.estimate) else max_mg
-    add_inputs(edit used, edit spare, recipe, scale)
+    add_inputs(edit used, edit kept, recipe, scale)
     orders.push(Order { node: at, shortfall, scale })
     if scale > recipe.max_scale { break }
   }
@@ -158,11 +158,12 @@ spec fn stopping_point(nodes: [Node], orders: [Order]) -> Int {
   if outcome.keep_to_max_scales(nodes, orders) { 0 } else { orders.last()?.node else 0 }
 }
 
-// `spare` is what has to be left once every job is done. A job's own inputs are still there when
-// it's tried, and trials don't add up, since each step's share is taken of the same stock.
-pub fn add_inputs(edit used: List<Int>, edit spare: List<Int>, recipe: Recipe, scale: PositiveMg) {
-  proved require spare.all(mg => mg >= 0)
-  claim used.size == (old used).size and spare.size == (old spare).size
+// `kept` is what has to be left for trials once every job is done. A job's own inputs are still
+// there when it's tried, and trials don't add up, since each step's share is taken of the same
+// stock.
+pub fn add_inputs(edit used: List<Int>, edit kept: List<Int>, recipe: Recipe, scale: PositiveMg) {
+  proved require kept.all(mg => mg >= 0)
+  claim used.size == (old used).size and kept.size == (old kept).size
   claim every at in 0..used.size {
     used[at] == (old used)[at] + outcome.intake(recipe, scale, at)
   }
@@ -171,15 +172,14 @@ pub fn add_inputs(edit used: List<Int>, edit spare: List<Int>, recipe: Recipe, s
     if every feed in recipe.feeds { feed.node != at } { used[at] == (old used)[at] }
   }
 
-  claim every at in 0..spare.size {
-    spare[at]
-      == max((old spare)[at], outcome.for_feeds(recipe.feeds, recipe.total_parts, scale, at))
+  claim every at in 0..kept.size {
+    kept[at] == max((old kept)[at], outcome.for_feeds(recipe.feeds, recipe.total_parts, scale, at))
   }
 
   for feed in recipe.feeds {
     mg = steps.input_at(scale, feed.parts, recipe.total_parts)
     used[feed.node] += mg
-    spare[feed.node] = max(spare[feed.node], feed.trial_stock - mg)
+    kept[feed.node] = max(kept[feed.node], feed.trial_stock - mg)
   }
 }
 

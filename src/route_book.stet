@@ -13,7 +13,7 @@ pub const max_steps = 1_000
 
 // Adds a step, and any material that's new. Entering a step again only changes its expected yield.
 pub fn enter(edit state: State, edit tx: Tx, product: Str, inputs: Inputs, expected_yield: Yield) {
-  claim if succeeds { books.are_kept(old state, state) }
+  claim if succeeds { books.stock_adds_up(old state, state) }
   claim if succeeds { books.keep_steps(old state, state) }
 
   if state.steps.get(product) is some(step) {

@@ -77,78 +77,81 @@ pub State is saved_state.Stored {
     State { materials: _, ledger: _, steps: _, goals: _, runs: _, portions: _, drawn: _ } = after
 
     proof {
-      if books.are_kept(before, after) {
+      if books.stock_adds_up(before, after) {
         books.balance_stock(before, after)
         books.back_portions(before, after)
         books.add_up_draws(before, after)
       }
     }
 
-    balances = tx.keeps_rule("stock is the sum of its ledger", rules.stock_balances(before, after))
-    proved require balances
+    stock_balances =
+      tx.keeps_rule("stock is the sum of its ledger", rules.stock_balances(before, after))
+    proved require stock_balances
 
-    is_fixed = tx.keeps_rule("the ledger is never rewritten", rules.ledger_is_fixed(before, after))
-    proved require is_fixed
+    ledger_is_fixed =
+      tx.keeps_rule("the ledger is never rewritten", rules.ledger_is_fixed(before, after))
+    proved require ledger_is_fixed
 
-    are_backed =
+    portions_are_backed =
       tx.keeps_rule("every portion is backed by stock", rules.portions_are_backed(before, after))
-    proved require are_backed
+    proved require portions_are_backed
 
-    add_up = tx.keeps_rule("a step's draws add up", rules.draws_add_up(before, after))
-    proved require add_up
+    draws_add_up = tx.keeps_rule("a step's draws add up", rules.draws_add_up(before, after))
+    proved require draws_add_up
 
-    are_small =
+    trials_keep_to_share =
       tx.keeps_rule("trials keep to their share", rules.trials_keep_to_share(before, after))
-    proved require are_small
+    proved require trials_keep_to_share
 
-    end_once = tx.keeps_rule(
+    runs_end_once = tx.keeps_rule(
       "a run ends once, and only its chemist or a leader changes it",
       rules.runs_end_once(before, after, tx),
     )
-    proved require end_once
+    proved require runs_end_once
 
-    follow = tx.keeps_rule("a portion follows its run", rules.portions_follow_runs(before, after))
-    proved require follow
+    portions_follow_runs =
+      tx.keeps_rule("a portion follows its run", rules.portions_follow_runs(before, after))
+    proved require portions_follow_runs
 
-    hold = tx.keeps_rule(
+    runs_hold_their_inputs = tx.keeps_rule(
       "a run holds its inputs until it ends",
       rules.runs_hold_their_inputs(before, after),
     )
-    proved require hold
+    proved require runs_hold_their_inputs
 
-    outlast =
+    steps_outlast_runs =
       tx.keeps_rule("a step outlasts its open runs", rules.steps_outlast_runs(before, after))
-    proved require outlast
+    proved require steps_outlast_runs
 
-    are_fixed = tx.keeps_rule(
+    terms_are_fixed = tx.keeps_rule(
       "a run's terms are those of its first report",
       rules.terms_are_fixed_by_reports(before, after),
     )
-    proved require are_fixed
+    proved require terms_are_fixed
 
-    are_earned = tx.keeps_rule(
+    histories_follow_reports = tx.keeps_rule(
       "a step's history is that of its reported runs",
       rules.histories_follow_reports(before, after),
     )
-    proved require are_earned
+    proved require histories_follow_reports
 
-    are_kept = tx.keeps_rule(
+    needed_successes_stay = tx.keeps_rule(
       "a step keeps a success while it has an open run and is over its trial share",
       rules.needed_successes_stay(before, after),
     )
-    proved require are_kept
+    proved require needed_successes_stay
 
-    are_booked = tx.keeps_rule(
+    ledger_follows_runs = tx.keeps_rule(
       "the ledger has what reported runs used and gave",
       rules.ledger_follows_runs(before, after),
     )
-    proved require are_booked
+    proved require ledger_follows_runs
 
-    is_allowed = tx.keeps_rule(
+    role_is_high_enough = tx.keeps_rule(
       "only a leader does a leader's work",
       tx.role >= leader_role or rules.needs_no_leader(before, after),
     )
-    proved require is_allowed
+    proved require role_is_high_enough
 
     if not tx.skips_proof {
       proved require if audit.is_sound(before) { audit.is_sound(after) }

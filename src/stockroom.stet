@@ -18,7 +18,7 @@ pub fn add_material(edit state: State, name: Str) {
 
 // Adds to what's on hand, or takes from it, and writes that in the ledger.
 pub fn book(edit state: State, edit tx: Tx, name: Str, change: MgChange, take cause: Cause) {
-  claim if succeeds { books.are_kept(old state, state) }
+  claim if succeeds { books.stock_adds_up(old state, state) }
   claim if succeeds {
     every other_cause: Cause, other: Text {
       books.booked(old state, state, other_cause, other)
@@ -45,7 +45,7 @@ pub fn check_change(material: Material, change: MgChange) {
 // Sets a portion aside for a run.
 pub fn reserve(edit state: State, run_id: Str, portion: Portion) {
   require portion.fate is :reserved
-  claim if succeeds { books.are_kept(old state, state) }
+  claim if succeeds { books.stock_adds_up(old state, state) }
 
   var material = state.material(portion.material)
   check_free(material, portion.mg)
@@ -57,14 +57,14 @@ pub fn reserve(edit state: State, run_id: Str, portion: Portion) {
 
 // Ends a run's hold on its portions, which have either been used up or go back on the shelf.
 pub fn settle(edit state: State, edit tx: Tx, run_id: Str, were_used: Bool) {
-  claim if succeeds { books.are_kept(old state, state) }
+  claim if succeeds { books.stock_adds_up(old state, state) }
   claim if succeeds { books.settle_run(old state, state, run_id, were_used) }
   claim succeeds
   claim if not were_used { identical(state.ledger, (old state).ledger) }
   claim every name: Text {
     books.on_hand(state, name)
       == books.on_hand(old state, name)
-        - if were_used { books.held(old state, run_id, name) } else { 0 }
+        - if were_used { books.claimed(old state, run_id, name) } else { 0 }
   }
 
   claim every name: Text {
@@ -77,14 +77,14 @@ pub fn settle(edit state: State, edit tx: Tx, run_id: Str, were_used: Bool) {
 
   keys = state.portions.all().under(run_id).keys()
   for done, key in keys {
-    invariant books.are_kept(old state, state)
+    invariant books.stock_adds_up(old state, state)
     invariant every cause: Cause, name: Text { books.is_booked(old state, state, cause, name) }
     invariant if not were_used { identical(state.ledger, (old state).ledger) }
     invariant every name: Text {
       books.on_hand(state, name)
         == books.on_hand(old state, name)
           - if were_used and keys[..done].has((run_id, name)) {
-            books.held(old state, run_id, name)
+            books.claimed(old state, run_id, name)
           } else {
             0
           }

@@ -14,7 +14,7 @@ import ./scenes {
 
 with scenarios
 
-const journal: [u8] = embed "upgrade.journal"
+const weight_and_rank_journal: [u8] = embed "upgrade_weight_and_rank.journal"
 
 // A test can't check a real password hash, so the new leader kim is the one who can log in.
 fn with_saved(saved: [u8], scene: fn(TestClient)) {
@@ -26,7 +26,7 @@ fn with_saved(saved: [u8], scene: fn(TestClient)) {
   )
 }
 
-fn with_old_lab(scene: fn(TestClient)) { with_saved(journal, scene) }
+fn with_old_lab(scene: fn(TestClient)) { with_saved(weight_and_rank_journal, scene) }
 
 fn estimate_of_base(client: TestClient) -> Text {
   client.get("/routes/base").json_at("steps.0.estimated_yield_percent")

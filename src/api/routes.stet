@@ -58,7 +58,7 @@ fn enter(leader: Staff<Text>, request: Request, route: NewRoute) -> Response {
   database.write(request, leader, (state, tx) => {
     spec before = state
     for at, step in route.steps {
-      invariant books.are_kept(before, state)
+      invariant books.stock_adds_up(before, state)
       invariant books.keep_steps(before, state)
 
       route_book.enter(
