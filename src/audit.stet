@@ -5,6 +5,8 @@ import ./books
 import ./runs { Run }
 import ./state { State }
 
+const hundred_percent = 10_000  // in a Percent's units
+
 pub spec fn is_sound(state: State) -> Bool {
   only_open_runs_hold_stock(state)
     and open_runs_hold_their_inputs(state)
@@ -65,13 +67,14 @@ pub spec fn successes_in_runs(state: State, makes: Str, step_id: Str) -> Int {
   state.runs.sum(run => if could_be_success(run, makes, step_id) { 1 } else { 0 })
 }
 
-// As the run stands now, after any corrections. Of one with no terms, all that's known is whether
-// it gave anything.
+// A success gives at least a quarter of the expected yield, as the run stands after any
+// corrections. Of one with no terms, all that's known is whether it gave anything.
 spec fn could_be_success(run: Run, makes: Str, step_id: Str) -> Bool {
   :reported(mg) = run.status else return false
   run.makes == makes
     and mg > 0
     and if run.terms is some(terms) {
-      terms.step_id == step_id and mg * 40_000 >= run.scale * terms.expected_yield.units
+      terms.step_id == step_id
+        and 4 * mg * hundred_percent >= run.scale * terms.expected_yield.units
     }
 }

@@ -165,7 +165,7 @@ pub spec fn total_adds_up(
   now: Step,
   total: Total,
 ) -> Bool {
-  (total is :largest_scale and earlier.lacks_largest_scale())
+  (total is :largest_scale and rules.has_runs_but_no_scale(earlier))
     or after.runs.sum_change(
       before.runs,
       run => total.added_by(run, makes, now.id, earlier.largest_scale),
@@ -214,12 +214,13 @@ pub spec fn gain_due_portions(
 
 // The run has reserved this input's proportion of its scale, rounded up, on the step's account.
 pub spec fn holds_due(state: State, run_id: Str, step: Step, scale: Int, input: Str) -> Bool {
+  total_parts = step.inputs.values().sum()
   state.portions.row((run_id, input)) is some(portion)
     and step.inputs.get(input) is some(parts)
     and portion.material == input
     and portion.step_id == step.id
     and portion.fate is :reserved
-    and (portion.mg - 1) * step.total_parts() < scale * parts <= portion.mg * step.total_parts()
+    and (portion.mg - 1) * total_parts < scale * parts <= portion.mg * total_parts
 }
 
 // A step can be added with no history, or have its expected yield revised, and that's all.

@@ -5,8 +5,12 @@ import ./amounts { Mg, MgChange, PositiveMg }
 import ./books
 import ./runs { Run, Status }
 import ./state { leader_role, State }
-import ./steps { History, Step }
+import ./steps { History, Step, Terms }
 import ./stock { Cause, Entry, Fate, Material, Portion }
+
+// The rules have their own copies of these numbers, for the same reason.
+const hundred_percent = 10_000  // in a Percent's units
+const weight_of_one = 10_000    // in a Weight's units
 
 pub fn stock_balances(before: State, after: State) -> Bool {
   after.ledger.totals_match(
@@ -106,7 +110,7 @@ fn follows_run(before: State, after: State, key: (Text, Text)) -> Bool {
 // Whether this is the input's proportion of the scale, rounded up.
 pub fn is_due(portion: Portion, step: Step, scale: PositiveMg, input: Str) -> Bool {
   parts = step.inputs.get(input) else return false
-  total_parts = step.total_parts()
+  total_parts = step.inputs.values().sum()
   portion.material == input
     and portion.step_id == step.id
     and (i128(portion.mg) - 1) * total_parts < i128(scale) * parts <= i128(portion.mg) * total_parts
@@ -151,7 +155,7 @@ pub fn terms_are_fixed_by_reports(before: State, after: State) -> Bool {
     step = before.steps.get(now.makes) else return false
     terms.step_id == step.id
       and terms.expected_yield == step.expected_yield
-      and terms.weight == now.scale * 10_000 / max(step.history.largest_scale, now.scale)
+      and terms.weight == now.scale * weight_of_one / max(step.history.largest_scale, now.scale)
   })
 }
 
@@ -185,11 +189,15 @@ fn total_adds_up(
 ) -> Bool {
   claim if books.total_adds_up(before, after, makes, earlier, now, total) { result }
 
-  (total is :largest_scale and earlier.lacks_largest_scale())
+  (total is :largest_scale and has_runs_but_no_scale(earlier))
     or after.runs.total_change(
       before.runs,
       run => total.added_by(run, makes, now.id, earlier.largest_scale),
     ) == total.of(now.history) - total.of(earlier)
+}
+
+pub fn has_runs_but_no_scale(history: History) -> Bool {
+  history.runs > 0 and history.largest_scale == 0
 }
 
 pub fn earlier_history(old_step: Step?, now: Step) -> History {
@@ -216,11 +224,16 @@ pub fn Total.added_by(self, run: Run, makes: Str, step_id: Str, largest: Mg) -> 
   if run.makes != makes or terms.step_id != step_id { return 0 }
   match self {
     :runs => 1
-    :successes => if mg * 40_000 < run.scale * terms.expected_yield.units { 0 } else { 1 }
+    :successes => if is_success(run.scale, mg, terms) { 1 } else { 0 }
     :weight => terms.weight
-    :weighted_yields => terms.weight * (mg * 10_000 / run.scale)
+    :weighted_yields => terms.weight * (mg * hundred_percent / run.scale)
     :largest_scale => max(run.scale - largest, 0)
   }
+}
+
+// A success gives at least a quarter of the expected yield.
+fn is_success(scale: PositiveMg, obtained: Mg, terms: Terms) -> Bool {
+  4 * obtained * hundred_percent >= scale * terms.expected_yield.units
 }
 
 pub fn is_same_step(was: Step, now: Step) -> Bool { was.id == now.id and was.inputs == now.inputs }
@@ -277,7 +290,8 @@ pub fn draws_no_more(was: Portion, now: Portion) -> Bool {
 
 pub fn is_within_share(material: Material, drawn: Int) -> Bool {
   share = material.trial_share else return true
-  i128(drawn) * 10_000 <= (i128(drawn) + material.on_hand - material.reserved) * share.units
+  i128(drawn) * hundred_percent
+    <= (i128(drawn) + material.on_hand - material.reserved) * share.units
 }
 
 // Once a run has ended, all that can change is the amount that was reported.
