@@ -19,6 +19,7 @@ pub fn add_material(edit state: State, name: Str) {
 // Adds to what's on hand, or takes from it, and writes that in the ledger.
 pub fn book(edit state: State, edit tx: Tx, name: Str, change: MgChange, take cause: Cause) {
   claim if succeeds { books.stock_adds_up(old state, state) }
+  claim if succeeds { state.materials.differs_only_at((old state).materials, name) }
   claim if succeeds {
     every other_cause: Cause, other: Text {
       books.booked(old state, state, other_cause, other)
