@@ -75,11 +75,11 @@ fn node_for(state: State, name: Str, positions: Map<Text, Size>) -> Node {
   }
 
   if state.steps.get(name) is some(step) {
-    node.recipe = Recipe {
+    node.recipe = Box.of(Recipe {
       estimate: step.estimated_yield(),
       feeds: step.inputs.map((input, parts) => Feed { node: positions[input], parts }),
       total_parts: step.total_parts(),
-    }
+    })
   }
 
   node

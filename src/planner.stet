@@ -6,8 +6,9 @@ import ./outcome { demand, for_trials, given, taken, top_up }
 import ./steps { Parts }
 
 // `supply` is what's free, plus what open runs should give. A material with no recipe is bought.
-// `wanted` and `margin` are those of its goal, if it has one.
-pub data Node { supply: Size, recipe: Recipe? = none, wanted: Mg = 0, margin: Mg = 0 }
+// `wanted` and `margin` are those of its goal, if it has one. The board walks all of the nodes
+// thousands of times, and in the largest lab most have no recipe, so that is boxed.
+pub data Node { supply: Size, recipe: Box<Recipe>? = none, wanted: Mg = 0, margin: Mg = 0 }
 
 pub fn Node.aim(self) -> Int { @wanted + @margin }
 
@@ -18,7 +19,7 @@ pub fn Node.without_limits(self) -> Node {
 
   Recipe { estimate, feeds, total_parts, .. } = @recipe else return self
   plain_feeds = feeds.map(feed => Feed { node: feed.node, parts: feed.parts })
-  Node { ..self, recipe: Recipe { estimate, feeds: plain_feeds, total_parts } }
+  Node { ..self, recipe: Box.of(Recipe { estimate, feeds: plain_feeds, total_parts }) }
 }
 
 // `max_scale`, `is_held` and each feed's `trial_stock` are limits on what's on course, and a recipe

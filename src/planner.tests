@@ -1,6 +1,9 @@
 fn made(supply: Int, estimate: Yield, inputs: [(Size, Parts)]) -> Node {
   feeds = inputs.map(((node, parts)) => Feed { node, parts })
-  Node { supply, recipe: Recipe { estimate, feeds, total_parts: feeds.sum(feed => feed.parts) } }
+  Node {
+    supply,
+    recipe: Box.of(Recipe { estimate, feeds, total_parts: feeds.sum(feed => feed.parts) }),
+  }
 }
 
 test "stock of an intermediate shrinks the jobs before it" {
