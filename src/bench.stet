@@ -57,6 +57,9 @@ pub fn start_run(edit state: State, edit tx: Tx, makes: Str, scale: PositiveMg) 
 
     mg = steps.input_at(scale, parts, step.total_parts())
     take_input(edit state, id, step, material, mg) catch e {
+      // This input alone is why the claim can't be made.
+      prove mg == (scale * parts).ceil_div(step.total_parts())
+      prove not can_draw(old state, step, material, mg)
       fail error.with_field(e, "inputs.{material}")
     }
   }
@@ -131,6 +134,7 @@ pub fn report(edit state: State, edit tx: Tx, id: Str, obtained: Mg) {
   claim if succeeds { books.runs_match_portions(old state, state) }
   claim if succeeds { books.histories_match_runs(old state, state) }
   claim if succeeds { books.ledger_matches_runs(old state, state) }
+  claim if succeeds { rules.needs_no_leader(old state, state) }
   claim if succeeds and audit.successes_were_reported(old state) {
     audit.successes_were_reported(state)
   }

@@ -172,6 +172,18 @@ pub spec fn total_adds_up(
     ) == total.of(now.history) - total.of(earlier)
 }
 
+// No material is added or removed or has its trial share changed, and no adjustment is booked.
+pub spec fn stock_needs_no_leader(before: State, after: State) -> Bool {
+  every name: Text {
+    (after.materials.row(name) is none) == (before.materials.row(name) is none)
+      and after.materials.row(name)?.trial_share == before.materials.row(name)?.trial_share
+  }
+    and every id: Text {
+      identical(after.ledger.row(id), before.ledger.row(id))
+        or after.ledger.row(id)?.cause is not some(:adjusted(_))
+    }
+}
+
 pub spec fn on_hand(state: State, name: Str) -> Int { state.materials.row(name)?.on_hand else 0 }
 
 // What a run claimed of a material.

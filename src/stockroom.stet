@@ -68,10 +68,7 @@ pub fn settle(edit state: State, edit tx: Tx, run_id: Str, were_used: Bool) {
         - if were_used { books.claimed(old state, run_id, name) } else { 0 }
   }
 
-  claim every name: Text {
-    (old state).materials.row(name) is none or state.materials.row(name) is not none
-  }
-
+  claim books.stock_needs_no_leader(old state, state)
   claim if succeeds {
     every cause: Cause, name: Text { books.is_booked(old state, state, cause, name) }
   }
@@ -91,10 +88,7 @@ pub fn settle(edit state: State, edit tx: Tx, run_id: Str, were_used: Bool) {
           }
     }
 
-    invariant every name: Text {
-      (old state).materials.row(name) is none or state.materials.row(name) is not none
-    }
-
+    invariant books.stock_needs_no_leader(old state, state)
     invariant every other: (Text, Text) {
       if keys[..done].has(other) {
         books.settle_portion(old state, state, other, were_used)
