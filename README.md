@@ -68,8 +68,8 @@ lets Ann claim only 1,000 mg. She does, and gets 300 mg of base, but types 30.
     send $ann POST /runs/$run/report '{"obtained_mg":30}'
     send $ann GET /board
 
-That isn't a success, and base has used up its trial share, so its job is now `held` and only 32 mg of
-dye is on course. Ann corrects her report.
+That isn't a success, and base has used up its trial share, so none of its job can be claimed. The
+board shows it as `held`, and only 32 mg of dye is on course. Ann corrects her report.
 
     send $ann POST /runs/$run/correct '{"obtained_mg":300}'
     send $ann GET /board
@@ -85,7 +85,7 @@ claiming and reporting, and Lee records the salt when it comes, until the board 
 
 ## Requests
 
-Every request but the login needs the token that the login gives.
+Each of these but the login needs the token that the login gives.
 
 | Request | Who | Body, or what it gives |
 |-|-|-|
@@ -148,7 +148,8 @@ course, and each job's `status`, `covered_mg` and `shortfall_mg`, which is how m
 
 A job is `ready` if some of it can be claimed now, and its **offer**, `claimable_mg`, says how much.
 It's `held` if its trial share would leave it nothing even once the open runs, jobs and purchases have
-come in at their least. Otherwise it's `waiting`.
+come in at their least. Otherwise it's `waiting`. No job is larger than the **largest run**, which is
+1,000 tonnes.
 
 What's on course comes from the stock, the open runs and the jobs. The part of a job that this takes is
 **covered**, and its scale is `covered_mg`. The list `to_buy` has what the rest would take. A step with
@@ -199,9 +200,9 @@ chemist's or a dismissed person's.
 
 ## What's proved, and what isn't
 
-The rules about stock, runs, trial shares and corrections are proved for every request. The board is
-proved only in its arithmetic, and the board as it's sent is only tested. So are signing in and
-surviving a crash. `stet prove` checks the proofs, and `stet test --scripts` runs the tests.
+The main rules about stock, runs, trial shares and corrections are proved, as listed below. The board's
+arithmetic is proved too, but the board as it's sent is only tested. So are signing in and surviving a
+crash. `stet prove` checks the proofs, and `stet test --scripts` runs the tests.
 
 The proofs trust the library that stores the data. They cover calls that return, and a request that
 panics saves nothing.

@@ -40,6 +40,8 @@ pub fn for_goals(state: State) -> Plan {
 // its least, so that the step is left with no job to need a trial.
 pub fn Plan.after_claim(self, state: State, at: Size, scale: Mg) -> Plan {
   recipe = @nodes[at].recipe else panic("a job has a recipe")
+
+  // The claim changes which jobs there are, and so their limits have to be worked out again.
   var nodes = @nodes.map(node => node.without_limits())
   nodes[at].supply += steps.product_at(scale, recipe.estimate)
   for feed in recipe.feeds {
