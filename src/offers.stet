@@ -44,6 +44,7 @@ fn largest_claim(state: State, makes: Str, scale: PositiveMg) -> Mg {
       _rest.has(done) or most * its_parts <= state.usable_by(step, done) * total_parts
     }
 
+    // If the scale has been cut, one more milligram would be too much for some input.
     invariant most == scale or any short, its_parts in step.inputs {
       not bench.can_draw(state, step, short, ((most + 1) * its_parts).ceil_div(total_parts))
     }

@@ -196,7 +196,6 @@ fn jobs_to_reach(nodes: [Node], wanted: [Int]) -> List<Order>? {
   prove every order in orders {
     makes_up_shortfall(nodes, order) or not outcome.makes(nodes, orders, wanted)
   } by {
-    prove given(nodes, orders, order.node) == outcome.gives(nodes, order, order.node)
     prove given(nodes, orders, order.node) >= order.shortfall
       or outcome.stock_after(nodes, orders, order.node) < wanted[order.node]
       or outcome.stock_after(nodes, orders, order.node) < for_trials(nodes, orders, order.node)
